@@ -1,0 +1,52 @@
+import ./samples { expense, refunds, shares, statement }
+
+test "the store pays its share by floor area, to the nearest cent" {
+  years = [
+    statement(2021, [expense("Cleaning", 600), expense("Taxes", 400.01)]),
+    statement(2022, [expense("Cleaning", 1000.02)]),
+    statement(2023, []),
+  ]
+
+  expect shares(restate(Audit { years })) == [250, 250.01, 0]
+}
+
+test "a refund is what was paid less the share, and may be negative" {
+  years = [
+    Statement { ..statement(2021, [expense("Cleaning", 1000)]), paid: 300 },
+    Statement { ..statement(2022, [expense("Cleaning", 1000)]), paid: 230 },
+    statement(2023, [expense("Cleaning", 1000)]),
+  ]
+
+  restatement = restate(Audit { years })
+  expect refunds(restatement) == [50, -20, 0]
+  expect restatement.net_refund == 30
+}
+
+test "years may come in any order, but each once and with no gap" {
+  restatement = restate(Audit { years: [statement(2022, []), statement(2021, [])] })
+  expect restatement.years.map(year => year.year) == [2021, 2022]
+
+  expect restate(Audit { years: [] }) fails :no_years
+  expect restate(Audit { years: [statement(2021, []), statement(2021, [])] }) fails :repeated_year(
+    2021
+  )
+  expect restate(Audit { years: [statement(2023, []), statement(2021, [])] }) fails :missing_year(
+    2022
+  )
+}
+
+test "a statement that contradicts itself is refused" {
+  twice = statement(2021, [expense("Roof", 1), expense("Roof", 2)])
+  expect restate(Audit { years: [twice] }) fails :repeated_expense(2021, "Roof")
+
+  swapped = Statement { ..statement(2021, []), store_area: 200_000.01 }
+  expect restate(Audit { years: [swapped] }) fails :store_larger_than_center(2021)
+}
+
+test "a total that can't be counted is refused" {
+  largest = expense("Roof", Money.units(Int.max_value()))
+  expect restate(Audit { years: [statement(2021, [largest])] }).net_refund == 0
+  expect restate(Audit {
+    years: [statement(2021, [largest, expense("Paint", 0.01)])],
+  }) fails :too_large
+}

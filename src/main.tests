@@ -1,0 +1,50 @@
+// These tests run the real main on a simulated machine.
+import server/scenarios { CommandResult, run_command, start_command }
+
+const sample = """
+  \{"years": [\{"year": 2021, "store_area": 1, "center_area": 4, "paid": 300,
+    "expenses": [\{"name": "Roof", "amount": 1000}]}]}
+  """
+
+fn with_tool(scene: fn()) {
+  scenarios.run(main, autostart: false, files: [("audit.json", sample)], scene)
+}
+
+fn refusal(message: Str) -> CommandResult {
+  CommandResult { exit_code: 1, stderr: "restate: {message}\n" }
+}
+
+test "an audit is read from a file or from standard input" with scenarios {
+  with_tool(() => {
+    result = run_command("audit.json")
+    expect result.stdout.contains(`"net_refund": 50.00`)
+    expect run_command("", input: sample) == result
+  })
+}
+
+test "a mistake in the audit exits with 1, and says where it is" with scenarios {
+  with_tool(() => {
+    expect run_command("", input: `{"years": []}`) == refusal("there are no years to restate")
+    expect run_command("", input: sample.replace("1000", "-1"))
+      == refusal(`"years[0].expenses[0].amount": must be at least 0`)
+    expect run_command("", input: sample.replace("1000", "10.005"))
+      == refusal(`"years[0].expenses[0].amount": must have at most 2 digits after the point`)
+    expect run_command("", input: sample.replace("paid", "payed"))
+      == refusal(`"years[0]": line 1: the name at column 62 isn't allowed here`)
+  })
+}
+
+test "a file that can't be read exits with 2" with scenarios {
+  with_tool(() => {
+    expect run_command("x")
+      == CommandResult { exit_code: 2, stderr: "restate: \"x\": no such file or folder\n" }
+  })
+}
+
+test "a reader that goes away ends the tool with 141" with scenarios {
+  with_tool(() => {
+    process = start_command("audit.json")
+    process.close_output()
+    expect process.wait_for_exit(1m) == 141
+  })
+}

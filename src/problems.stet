@@ -1,0 +1,23 @@
+// The reasons for refusing an audit. Each is something that the analyst has to correct.
+import time { Year }
+
+pub type Problem =
+  | no_years
+  | repeated_year(Year)
+  | missing_year(Year)
+  | repeated_expense(year: Year, expense: Text)
+  | store_larger_than_center(Year)
+  | too_large
+
+pub Problem is Shown {
+  fn text(self) -> Text {
+    match self {
+      :no_years => "there are no years to restate"
+      :repeated_year(year) => "{year} is given twice"
+      :missing_year(year) => "{year} is missing, and later years are built on it"
+      :repeated_expense(year, expense) => "{year} has two expenses named \"{expense}\""
+      :store_larger_than_center(year) => "in {year}, the store is larger than the center"
+      :too_large => "a figure is too large to count in 64 bits of cents"
+    }
+  }
+}

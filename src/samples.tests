@@ -1,0 +1,20 @@
+// Short ways for tests to build an audit.
+import time { Year }
+import ./audit { Restatement }
+import ./money { Amount, Money }
+import ./statements { Expense, Statement }
+
+pub fn expense(name: Str, amount: Amount) -> Expense { Expense { name, amount } }
+
+// A year in which the store has a quarter of the center.
+pub fn statement(year: Year, expenses: [Expense]) -> Statement {
+  Statement { year, store_area: 50_000, center_area: 200_000, expenses: copy expenses }
+}
+
+pub fn shares(restatement: Restatement) -> List<Amount> {
+  restatement.years.map(year => year.restated.store_share)
+}
+
+pub fn refunds(restatement: Restatement) -> List<Money> {
+  restatement.years.map(year => year.refund)
+}

@@ -1,0 +1,42 @@
+// The landlord's yearly statements, as they were before the audit.
+import time { Year }
+import ./money { Amount }
+import ./problems { Problem }
+
+pub type Measure = Decimal(2)
+
+// In any unit, as long as the store and the center use the same one.
+pub type Area = Measure where it > 0
+
+// What the whole center spent on one thing. Findings refer to it by its name.
+pub data Expense { name: Text, amount: Amount }
+
+pub data Statement {
+  year: Year,
+  store_area: Area,
+  center_area: Area,
+  expenses: List<Expense>,
+
+  // What the store paid for the year. If it's none, that's taken to be what the lease charges on
+  // this statement.
+  paid: Amount? = none,
+}
+
+// Sorts the statements by year. A gap is refused, since each year is built on the one before it.
+pub fn in_order(statements: [Statement]) -> List<Statement> {
+  claim if succeeds { result.size > 0 and is_permutation(result, statements) }
+  claim if succeeds {
+    every at in 1..result.size { result[at].year == result[at - 1].year + 1 }
+  }
+
+  if statements.is_empty() { fail Problem.no_years }
+
+  sorted = statements.sorted_by(statement => statement.year)
+  for at in 1..sorted.size {
+    previous = sorted[at - 1].year
+    if sorted[at].year == previous { fail Problem.repeated_year(previous) }
+    if sorted[at].year != previous + 1 { fail Problem.missing_year(previous + 1) }
+  }
+
+  sorted
+}
