@@ -3,15 +3,17 @@ import json { Json }
 import time { Year }
 import ./books { Book }
 import ./charges { Charge }
+import ./findings { Finding }
 import ./money { Amount, Money }
 import ./statements { Statement }
 
 // All that the analyst supplies. The years may be in any order.
-pub data Audit { years: List<Statement> }
+pub data Audit { years: List<Statement>, findings: List<Finding> = [] }
 
 pub data RestatedYear {
   year: Year,
-  restated: Charge,
+  stated: Charge,    // on the landlord's figures
+  restated: Charge,  // after the findings
   paid: Amount,
   refund: Money,  // negative if the store owes more
 }
@@ -24,16 +26,21 @@ pub Restatement is Json
 // Fails with a Problem if the audit contradicts itself.
 pub fn restate(audit: Audit) -> Restatement {
   ordered = statements.in_order(audit.years)
-  restated = charges.charge_years(ordered.map(statement => Book(statement)))
+  var ledger = ordered.map(statement => Book(statement))
+  stated = charges.charge_years(ledger)
+  for finding in audit.findings { books.correct(edit ledger, finding) }
+  restated = charges.charge_years(ledger)
 
   var years = List<RestatedYear>()
-  for at, statement in ordered {
-    paid = statement.paid else restated[at].store_share
-    refund = paid - restated[at].store_share
-    years.push(RestatedYear { year: statement.year, restated: restated[at], paid, refund })
-  }
+  for at, statement in ordered { years.push(settle(statement, stated[at], restated[at])) }
 
   Restatement { years, net_refund: net_refund(years) }
+}
+
+fn settle(statement: Statement, take stated: Charge, take restated: Charge) -> RestatedYear {
+  paid = statement.paid else stated.store_share
+  refund = paid - restated.store_share
+  RestatedYear { year: statement.year, stated, restated, paid, refund }
 }
 
 fn net_refund(years: [RestatedYear]) -> Money {

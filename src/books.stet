@@ -1,8 +1,10 @@
-// The center's books: a checked copy of each statement.
+// The center's books: a checked copy of each statement, which findings then correct.
 import time { Year }
+import ./entries { Entry }
+import ./findings { Finding }
 import ./money { Amount }
 import ./problems { Problem }
-import ./statements { Area, Expense, Statement }
+import ./statements { Area, Statement }
 
 pub type Floor { pub readonly store_area: Area, pub readonly center_area: Area }
   claim @store_area <= @center_area
@@ -23,15 +25,33 @@ pub fn Floor.store_share(self, cost: Amount) -> Amount {
     else panic("a share is no more than the whole")
 }
 
-pub data Book { year: Year, floor: Floor, expenses: Map<Text, Expense> }
+pub data Book { year: Year, floor: Floor, entries: Map<Text, Entry> }
 
 pub fn Book.new(statement: Statement) -> Book {
   year = statement.year
-  var expenses = Map<Text, Expense>()
+  var entries = Map<Text, Entry>()
   for expense in statement.expenses {
-    if expenses.has(expense.name) { fail Problem.repeated_expense(year, expense.name) }
-    expenses[expense.name] = expense
+    if entries.has(expense.name) { fail Problem.repeated_expense(year, expense.name) }
+    entries[expense.name] = Entry(expense)
   }
 
-  Book { year, floor: Floor(year, statement.store_area, statement.center_area), expenses }
+  Book { year, floor: Floor(year, statement.store_area, statement.center_area), entries }
+}
+
+// A finding that matches nothing is refused, since skipping it would lose a refund.
+pub fn correct(edit books: List<Book>, finding: Finding) {
+  year = finding.year()
+  edit book = books.first_where(each => each.year == year) else fail Problem.unknown_year(year)
+  match finding {
+    :excluded(found) => {
+      edit entry = book.entry(found.expense)
+      if not entry.exclude(found.amount else entry.expense.amount) {
+        fail Problem.findings_exceed_expense(year, found.expense)
+      }
+    }
+  }
+}
+
+fn Book.entry(edit self, name: Str) -> edit Entry fails Problem {
+  @entries.get(name) else fail Problem.unknown_expense(@year, name)
 }

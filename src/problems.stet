@@ -7,6 +7,9 @@ pub type Problem =
   | missing_year(Year)
   | repeated_expense(year: Year, expense: Text)
   | store_larger_than_center(Year)
+  | unknown_year(Year)
+  | unknown_expense(year: Year, expense: Text)
+  | findings_exceed_expense(year: Year, expense: Text)
   | too_large
 
 pub Problem is Shown {
@@ -17,6 +20,10 @@ pub Problem is Shown {
       :missing_year(year) => "{year} is missing, and later years are built on it"
       :repeated_expense(year, expense) => "{year} has two expenses named \"{expense}\""
       :store_larger_than_center(year) => "in {year}, the store is larger than the center"
+      :unknown_year(year) => "{year} is referred to, but isn't among the years"
+      :unknown_expense(year, expense) => "{year} has no expense named \"{expense}\""
+      :findings_exceed_expense(year, expense) =>
+        "the findings on \"{expense}\" in {year} add up to more than its amount"
       :too_large => "a figure is too large to count in 64 bits of cents"
     }
   }

@@ -1,6 +1,7 @@
 // Short ways for tests to build an audit.
 import time { Year }
 import ./audit { Restatement }
+import ./findings { Exclusion, Finding }
 import ./money { Amount, Money }
 import ./statements { Expense, Statement }
 
@@ -9,6 +10,10 @@ pub fn expense(name: Str, amount: Amount) -> Expense { Expense { name, amount } 
 // A year in which the store has a quarter of the center.
 pub fn statement(year: Year, expenses: [Expense]) -> Statement {
   Statement { year, store_area: 50_000, center_area: 200_000, expenses: copy expenses }
+}
+
+pub fn excluded(year: Year, name: Str, amount: Amount? = none) -> Finding {
+  :excluded(Exclusion { year, expense: name, amount })
 }
 
 pub fn shares(restatement: Restatement) -> List<Amount> {

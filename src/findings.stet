@@ -1,0 +1,22 @@
+// What the audit found. Each finding corrects one year's books, and their order doesn't matter.
+import json { Json }
+import time { Year }
+import ./money { Amount }
+
+pub type Finding = excluded(Exclusion)
+
+pub Finding is Json { tag = :member("finding") }
+
+// The lease doesn't let the landlord recover this cost.
+pub data Exclusion {
+  year: Year,
+  expense: Text,
+  amount: Amount? = none,  // none is the whole expense
+  note: Text = "",
+}
+
+pub fn Finding.year(self) -> Year {
+  match self {
+    :excluded(found) => found.year
+  }
+}
