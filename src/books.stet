@@ -5,6 +5,7 @@ import ./findings { Finding }
 import ./money { Amount }
 import ./problems { Problem }
 import ./statements { Area, Statement }
+import ./works { Work }
 
 pub type Floor { pub readonly store_area: Area, pub readonly center_area: Area }
   claim @store_area <= @center_area
@@ -48,6 +49,11 @@ pub fn correct(edit books: List<Book>, finding: Finding) {
       if not entry.exclude(found.amount else entry.expense.amount) {
         fail Problem.findings_exceed_expense(year, found.expense)
       }
+    }
+    :major_work(found) => {
+      edit entry = book.entry(found.expense)
+      work = Work { cost: found.amount else entry.expense.amount, life_years: found.life_years }
+      if not entry.spread(work) { fail Problem.findings_exceed_expense(year, found.expense) }
     }
   }
 }

@@ -1,14 +1,47 @@
 // Works out what the lease charges the store in each year, from a set of books.
+import time { Year }
 import ./books { Book }
 import ./entries { Line }
 import ./money { Amount }
+import ./works { Work }
 
-pub data Charge { lines: List<Line>, recoverable: Amount, store_share: Amount }
+pub data Charge {
+  lines: List<Line>,
+  installments: Amount,    // of earlier years' major works
+  still_deferred: Amount,  // what's left of all major works so far, after this year
+  recoverable: Amount,     // the lines' recoverable parts, and the installments
+  store_share: Amount,
+}
 
+// A major work that was done in an earlier year.
+data Carried { work: Work, done_in: Year }
+
+fn Carried.age_in(self, year: Year) -> u16 { u16(year - @done_in) }
+
+// The books have to be in order of year.
 pub fn charge_years(books: [Book]) -> List<Charge> {
-  books.map(book => {
-    lines = book.entries.map((_, entry) => entry.line())
-    recoverable = money.total(lines.map(line => line.recoverable))
-    Charge { lines, recoverable, store_share: book.floor.store_share(recoverable) }
-  })
+  var charges = List<Charge>(), carried = List<Carried>()
+  for book in books {
+    charges.push(charge_year(book, carried))
+
+    carried.retain(each => each.work.balance_after(each.age_in(book.year)) > 0)
+    for _, entry in book.entries {
+      for work in entry.works { carried.push(Carried { work, done_in: book.year }) }
+    }
+  }
+
+  charges
+}
+
+fn charge_year(book: Book, carried: [Carried]) -> Charge {
+  lines = book.entries.map((_, entry) => entry.line())
+  installments = money.total(carried.map(each => each.work.installment(each.age_in(book.year))))
+  still_deferred = money.add(
+    money.total(lines.map(line => line.deferred)),
+    money.total(carried.map(each => each.work.balance_after(each.age_in(book.year)))),
+  )
+
+  recoverable = money.add(money.total(lines.map(line => line.recoverable)), installments)
+  store_share = book.floor.store_share(recoverable)
+  Charge { lines, installments, still_deferred, recoverable, store_share }
 }

@@ -2,21 +2,23 @@
 import json { Json }
 import ./money { Amount }
 import ./statements { Expense }
+import ./works { Work }
 
 // An expense, and what the findings have taken out of it.
 pub type Entry {
   pub readonly expense: Expense,
   pub readonly upkeep: Amount,  // what's left as an ordinary cost of its year
   pub readonly excluded: Amount = 0,
+  pub readonly works: List<Work> = [],
 }
-  claim @upkeep + @excluded == @expense.amount
+  claim @upkeep + @excluded + @works.sum(work => work.cost) == @expense.amount
 
 pub fn Entry.new(take expense: Expense) -> Entry { Entry { upkeep: expense.amount, expense } }
 
 // Returns false, and changes nothing, if less than `amount` is left.
 pub fn Entry.exclude(edit self, amount: Amount) -> Bool {
   claim result == (amount <= old @upkeep)
-  claim @expense == old @expense
+  claim @expense == old @expense and @works == old @works
   claim @excluded == old @excluded + if result { amount } else { 0 }
 
   if amount > @upkeep { return false }
@@ -25,18 +27,37 @@ pub fn Entry.exclude(edit self, amount: Amount) -> Bool {
   true
 }
 
+// Returns false, and changes nothing, if less than the work's cost is left.
+pub fn Entry.spread(edit self, work: Work) -> Bool {
+  claim result == (work.cost <= old @upkeep)
+  claim @expense == old @expense and @excluded == old @excluded
+  claim @works == if result { old @works + [work] } else { old @works }
+
+  if work.cost > @upkeep { return false }
+  @upkeep -= work.cost
+  @works.push(work)
+  true
+}
+
 // An expense's row in a restated year.
 pub type Line {
   pub readonly expense: Expense,
-  pub readonly recoverable: Amount,
+  pub readonly recoverable: Amount,  // its upkeep, and the first installment of each work
+  pub readonly deferred: Amount,     // left for later years' installments
   pub readonly excluded: Amount,
 }
-  claim @recoverable + @excluded == @expense.amount
+  claim @recoverable + @deferred + @excluded == @expense.amount
 
 pub Line is Json
 
 pub fn Entry.line(self) -> Line {
   claim result.expense == @expense and result.excluded == @excluded
+  claim result.deferred == @works.sum(work => work.balance_after(0))
 
-  Line { expense: @expense, recoverable: @upkeep, excluded: @excluded }
+  Line {
+    expense: @expense,
+    recoverable: @upkeep + @works.sum(work => work.installment(0)),
+    deferred: @works.sum(work => work.balance_after(0)),
+    excluded: @excluded,
+  }
 }

@@ -2,8 +2,9 @@
 import json { Json }
 import time { Year }
 import ./money { Amount }
+import ./works { Life }
 
-pub type Finding = excluded(Exclusion)
+pub type Finding = excluded(Exclusion) | major_work(MajorWork)
 
 pub Finding is Json { tag = :member("finding") }
 
@@ -15,8 +16,18 @@ pub data Exclusion {
   note: Text = "",
 }
 
+// This cost was billed as upkeep, but has to be spread over its life.
+pub data MajorWork {
+  year: Year,
+  expense: Text,
+  life_years: Life,
+  amount: Amount? = none,  // none is the whole expense
+  note: Text = "",
+}
+
 pub fn Finding.year(self) -> Year {
   match self {
     :excluded(found) => found.year
+    :major_work(found) => found.year
   }
 }

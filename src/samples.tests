@@ -1,9 +1,10 @@
 // Short ways for tests to build an audit.
 import time { Year }
 import ./audit { Restatement }
-import ./findings { Exclusion, Finding }
+import ./findings { Exclusion, Finding, MajorWork }
 import ./money { Amount, Money }
 import ./statements { Expense, Statement }
+import ./works { Life }
 
 pub fn expense(name: Str, amount: Amount) -> Expense { Expense { name, amount } }
 
@@ -14,6 +15,10 @@ pub fn statement(year: Year, expenses: [Expense]) -> Statement {
 
 pub fn excluded(year: Year, name: Str, amount: Amount? = none) -> Finding {
   :excluded(Exclusion { year, expense: name, amount })
+}
+
+pub fn major_work(year: Year, name: Str, life_years: Life, amount: Amount? = none) -> Finding {
+  :major_work(MajorWork { year, expense: name, life_years, amount })
 }
 
 pub fn shares(restatement: Restatement) -> List<Amount> {

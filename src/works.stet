@@ -1,0 +1,42 @@
+// Major works, such as a new roof, which are recovered in equal installments over their lives.
+import ./money { Amount }
+
+pub type Life = Int where it >= 1
+
+pub data Work { cost: Amount, life_years: Life }
+
+// How much of the cost its first `years` installments recover. Rounding this running total, and
+// not each installment, is what keeps a cent from being lost.
+fn Work.recovered_in(self, years: Size) -> Amount {
+  claim result.units == @cost.units * min(years, @life_years) / @life_years
+
+  @cost.mul_div(min(years, @life_years), @life_years, :floor)
+    else panic("a share is no more than the whole")
+}
+
+// The installment that's due `age` years after the one in which the work was done.
+pub fn Work.installment(self, age: u16) -> Amount {
+  claim result <= @cost
+  claim if age >= @life_years { result == 0 }
+
+  // Each is within a cent of an equal share.
+  claim if age < @life_years {
+    (result.units * @life_years - @cost.units).abs() < @life_years
+  }
+
+  @recovered_in(Int(age) + 1) - @recovered_in(age)
+}
+
+// What's still deferred once that installment has been charged.
+pub fn Work.balance_after(self, age: u16) -> Amount { @cost - @recovered_in(Int(age) + 1) }
+
+// Each installment comes off the balance, which starts as the cost and is 0 when the life ends. So
+// the installments add up to the cost.
+pub proof fn is_paid_for_once(work: Work, age: u16) {
+  claim work.installment(0) + work.balance_after(0) == work.cost
+  claim if age > 0 {
+    work.installment(age) + work.balance_after(age) == work.balance_after(age - 1)
+  }
+
+  claim if age + 1 >= work.life_years { work.balance_after(age) == 0 }
+}
