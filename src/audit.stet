@@ -4,11 +4,12 @@ import time { Year }
 import ./books { Book }
 import ./charges { Charge }
 import ./findings { Finding }
+import ./lease { Lease }
 import ./money { Amount, Money }
 import ./statements { Statement }
 
 // All that the analyst supplies. The years may be in any order.
-pub data Audit { years: List<Statement>, findings: List<Finding> = [] }
+pub data Audit { lease: Lease = Lease {}, years: List<Statement>, findings: List<Finding> = [] }
 
 pub data RestatedYear {
   year: Year,
@@ -27,9 +28,9 @@ pub Restatement is Json
 pub fn restate(audit: Audit) -> Restatement {
   ordered = statements.in_order(audit.years)
   var ledger = ordered.map(statement => Book(statement))
-  stated = charges.charge_years(ledger)
+  stated = charges.charge_years(audit.lease, ledger)
   for finding in audit.findings { books.correct(edit ledger, finding) }
-  restated = charges.charge_years(ledger)
+  restated = charges.charge_years(audit.lease, ledger)
 
   var years = List<RestatedYear>()
   for at, statement in ordered { years.push(settle(statement, stated[at], restated[at])) }

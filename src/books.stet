@@ -2,29 +2,10 @@
 import time { Year }
 import ./entries { Entry }
 import ./findings { Finding }
-import ./money { Amount }
+import ./floors { Floor }
 import ./problems { Problem }
-import ./statements { Area, Statement }
+import ./statements { Statement }
 import ./works { Work }
-
-pub type Floor { pub readonly store_area: Area, pub readonly center_area: Area }
-  claim @store_area <= @center_area
-
-pub fn Floor.new(year: Year, store_area: Area, center_area: Area) -> Floor {
-  if store_area > center_area { fail Problem.store_larger_than_center(year) }
-
-  Floor { store_area, center_area }
-}
-
-// The store's share of a cost, by floor area, to the nearest cent.
-pub fn Floor.store_share(self, cost: Amount) -> Amount {
-  claim result <= cost
-  claim 2 * (result.units * @center_area.units - cost.units * @store_area.units).abs()
-    <= @center_area.units
-
-  cost.mul_div_decimal(@store_area, @center_area, :half_up)
-    else panic("a share is no more than the whole")
-}
 
 pub data Book { year: Year, floor: Floor, entries: Map<Text, Entry> }
 
@@ -36,7 +17,8 @@ pub fn Book.new(statement: Statement) -> Book {
     entries[expense.name] = Entry(expense)
   }
 
-  Book { year, floor: Floor(year, statement.store_area, statement.center_area), entries }
+  floor = Floor(year, statement.store_area, statement.center_area, statement.occupancy)
+  Book { year, floor, entries }
 }
 
 // A finding that matches nothing is refused, since skipping it would lose a refund.

@@ -2,6 +2,7 @@
 import time { Year }
 import ./books { Book }
 import ./entries { Line }
+import ./lease { Lease }
 import ./money { Amount }
 import ./works { Work }
 
@@ -10,6 +11,7 @@ pub data Charge {
   installments: Amount,    // of earlier years' major works
   still_deferred: Amount,  // what's left of all major works so far, after this year
   recoverable: Amount,     // the lines' recoverable parts, and the installments
+  vacancy_adjustment: Amount,
   store_share: Amount,
 }
 
@@ -19,10 +21,10 @@ data Carried { work: Work, done_in: Year }
 fn Carried.age_in(self, year: Year) -> u16 { u16(year - @done_in) }
 
 // The books have to be in order of year.
-pub fn charge_years(books: [Book]) -> List<Charge> {
+pub fn charge_years(lease: Lease, books: [Book]) -> List<Charge> {
   var charges = List<Charge>(), carried = List<Carried>()
   for book in books {
-    charges.push(charge_year(book, carried))
+    charges.push(charge_year(lease, book, carried))
 
     carried.retain(each => each.work.balance_after(each.age_in(book.year)) > 0)
     for _, entry in book.entries {
@@ -33,8 +35,8 @@ pub fn charge_years(books: [Book]) -> List<Charge> {
   charges
 }
 
-fn charge_year(book: Book, carried: [Carried]) -> Charge {
-  lines = book.entries.map((_, entry) => entry.line())
+fn charge_year(lease: Lease, book: Book, carried: [Carried]) -> Charge {
+  lines = book.entries.map((_, entry) => entry.line(book.floor, lease.gross_up_to))
   installments = money.total(carried.map(each => each.work.installment(each.age_in(book.year))))
   still_deferred = money.add(
     money.total(lines.map(line => line.deferred)),
@@ -42,6 +44,7 @@ fn charge_year(book: Book, carried: [Carried]) -> Charge {
   )
 
   recoverable = money.add(money.total(lines.map(line => line.recoverable)), installments)
-  store_share = book.floor.store_share(recoverable)
-  Charge { lines, installments, still_deferred, recoverable, store_share }
+  vacancy_adjustment = money.total(lines.map(line => line.vacancy_adjustment))
+  store_share = book.floor.store_share(money.add(recoverable, vacancy_adjustment))
+  Charge { lines, installments, still_deferred, recoverable, vacancy_adjustment, store_share }
 }

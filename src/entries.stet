@@ -1,6 +1,7 @@
 // How one expense is divided into what's recoverable, deferred and excluded.
 import json { Json }
-import ./money { Amount }
+import ./floors { Floor }
+import ./money { Amount, Percent }
 import ./statements { Expense }
 import ./works { Work }
 
@@ -45,19 +46,27 @@ pub type Line {
   pub readonly recoverable: Amount,  // its upkeep, and the first installment of each work
   pub readonly deferred: Amount,     // left for later years' installments
   pub readonly excluded: Amount,
+  pub readonly vacancy_adjustment: Amount,  // shared out too, though nobody spent it
 }
   claim @recoverable + @deferred + @excluded == @expense.amount
+  claim @expense.varies_with_occupancy or @vacancy_adjustment == 0
 
 pub Line is Json
 
-pub fn Entry.line(self) -> Line {
-  claim result.expense == @expense and result.excluded == @excluded
-  claim result.deferred == @works.sum(work => work.balance_after(0))
+pub fn Entry.line(self, floor: Floor, gross_up_to: Percent?) -> Line {
+  claim if succeeds { result.expense == @expense and result.excluded == @excluded }
+  claim if succeeds { result.deferred == @works.sum(work => work.balance_after(0)) }
+  claim if succeeds and @expense.varies_with_occupancy {
+    result.vacancy_adjustment == floor.vacancy_adjustment(@upkeep, gross_up_to)
+  }
 
+  // A major work costs the same however full the center is, so only upkeep can vary.
+  variable: Amount = if @expense.varies_with_occupancy { @upkeep } else { 0 }
   Line {
     expense: @expense,
     recoverable: @upkeep + @works.sum(work => work.installment(0)),
     deferred: @works.sum(work => work.balance_after(0)),
     excluded: @excluded,
+    vacancy_adjustment: floor.vacancy_adjustment(variable, gross_up_to),
   }
 }

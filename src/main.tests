@@ -2,7 +2,7 @@
 import server/scenarios { CommandResult, run_command, start_command }
 
 const sample = """
-  \{"years": [\{"year": 2021, "store_area": 1, "center_area": 4, "paid": 300,
+  \{"years": [\{"year": 2021, "store_area": 1, "center_area": 4, "occupancy": 90, "paid": 300,
     "expenses": [\{"name": "Roof", "amount": 1000}]}]}
   """
 
@@ -30,7 +30,7 @@ test "a mistake in the audit exits with 1, and says where it is" with scenarios 
     expect run_command("", input: sample.replace("1000", "10.005"))
       == refusal(`"years[0].expenses[0].amount": must have at most 2 digits after the point`)
     expect run_command("", input: sample.replace("paid", "payed"))
-      == refusal(`"years[0]": line 1: the name at column 62 isn't allowed here`)
+      == refusal(`"years[0]": line 1: the name at column 79 isn't allowed here`)
   })
 }
 

@@ -7,6 +7,7 @@ pub type Problem =
   | missing_year(Year)
   | repeated_expense(year: Year, expense: Text)
   | store_larger_than_center(Year)
+  | occupancy_below_store(Year)
   | unknown_year(Year)
   | unknown_expense(year: Year, expense: Text)
   | findings_exceed_expense(year: Year, expense: Text)
@@ -20,6 +21,8 @@ pub Problem is Shown {
       :missing_year(year) => "{year} is missing, and later years are built on it"
       :repeated_expense(year, expense) => "{year} has two expenses named \"{expense}\""
       :store_larger_than_center(year) => "in {year}, the store is larger than the center"
+      :occupancy_below_store(year) =>
+        "in {year}, occupancy is below the percentage of the center that the store itself takes up"
       :unknown_year(year) => "{year} is referred to, but isn't among the years"
       :unknown_expense(year, expense) => "{year} has no expense named \"{expense}\""
       :findings_exceed_expense(year, expense) =>

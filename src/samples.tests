@@ -8,9 +8,19 @@ import ./works { Life }
 
 pub fn expense(name: Str, amount: Amount) -> Expense { Expense { name, amount } }
 
-// A year in which the store has a quarter of the center.
+pub fn variable(name: Str, amount: Amount) -> Expense {
+  Expense { name, amount, varies_with_occupancy: true }
+}
+
+// A year in which the center is full, and the store has a quarter of it.
 pub fn statement(year: Year, expenses: [Expense]) -> Statement {
-  Statement { year, store_area: 50_000, center_area: 200_000, expenses: copy expenses }
+  Statement {
+    year,
+    store_area: 50_000,
+    center_area: 200_000,
+    occupancy: 100,
+    expenses: copy expenses,
+  }
 }
 
 pub fn excluded(year: Year, name: Str, amount: Amount? = none) -> Finding {

@@ -1,6 +1,6 @@
 // The landlord's yearly statements, as they were before the audit.
 import time { Year }
-import ./money { Amount }
+import ./money { Amount, Percent }
 import ./problems { Problem }
 
 pub type Measure = Decimal(2)
@@ -9,12 +9,13 @@ pub type Measure = Decimal(2)
 pub type Area = Measure where it > 0
 
 // What the whole center spent on one thing. Findings refer to it by its name.
-pub data Expense { name: Text, amount: Amount }
+pub data Expense { name: Text, amount: Amount, varies_with_occupancy: Bool = false }
 
 pub data Statement {
   year: Year,
   store_area: Area,
   center_area: Area,
+  occupancy: Percent,  // of the center's area, on average over the year
   expenses: List<Expense>,
 
   // What the store paid for the year. If it's none, that's taken to be what the lease charges on

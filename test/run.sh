@@ -19,7 +19,7 @@ expect_text() {
 }
 
 cat > audit.json <<'END'
-{"years": [{"year": 2021, "store_area": 1, "center_area": 4, "paid": 300,
+{"years": [{"year": 2021, "store_area": 1, "center_area": 4, "occupancy": 90, "paid": 300,
   "expenses": [{"name": "Roof", "amount": 1000}]}]}
 END
 expect_exit 0 "$PROGRAM" audit.json

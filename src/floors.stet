@@ -1,0 +1,61 @@
+// Floor areas and occupancy, which decide the store's share and the adjustment for vacancies.
+import time { Year }
+import ./money { Amount, Percent }
+import ./problems { Problem }
+import ./statements { Area }
+
+pub type Floor {
+  pub readonly store_area: Area,
+  pub readonly center_area: Area,
+  pub readonly occupancy: Percent,
+}
+  // The store is one of the occupants.
+  claim @store_area.units * money.whole <= @center_area.units * @occupancy.units
+  claim @store_area <= @center_area and @occupancy > 0
+
+pub fn Floor.new(year: Year, store_area: Area, center_area: Area, occupancy: Percent) -> Floor {
+  if store_area > center_area { fail Problem.store_larger_than_center(year) }
+
+  // Otherwise, the store's share of a grossed-up cost could be more than the whole cost. This also
+  // catches 0.85 written for 85 percent.
+  if i128(store_area.units) * money.whole > i128(center_area.units) * occupancy.units {
+    fail Problem.occupancy_below_store(year)
+  }
+
+  Floor { store_area, center_area, occupancy }
+}
+
+// The store's share of a cost, by floor area, to the nearest cent.
+pub fn Floor.store_share(self, cost: Amount) -> Amount {
+  claim result <= cost
+  claim 2 * (result.units * @center_area.units - cost.units * @store_area.units).abs()
+    <= @center_area.units
+
+  cost.mul_div_decimal(@store_area, @center_area, :half_up)
+    else panic("a share is no more than the whole")
+}
+
+// How much more a variable cost would have been at the `target` occupancy, rounded down. A center
+// that's fuller than the target isn't adjusted.
+pub fn Floor.vacancy_adjustment(self, cost: Amount, target: Percent?) -> Amount {
+  claim if target is some(full) and full > @occupancy {
+    grossed_up = cost.units * full.units / @occupancy.units
+    if grossed_up > Int.max_value() {
+      fails
+    } else {
+      succeeds and cost.units + result.units == grossed_up
+    }
+  } else {
+    succeeds and result == 0
+  }
+
+  // The store's share of the adjusted cost is never more than what was really spent.
+  claim if succeeds {
+    (cost.units + result.units) * @store_area.units <= cost.units * @center_area.units
+  }
+
+  full = target else return 0
+  if full <= @occupancy { return 0 }
+
+  (cost.mul_div_decimal(full, @occupancy, :floor) else fail Problem.too_large) - cost
+}
