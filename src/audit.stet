@@ -27,6 +27,8 @@ pub Restatement is Json
 // Fails with a Problem if the audit contradicts itself.
 pub fn restate(audit: Audit) -> Restatement {
   ordered = statements.in_order(audit.years)
+  audit.lease.check_base_years(ordered[0].year, ordered[ordered.size - 1].year)
+
   var ledger = ordered.map(statement => Book(statement))
   stated = charges.charge_years(audit.lease, ledger)
   for finding in audit.findings { books.correct(edit ledger, finding) }

@@ -1,50 +1,99 @@
 // Works out what the lease charges the store in each year, from a set of books.
 import time { Year }
 import ./books { Book }
-import ./entries { Line }
-import ./lease { Lease }
-import ./money { Amount }
-import ./works { Work }
+import ./costs { Costs }
+import ./lease { Cap, Lease }
+import ./money { Amount, Percent }
+import ./problems { Problem }
+
+// The latest base year, and its costs.
+pub data Base { year: Year, capped: Amount }
 
 pub data Charge {
-  lines: List<Line>,
-  installments: Amount,    // of earlier years' major works
-  still_deferred: Amount,  // what's left of all major works so far, after this year
-  recoverable: Amount,     // the lines' recoverable parts, and the installments
-  vacancy_adjustment: Amount,
+  year: Year,
+  costs: Costs,
+  base: Base,
+  cap: Amount?,        // none in a base year, or if the lease has no cap
+  within_cap: Amount,  // the capped costs that may be shared out
   store_share: Amount,
 }
 
-// A major work that was done in an earlier year.
-data Carried { work: Work, done_in: Year }
+// The largest whole number of cents that's no more than `percent`, `times` over, above `amount`.
+spec fn most_after(amount: Amount, percent: Percent, times: Int) -> Int {
+  amount.units + amount.units * percent.units * times / 1_000_000
+}
 
-fn Carried.age_in(self, year: Year) -> u16 { u16(year - @done_in) }
+// The lease's rule for one year's cap, given the year before.
+pub spec fn follows(lease: Lease, previous: Charge, next: Charge) -> Bool {
+  if lease.base_years.has(next.year) { return is_base(next) }
 
-// The books have to be in order of year.
-pub fn charge_years(lease: Lease, books: [Book]) -> List<Charge> {
-  var charges = List<Charge>(), carried = List<Carried>()
-  for book in books {
-    charges.push(charge_year(lease, book, carried))
-
-    carried.retain(each => each.work.balance_after(each.age_in(book.year)) > 0)
-    for _, entry in book.entries {
-      for work in entry.works { carried.push(Carried { work, done_in: book.year }) }
+  terms = lease.cap else return next.base == previous.base and next.cap is none
+  next.base == previous.base
+    and next.cap is some(cap)
+    and cap.units == match terms.kind {
+      :year_over_year => most_after(previous.within_cap, terms.percent, 1)
+      :cumulative => most_after(next.base.capped, terms.percent, next.year - next.base.year)
+      :compounded => most_after(previous.cap else next.base.capped, terms.percent, 1)
     }
+}
+
+pub spec fn is_base(year: Charge) -> Bool {
+  year.cap is none and year.base.year == year.year and year.base.capped == year.costs.capped
+}
+
+pub spec fn keeps_cap(year: Charge) -> Bool {
+  year.within_cap
+    == if year.cap is some(cap) { min(cap, year.costs.capped) } else { year.costs.capped }
+}
+
+// Every year is held to a cap that's built on the years before it in this same list.
+pub spec fn is_chain(lease: Lease, years: [Charge]) -> Bool {
+  (years.size == 0 or is_base(years[0]))
+    and (every at in 1..years.size { follows(lease, years[at - 1], years[at]) })
+    and (every year in years { keeps_cap(year) })
+}
+
+// The books have to be in order of year, with no gap. Nothing is kept from an earlier call, so each
+// cap is built on the books as they are now.
+pub fn charge_years(lease: Lease, books: [Book]) -> List<Charge> {
+  claim if succeeds { result.size == books.size and is_chain(lease, result) }
+
+  var charges = List<Charge>()
+  for at, year_costs in costs.tally_years(books, lease.gross_up_to) {
+    invariant charges.size == at and is_chain(lease, charges)
+
+    book = books[at]
+    charges.push(
+      if at == 0 or lease.base_years.has(book.year) {
+        charge(book, year_costs, Base { year: book.year, capped: year_costs.capped }, none)
+      } else {
+        previous = charges[at - 1]
+        charge(book, year_costs, previous.base, next_cap(lease.cap, previous, book.year))
+      }
+    )
   }
 
   charges
 }
 
-fn charge_year(lease: Lease, book: Book, carried: [Carried]) -> Charge {
-  lines = book.entries.map((_, entry) => entry.line(book.floor, lease.gross_up_to))
-  installments = money.total(carried.map(each => each.work.installment(each.age_in(book.year))))
-  still_deferred = money.add(
-    money.total(lines.map(line => line.deferred)),
-    money.total(carried.map(each => each.work.balance_after(each.age_in(book.year)))),
-  )
+fn charge(book: Book, take year_costs: Costs, base: Base, cap: Amount?) -> Charge {
+  within_cap = min(year_costs.capped, cap else year_costs.capped)
+  store_share = book.floor.store_share(money.add(within_cap, year_costs.uncapped))
+  Charge { year: book.year, costs: year_costs, base, cap, within_cap, store_share }
+}
 
-  recoverable = money.add(money.total(lines.map(line => line.recoverable)), installments)
-  vacancy_adjustment = money.total(lines.map(line => line.vacancy_adjustment))
-  store_share = book.floor.store_share(money.add(recoverable, vacancy_adjustment))
-  Charge { lines, installments, still_deferred, recoverable, vacancy_adjustment, store_share }
+fn next_cap(terms: Cap?, previous: Charge, year: Year) -> Amount? {
+  Cap { kind, percent } = try terms
+  base = previous.base
+  match kind {
+    :year_over_year => raised(previous.within_cap, percent, 1)
+    :cumulative => raised(base.capped, percent, u16(year - base.year))
+    :compounded => raised(previous.cap else base.capped, percent, 1)
+  }
+}
+
+// Rounds down, so that a rise is never a fraction of a cent above what the lease allows.
+fn raised(amount: Amount, percent: Percent, times: u16) -> Amount {
+  amount.mul_div(money.whole + percent.units * times, money.whole, :floor)
+    else fail Problem.too_large
 }

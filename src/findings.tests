@@ -16,7 +16,7 @@ test "an excluded cost is refunded in its own year" {
 
 test "several findings may each exclude a part of an expense" {
   restatement = restate_with([excluded(2021, "Cleaning", 100), excluded(2021, "Cleaning", 20)])
-  line = restatement.years[0].restated.lines[0]
+  line = restatement.years[0].restated.costs.lines[0]
   expect (line.recoverable, line.excluded) == (880, 120)
   expect refunds(restatement) == [30, 0]
 }

@@ -14,7 +14,7 @@ fn restate_at(occupancy: Percent, gross_up_to: Percent?, found: [Finding] = []) 
 }
 
 fn adjustments(restatement: Restatement) -> List<Amount> {
-  restatement.years[0].restated.lines.map(line => line.vacancy_adjustment)
+  restatement.years[0].restated.costs.lines.map(line => line.vacancy_adjustment)
 }
 
 test "only a cost that varies with occupancy is grossed up" {

@@ -1,7 +1,30 @@
 // The terms of the lease. One that's left out doesn't apply.
+import time { Year }
 import ./money { Percent }
+import ./problems { Problem }
 
 pub data Lease {
   // In an emptier year, costs that vary with occupancy count as if the center had been this full.
   gross_up_to: Percent? = none,
+
+  // The years that later ones are measured from, such as the first of the lease and of a renewal.
+  base_years: List<Year> = [],
+  cap: Cap? = none,
+}
+
+// A limit on how fast the center's capped costs may rise, in percent a year.
+pub data Cap { kind: CapKind, percent: Percent }
+
+pub type CapKind =
+  | year_over_year  // over what was allowed last year, so room that isn't used is lost
+  | cumulative      // over the base year, by the same sum each year
+  | compounded      // over last year's cap, whether or not it was reached
+
+// Starting at any year but a base year would build every cap on the wrong costs.
+pub fn Lease.check_base_years(self, first: Year, last: Year) {
+  for year in @base_years {
+    if not (first <= year <= last) { fail Problem.unknown_year(year) }
+  }
+
+  if @cap is not none and not @base_years.has(first) { fail Problem.first_year_not_base(first) }
 }

@@ -8,6 +8,7 @@ pub type Problem =
   | repeated_expense(year: Year, expense: Text)
   | store_larger_than_center(Year)
   | occupancy_below_store(Year)
+  | first_year_not_base(Year)
   | unknown_year(Year)
   | unknown_expense(year: Year, expense: Text)
   | findings_exceed_expense(year: Year, expense: Text)
@@ -23,6 +24,8 @@ pub Problem is Shown {
       :store_larger_than_center(year) => "in {year}, the store is larger than the center"
       :occupancy_below_store(year) =>
         "in {year}, occupancy is below the percentage of the center that the store itself takes up"
+      :first_year_not_base(year) =>
+        "the years have to start with a base year, and {year} isn't in the lease's base_years"
       :unknown_year(year) => "{year} is referred to, but isn't among the years"
       :unknown_expense(year, expense) => "{year} has no expense named \"{expense}\""
       :findings_exceed_expense(year, expense) =>

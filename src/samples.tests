@@ -12,6 +12,8 @@ pub fn variable(name: Str, amount: Amount) -> Expense {
   Expense { name, amount, varies_with_occupancy: true }
 }
 
+pub fn uncapped(name: Str, amount: Amount) -> Expense { Expense { name, amount, is_capped: false } }
+
 // A year in which the center is full, and the store has a quarter of it.
 pub fn statement(year: Year, expenses: [Expense]) -> Statement {
   Statement {

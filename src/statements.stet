@@ -9,7 +9,12 @@ pub type Measure = Decimal(2)
 pub type Area = Measure where it > 0
 
 // What the whole center spent on one thing. Findings refer to it by its name.
-pub data Expense { name: Text, amount: Amount, varies_with_occupancy: Bool = false }
+pub data Expense {
+  name: Text,
+  amount: Amount,
+  varies_with_occupancy: Bool = false,
+  is_capped: Bool = true,  // Leases usually leave taxes, insurance and utilities outside the cap.
+}
 
 pub data Statement {
   year: Year,

@@ -18,8 +18,8 @@ test "a roof is refunded in its year, and charged again over its life" {
   restatement = audit.restate(Audit { years, findings: [major_work(2022, "Roof", 3)] })
   expect refunds(restatement) == [0, 200, -100, -100, 0]
   expect restatement.net_refund == 0
-  expect restatement.years.map(year => year.restated.installments) == [0, 0, 400, 400, 0]
-  expect restatement.years.map(year => year.restated.still_deferred) == [0, 800, 400, 0, 0]
+  expect restatement.years.map(year => year.restated.costs.installments) == [0, 0, 400, 400, 0]
+  expect restatement.years.map(year => year.restated.costs.still_deferred) == [0, 800, 400, 0, 0]
 }
 
 test "one expense may hold upkeep, an excluded cost and several works" {
@@ -31,10 +31,10 @@ test "one expense may hold upkeep, an excluded cost and several works" {
   ]
 
   restatement = audit.restate(Audit { years, findings })
-  line = restatement.years[0].restated.lines[0]
+  line = restatement.years[0].restated.costs.lines[0]
   expect (line.recoverable, line.deferred, line.excluded) == (300, 600, 100)
-  expect restatement.years[1].restated.installments == 200
-  expect restatement.years[1].restated.still_deferred == 400
+  expect restatement.years[1].restated.costs.installments == 200
+  expect restatement.years[1].restated.costs.still_deferred == 400
 }
 
 test "a cost can't be both excluded and spread" {

@@ -1,0 +1,63 @@
+// Adds up what the landlord may share out in each year, before any cap.
+import time { Year }
+import ./books { Book }
+import ./entries { Line }
+import ./money { Amount, Percent }
+import ./works { Work }
+
+pub data Costs {
+  lines: List<Line>,
+  installments: Amount,    // of earlier years' major works
+  still_deferred: Amount,  // what's left of all major works so far, after this year
+
+  // Between them, these hold the recoverable parts, the vacancy adjustments and the installments.
+  capped: Amount,
+  uncapped: Amount,
+}
+
+// A major work that was done in an earlier year.
+data Carried { work: Work, done_in: Year, is_capped: Bool }
+
+fn Carried.installment(self, year: Year) -> Amount { @work.installment(u16(year - @done_in)) }
+fn Carried.balance_after(self, year: Year) -> Amount { @work.balance_after(u16(year - @done_in)) }
+
+// The books have to be in order of year.
+pub fn tally_years(books: [Book], gross_up_to: Percent?) -> List<Costs> {
+  var years = List<Costs>(), carried = List<Carried>()
+  for book in books {
+    years.push(tally(book, carried, gross_up_to))
+
+    carried.retain(each => each.balance_after(book.year) > 0)
+    for _, entry in book.entries {
+      for work in entry.works {
+        carried.push(Carried { work, done_in: book.year, is_capped: entry.expense.is_capped })
+      }
+    }
+  }
+
+  years
+}
+
+fn tally(book: Book, carried: [Carried], gross_up_to: Percent?) -> Costs {
+  var costs = Costs { lines: [], installments: 0, still_deferred: 0, capped: 0, uncapped: 0 }
+  for _, entry in book.entries {
+    line = entry.line(book.floor, gross_up_to)
+    costs.add(money.add(line.recoverable, line.vacancy_adjustment), line.expense.is_capped)
+    costs.still_deferred = money.add(costs.still_deferred, line.deferred)
+    costs.lines.push(line)
+  }
+
+  for each in carried {
+    installment = each.installment(book.year)
+    costs.add(installment, each.is_capped)
+    costs.installments = money.add(costs.installments, installment)
+    costs.still_deferred = money.add(costs.still_deferred, each.balance_after(book.year))
+  }
+
+  costs
+}
+
+fn Costs.add(edit self, amount: Amount, is_capped: Bool) {
+  edit pool = if is_capped { @capped } else { @uncapped }
+  pool = money.add(pool, amount)
+}
