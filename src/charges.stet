@@ -7,14 +7,16 @@ import ./money { Amount, Percent }
 import ./problems { Problem }
 
 // The latest base year, and its costs.
-pub data Base { year: Year, capped: Amount }
+pub data Base { year: Year, capped: Amount, total: Amount }
 
 pub data Charge {
   year: Year,
   costs: Costs,
   base: Base,
-  cap: Amount?,        // none in a base year, or if the lease has no cap
-  within_cap: Amount,  // the capped costs that may be shared out
+  cap: Amount?,            // none in a base year, or if the lease has no cap
+  within_cap: Amount,      // the capped costs that may be shared out
+  base_deduction: Amount,  // what the landlord bears, if the store only pays for increases
+  shared: Amount,          // what the store pays a share of
   store_share: Amount,
 }
 
@@ -38,19 +40,25 @@ pub spec fn follows(lease: Lease, previous: Charge, next: Charge) -> Bool {
 }
 
 pub spec fn is_base(year: Charge) -> Bool {
-  year.cap is none and year.base.year == year.year and year.base.capped == year.costs.capped
+  year.cap is none
+    and year.base.year == year.year
+    and year.base.capped == year.costs.capped
+    and year.base.total == year.costs.capped + year.costs.uncapped
 }
 
-pub spec fn keeps_cap(year: Charge) -> Bool {
-  year.within_cap
-    == if year.cap is some(cap) { min(cap, year.costs.capped) } else { year.costs.capped }
+// What's shared out is the capped costs up to the cap, and the others, less any base.
+pub spec fn keeps_cap(lease: Lease, year: Charge) -> Bool {
+  allowed = year.within_cap + year.costs.uncapped
+  year.within_cap == min(year.costs.capped, year.cap else year.costs.capped)
+    and year.shared
+      == if lease.pays_only_increases { max(allowed - year.base.total, 0) } else { allowed }
 }
 
 // Every year is held to a cap that's built on the years before it in this same list.
 pub spec fn is_chain(lease: Lease, years: [Charge]) -> Bool {
   (years.size == 0 or is_base(years[0]))
     and (every at in 1..years.size { follows(lease, years[at - 1], years[at]) })
-    and (every year in years { keeps_cap(year) })
+    and (every year in years { keeps_cap(lease, year) })
 }
 
 // The books have to be in order of year, with no gap. Nothing is kept from an earlier call, so each
@@ -63,23 +71,38 @@ pub fn charge_years(lease: Lease, books: [Book]) -> List<Charge> {
     invariant charges.size == at and is_chain(lease, charges)
 
     book = books[at]
-    charges.push(
-      if at == 0 or lease.base_years.has(book.year) {
-        charge(book, year_costs, Base { year: book.year, capped: year_costs.capped }, none)
-      } else {
-        previous = charges[at - 1]
-        charge(book, year_costs, previous.base, next_cap(lease.cap, previous, book.year))
-      }
-    )
+    if at == 0 or lease.base_years.has(book.year) {
+      total = money.add(year_costs.capped, year_costs.uncapped)
+      base = Base { year: book.year, capped: year_costs.capped, total }
+      charges.push(charge(lease, book, year_costs, base, none))
+    } else {
+      previous = charges[at - 1]
+      cap = next_cap(lease.cap, previous, book.year)
+      charges.push(charge(lease, book, year_costs, previous.base, cap))
+    }
   }
 
   charges
 }
 
-fn charge(book: Book, take year_costs: Costs, base: Base, cap: Amount?) -> Charge {
+fn charge(lease: Lease, book: Book, take year_costs: Costs, base: Base, cap: Amount?) -> Charge {
   within_cap = min(year_costs.capped, cap else year_costs.capped)
-  store_share = book.floor.store_share(money.add(within_cap, year_costs.uncapped))
-  Charge { year: book.year, costs: year_costs, base, cap, within_cap, store_share }
+  allowed = money.add(within_cap, year_costs.uncapped)
+
+  // A year that costs less than its base year is free, and earns no credit.
+  base_deduction: Amount = if lease.pays_only_increases { min(base.total, allowed) } else { 0 }
+  shared = allowed - base_deduction
+  store_share = book.floor.store_share(shared)
+  Charge {
+    year: book.year,
+    costs: year_costs,
+    base,
+    cap,
+    within_cap,
+    base_deduction,
+    shared,
+    store_share,
+  }
 }
 
 fn next_cap(terms: Cap?, previous: Charge, year: Year) -> Amount? {

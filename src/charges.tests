@@ -73,3 +73,20 @@ test "a cap needs its base year" {
     2021
   )
 }
+
+const increases = Lease { base_years: [2021], pays_only_increases: true }
+
+test "a store that pays only for increases pays nothing up to the base year's costs" {
+  expect shares(restate_upkeep(increases, [1000, 1400, 600])) == [0, 100, 0]
+  expect restate_upkeep(Lease { ..increases, base_years: [] }, [1]) fails :first_year_not_base(2021)
+}
+
+test "the cap comes before the base is deducted" {
+  terms = Lease { ..ten_percent(:compounded), pays_only_increases: true }
+  expect shares(restate_upkeep(terms, [1000, 2000, 2000])) == [0, 25, 52.50]
+}
+
+test "a lower base year makes later increases larger, so the store owes more" {
+  restatement = restate_upkeep(increases, [1000, 1400, 1400], [excluded(2021, "Upkeep", 200)])
+  expect refunds(restatement) == [0, -50, -50]
+}

@@ -10,6 +10,9 @@ pub data Lease {
   // The years that later ones are measured from, such as the first of the lease and of a renewal.
   base_years: List<Year> = [],
   cap: Cap? = none,
+
+  // The store only shares in what a year's costs are above its base year's.
+  pays_only_increases: Bool = false,
 }
 
 // A limit on how fast the center's capped costs may rise, in percent a year.
@@ -20,11 +23,12 @@ pub type CapKind =
   | cumulative      // over the base year, by the same sum each year
   | compounded      // over last year's cap, whether or not it was reached
 
-// Starting at any year but a base year would build every cap on the wrong costs.
+// Starting at any year but a base year would build every later year on the wrong costs.
 pub fn Lease.check_base_years(self, first: Year, last: Year) {
   for year in @base_years {
     if not (first <= year <= last) { fail Problem.unknown_year(year) }
   }
 
-  if @cap is not none and not @base_years.has(first) { fail Problem.first_year_not_base(first) }
+  needs_base = @cap is not none or @pays_only_increases
+  if needs_base and not @base_years.has(first) { fail Problem.first_year_not_base(first) }
 }
