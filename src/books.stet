@@ -7,7 +7,7 @@ import ./problems { Problem }
 import ./statements { Statement }
 import ./works { Work }
 
-pub data Book { year: Year, floor: Floor, entries: Map<Text, Entry> }
+pub data Book { year: Year, floor: Floor, entries: Map<Text, Entry>, is_remeasured: Bool = false }
 
 pub fn Book.new(statement: Statement) -> Book {
   year = statement.year
@@ -21,7 +21,8 @@ pub fn Book.new(statement: Statement) -> Book {
   Book { year, floor, entries }
 }
 
-// A finding that matches nothing is refused, since skipping it would lose a refund.
+// A finding that matches nothing is refused, since skipping it would lose a refund. So is
+// a second one that reclassifies an expense or remeasures a year, since their order would matter.
 pub fn correct(edit books: List<Book>, finding: Finding) {
   year = finding.year()
   edit book = books.first_where(each => each.year == year) else fail Problem.unknown_year(year)
@@ -36,6 +37,21 @@ pub fn correct(edit books: List<Book>, finding: Finding) {
       edit entry = book.entry(found.expense)
       work = Work { cost: found.amount else entry.expense.amount, life_years: found.life_years }
       if not entry.spread(work) { fail Problem.findings_exceed_expense(year, found.expense) }
+    }
+    :reclassified(found) => {
+      edit entry = book.entry(found.expense)
+      if entry.is_reclassified { fail Problem.reclassified_twice(year, found.expense) }
+      entry.reclassify(found.varies_with_occupancy, found.is_capped)
+    }
+    :remeasured(found) => {
+      if book.is_remeasured { fail Problem.remeasured_twice(year) }
+      book.floor = Floor(
+        year,
+        found.store_area else book.floor.store_area,
+        found.center_area else book.floor.center_area,
+        found.occupancy else book.floor.occupancy,
+      )
+      book.is_remeasured = true
     }
   }
 }

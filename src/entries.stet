@@ -11,6 +11,7 @@ pub type Entry {
   pub readonly upkeep: Amount,  // what's left as an ordinary cost of its year
   pub readonly excluded: Amount = 0,
   pub readonly works: List<Work> = [],
+  pub readonly is_reclassified: Bool = false,
 }
   claim @upkeep + @excluded + @works.sum(work => work.cost) == @expense.amount
 
@@ -38,6 +39,13 @@ pub fn Entry.spread(edit self, work: Work) -> Bool {
   @upkeep -= work.cost
   @works.push(work)
   true
+}
+
+// A class that's none stays as it is.
+pub fn Entry.reclassify(edit self, varies_with_occupancy: Bool?, is_capped: Bool?) {
+  if varies_with_occupancy is some(varies) { @expense.varies_with_occupancy = varies }
+  if is_capped is some(capped) { @expense.is_capped = capped }
+  @is_reclassified = true
 }
 
 // An expense's row in a restated year.

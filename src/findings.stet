@@ -1,10 +1,15 @@
 // What the audit found. Each finding corrects one year's books, and their order doesn't matter.
 import json { Json }
 import time { Year }
-import ./money { Amount }
+import ./money { Amount, Percent }
+import ./statements { Area }
 import ./works { Life }
 
-pub type Finding = excluded(Exclusion) | major_work(MajorWork)
+pub type Finding =
+  | excluded(Exclusion)
+  | major_work(MajorWork)
+  | reclassified(Reclassification)
+  | remeasured(Remeasurement)
 
 pub Finding is Json { tag = :member("finding") }
 
@@ -25,9 +30,29 @@ pub data MajorWork {
   note: Text = "",
 }
 
+// The landlord put this expense in the wrong class. What's none stays as it was stated.
+pub data Reclassification {
+  year: Year,
+  expense: Text,
+  varies_with_occupancy: Bool? = none,
+  is_capped: Bool? = none,
+  note: Text = "",
+}
+
+// The landlord used the wrong areas or occupancy. What's none stays as it was stated.
+pub data Remeasurement {
+  year: Year,
+  store_area: Area? = none,
+  center_area: Area? = none,
+  occupancy: Percent? = none,
+  note: Text = "",
+}
+
 pub fn Finding.year(self) -> Year {
   match self {
     :excluded(found) => found.year
     :major_work(found) => found.year
+    :reclassified(found) => found.year
+    :remeasured(found) => found.year
   }
 }

@@ -12,6 +12,8 @@ pub type Problem =
   | unknown_year(Year)
   | unknown_expense(year: Year, expense: Text)
   | findings_exceed_expense(year: Year, expense: Text)
+  | reclassified_twice(year: Year, expense: Text)
+  | remeasured_twice(Year)
   | too_large
 
 pub Problem is Shown {
@@ -30,6 +32,9 @@ pub Problem is Shown {
       :unknown_expense(year, expense) => "{year} has no expense named \"{expense}\""
       :findings_exceed_expense(year, expense) =>
         "the findings on \"{expense}\" in {year} add up to more than its amount"
+      :reclassified_twice(year, expense) =>
+        "\"{expense}\" in {year} is reclassified twice: put both changes in one finding"
+      :remeasured_twice(year) => "{year} is remeasured twice: put both changes in one finding"
       :too_large => "a figure is too large to count in 64 bits of cents"
     }
   }
