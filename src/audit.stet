@@ -1,6 +1,8 @@
-// The library's entry point: `restate` takes an Audit, and returns each year's refund.
+// The library's entry point: `restate` takes an Audit, and returns each year's refund and who pays
+// for the audit.
 import json { Json }
 import time { Year }
+import ./audit_cost { Account, Payer }
 import ./books { Book }
 import ./charges { Charge }
 import ./findings { Finding }
@@ -19,7 +21,7 @@ pub data RestatedYear {
   refund: Money,  // negative if the store owes more
 }
 
-pub data Restatement { years: List<RestatedYear>, net_refund: Money }
+pub data Restatement { years: List<RestatedYear>, net_refund: Money, audit_paid_by: Payer }
 
 pub Audit is Json
 pub Restatement is Json
@@ -37,16 +39,14 @@ pub fn restate(audit: Audit) -> Restatement {
   var years = List<RestatedYear>()
   for at, statement in ordered { years.push(settle(statement, stated[at], restated[at])) }
 
-  Restatement { years, net_refund: net_refund(years) }
+  accounts = years.map(year => Account { paid: year.paid, owed: year.restated.store_share })
+  total = audit_cost.combined(accounts)
+  audit_paid_by = audit_cost.payer(audit.lease.audit_clause, accounts)
+  Restatement { years, net_refund: total.paid - total.owed, audit_paid_by }
 }
 
 fn settle(statement: Statement, take stated: Charge, take restated: Charge) -> RestatedYear {
   paid = statement.paid else stated.store_share
   refund = paid - restated.store_share
   RestatedYear { year: statement.year, stated, restated, paid, refund }
-}
-
-fn net_refund(years: [RestatedYear]) -> Money {
-  money.total(years.map(year => year.paid))
-    - money.total(years.map(year => year.restated.store_share))
 }

@@ -13,6 +13,7 @@ pub data Lease {
 
   // The store only shares in what a year's costs are above its base year's.
   pays_only_increases: Bool = false,
+  audit_clause: AuditClause? = none,
 }
 
 // A limit on how fast the center's capped costs may rise, in percent a year.
@@ -22,6 +23,11 @@ pub type CapKind =
   | year_over_year  // over what was allowed last year, so room that isn't used is lost
   | cumulative      // over the base year, by the same sum each year
   | compounded      // over last year's cap, whether or not it was reached
+
+// The landlord pays for the audit if it overcharged by more than this percentage of what was owed.
+pub data AuditClause { landlord_pays_above: Percent, measured_over: Period = :any_year }
+
+pub type Period = any_year | all_years
 
 // Starting at any year but a base year would build every later year on the wrong costs.
 pub fn Lease.check_base_years(self, first: Year, last: Year) {
