@@ -1,4 +1,4 @@
-// restate [FILE]
+// restate [--json] [FILE]
 //
 // Reads an audit as JSON, and prints its restatement.
 import cli
@@ -6,10 +6,12 @@ import io
 import json
 import system
 import ./audit { Audit }
+import ./report
 
 // Restates a supermarket's share of shopping center upkeep after an audit.
 data Options {
   file: cli.File?,  // the audit, as JSON (default: standard input)
+  json: Bool,       // print JSON in place of tables
 }
 
 Options is cli.Cli { file as "FILE" }
@@ -31,7 +33,12 @@ fn main() -> u8 {
   given = json.decode_strict<Audit>(input) catch e { return report_error(1, "{e}") }
   restatement = audit.restate(given) catch problem { return report_error(1, "{problem}") }
 
-  output = json.pretty(json.encode(restatement)) + "\n"
+  output = if options.json {
+    json.pretty(json.encode(restatement)) + "\n"
+  } else {
+    report.text(restatement)
+  }
+
   io.with_stdout(add => add(output)) catch e {
     return report_error(3, "the output is incomplete: {e}")
   }

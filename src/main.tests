@@ -1,6 +1,9 @@
 // These tests run the real main on a simulated machine.
 import server/scenarios { CommandResult, run_command, start_command }
 
+const roof_audit: [u8] = embed "../examples/roof.json"
+const roof_report: [u8] = embed "../examples/roof.txt"
+
 const sample = """
   \{"years": [\{"year": 2021, "store_area": 1, "center_area": 4, "occupancy": 90, "paid": 300,
     "expenses": [\{"name": "Roof", "amount": 1000}]}]}
@@ -16,9 +19,24 @@ fn refusal(message: Str) -> CommandResult {
 
 test "an audit is read from a file or from standard input" with scenarios {
   with_tool(() => {
-    result = run_command("audit.json")
+    result = run_command("--json audit.json")
     expect result.stdout.contains(`"net_refund": 50.00`)
-    expect run_command("", input: sample) == result
+    expect run_command("--json", input: sample) == result
+  })
+}
+
+test "the report on the new roof" with scenarios {
+  with_tool(() => {
+    expect run_command("", input: roof_audit) == CommandResult { stdout: roof_report.utf8_lossy() }
+  })
+}
+
+test "the report says which side owes the other" with scenarios {
+  with_tool(() => {
+    expect run_command("", input: sample.replace("300", "200")).stdout
+      .ends_with("The store owes the landlord 50.00.\nThe store pays for the audit.\n")
+    expect run_command("", input: sample.replace("300", "250")).stdout
+      .contains("Neither side owes the other.")
   })
 }
 

@@ -23,6 +23,8 @@ cat > audit.json <<'END'
   "expenses": [{"name": "Roof", "amount": 1000}]}]}
 END
 expect_exit 0 "$PROGRAM" audit.json
+expect_text out 'The landlord owes the store 50.00.'
+expect_exit 0 "$PROGRAM" --json audit.json
 expect_text out '"net_refund": 50.00'
 
 expect_exit 2 "$PROGRAM" missing
