@@ -4,7 +4,6 @@ import ./books { Book }
 import ./costs { Costs }
 import ./lease { Cap, Lease }
 import ./money { Amount, Percent }
-import ./problems { Problem }
 
 // The latest base year, and its costs.
 pub data Base { year: Year, capped: Amount, total: Amount }
@@ -13,7 +12,7 @@ pub data Charge {
   year: Year,
   costs: Costs,
   base: Base,
-  cap: Amount?,            // none in a base year, or if the lease has no cap
+  cap: Amount?,            // none in a base year, without a cap, or if no cost could reach it
   within_cap: Amount,      // the capped costs that may be shared out
   base_deduction: Amount,  // what the landlord bears, if the store only pays for increases
   shared: Amount,          // what the store pays a share of
@@ -30,13 +29,22 @@ pub spec fn follows(lease: Lease, previous: Charge, next: Charge) -> Bool {
   if lease.base_years.has(next.year) { return is_base(next) }
 
   terms = lease.cap else return next.base == previous.base and next.cap is none
-  next.base == previous.base
-    and next.cap is some(cap)
-    and cap.units == match terms.kind {
-      :year_over_year => most_after(previous.within_cap, terms.percent, 1)
-      :cumulative => most_after(next.base.capped, terms.percent, next.year - next.base.year)
-      :compounded => most_after(previous.cap else next.base.capped, terms.percent, 1)
+  base = previous.base
+  next.base == base and match terms.kind {
+    :year_over_year => is_cap(next.cap, most_after(previous.within_cap, terms.percent, 1))
+    :cumulative => is_cap(next.cap, most_after(base.capped, terms.percent, next.year - base.year))
+    :compounded if previous.year == base.year =>
+      is_cap(next.cap, most_after(base.capped, terms.percent, 1))
+    :compounded => if previous.cap is some(last) {
+      is_cap(next.cap, most_after(last, terms.percent, 1))
+    } else {
+      next.cap is none
     }
+  }
+}
+
+spec fn is_cap(cap: Amount?, cents: Int) -> Bool {
+  if cap is some(amount) { amount.units == cents } else { cents > Int.max_value() }
 }
 
 pub spec fn is_base(year: Charge) -> Bool {
@@ -111,12 +119,15 @@ fn next_cap(terms: Cap?, previous: Charge, year: Year) -> Amount? {
   match kind {
     :year_over_year => raised(previous.within_cap, percent, 1)
     :cumulative => raised(base.capped, percent, u16(year - base.year))
-    :compounded => raised(previous.cap else base.capped, percent, 1)
+    :compounded if previous.year == base.year => raised(base.capped, percent, 1)
+    :compounded => raised(try previous.cap, percent, 1)
   }
 }
 
-// Rounds down, so that a rise is never a fraction of a cent above what the lease allows.
-fn raised(amount: Amount, percent: Percent, times: u16) -> Amount {
-  amount.mul_div(money.whole + percent.units * times, money.whole, :floor)
-    else fail Problem.too_large
+// Rounds down, so that a rise is never a fraction of a cent above what the lease allows. Returns
+// none for a cap that's above every Amount, since that holds nothing back.
+fn raised(amount: Amount, percent: Percent, times: u16) -> Amount? {
+  claim is_cap(result, most_after(amount, percent, times))
+
+  try amount.mul_div(money.whole + percent.units * times, money.whole, :floor)
 }

@@ -29,6 +29,13 @@ test "a cap is rounded down" {
   expect caps(restate_upkeep(ten_percent(each(CapKind.all)), [10.09, 20])) == [none, 11.09]
 }
 
+test "a cap that compounds past any countable cost stops applying" {
+  doubling = Lease { base_years: [2021], cap: Cap { kind: :compounded, percent: 100 } }
+  restatement = restate_upkeep(doubling, List.filled(60, Amount(1000)))
+  expect caps(restatement)[46..49] == [70_368_744_177_664_000, none, none]
+  expect shares(restatement).all(share => share == 250)
+}
+
 test "a corrected base year resets every later cap" {
   found = [excluded(2021, "Upkeep", 400)]
   restatement = restate_upkeep(ten_percent(:year_over_year), [1400, 2000, 2000], found)
