@@ -50,3 +50,16 @@ test "a total that can't be counted is refused" {
     years: [statement(2021, [largest, expense("Paint", 0.01)])],
   }) fails :too_large
 }
+
+test "any audit at all is restated or refused, without a panic" (given: Audit) {
+  _ = restate(given) catch _ { return }
+}
+
+test "so is any one year, with figures of any size" (terms: Lease, given: Statement) {
+  _ = restate(Audit {
+    lease: Lease { ..terms, base_years: [given.year] },
+    years: [given],
+  }) catch _ {
+    return
+  }
+}
