@@ -28,6 +28,27 @@ pub Restatement is Json
 
 // Fails with a Problem if the audit contradicts itself.
 pub fn restate(audit: Audit) -> Restatement {
+  claim if succeeds { result.years.size == audit.years.size }
+  claim if succeeds {
+    charges.is_chain(audit.lease, result.years.map(year => year.restated))
+  }
+
+  claim if succeeds {
+    every year in result.years { charges.is_within_spending(year.restated) }
+  }
+
+  claim if succeeds {
+    every year in result.years { year.refund == year.paid - year.restated.store_share }
+  }
+
+  claim if succeeds { result.net_refund == result.years.sum(year => year.refund) }
+  claim if succeeds {
+    (result.audit_paid_by == :landlord) == audit_cost.landlord_pays(
+      audit.lease.audit_clause,
+      result.years.map(year => year.account()),
+    )
+  }
+
   ordered = statements.in_order(audit.years)
   audit.lease.check_base_years(ordered[0].year, ordered[ordered.size - 1].year)
 
@@ -39,13 +60,21 @@ pub fn restate(audit: Audit) -> Restatement {
   var years = List<RestatedYear>()
   for at, statement in ordered { years.push(settle(statement, stated[at], restated[at])) }
 
-  accounts = years.map(year => Account { paid: year.paid, owed: year.restated.store_share })
+  accounts = years.map(year => year.account())
   total = audit_cost.combined(accounts)
   audit_paid_by = audit_cost.payer(audit.lease.audit_clause, accounts)
   Restatement { years, net_refund: total.paid - total.owed, audit_paid_by }
 }
 
+fn RestatedYear.account(self) -> Account { Account { paid: @paid, owed: @restated.store_share } }
+
 fn settle(statement: Statement, take stated: Charge, take restated: Charge) -> RestatedYear {
+  claim result.year == statement.year
+    and result.stated == old stated
+    and result.restated == old restated
+  claim result.paid == (statement.paid else (old stated).store_share)
+  claim result.refund == result.paid - result.restated.store_share
+
   paid = statement.paid else stated.store_share
   refund = paid - restated.store_share
   RestatedYear { year: statement.year, stated, restated, paid, refund }

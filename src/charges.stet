@@ -69,14 +69,41 @@ pub spec fn is_chain(lease: Lease, years: [Charge]) -> Bool {
     and (every year in years { keeps_cap(lease, year) })
 }
 
+// Whatever a year really cost, the capped costs that are shared out rise no faster than the lease
+// allows: from the year before under a year-over-year cap, and from the base under a cumulative
+// one.
+pub proof fn rises_no_faster(lease: Lease, terms: Cap, previous: Charge, next: Charge) {
+  require lease.cap == terms and not lease.base_years.has(next.year)
+  require follows(lease, previous, next) and keeps_cap(lease, next) and next.base.year < next.year
+
+  claim if terms.kind == :year_over_year {
+    (next.within_cap.units - previous.within_cap.units) * 1_000_000
+      <= previous.within_cap.units * terms.percent.units
+  }
+
+  claim if terms.kind == :cumulative {
+    (next.within_cap.units - next.base.capped.units) * 1_000_000
+      <= next.base.capped.units * terms.percent.units * (next.year - next.base.year)
+  }
+}
+
+// The store's share is no more than the landlord may recover from the whole center.
+pub spec fn is_within_spending(year: Charge) -> Bool {
+  year.store_share.units <= year.costs.recoverable_cents()
+}
+
 // The books have to be in order of year, with no gap. Nothing is kept from an earlier call, so each
 // cap is built on the books as they are now.
 pub fn charge_years(lease: Lease, books: [Book]) -> List<Charge> {
   claim if succeeds { result.size == books.size and is_chain(lease, result) }
+  claim if succeeds {
+    every year in result { is_within_spending(year) }
+  }
 
   var charges = List<Charge>()
   for at, year_costs in costs.tally_years(books, lease.gross_up_to) {
     invariant charges.size == at and is_chain(lease, charges)
+    invariant every year in charges { is_within_spending(year) }
 
     book = books[at]
     if at == 0 or lease.base_years.has(book.year) {
@@ -94,6 +121,8 @@ pub fn charge_years(lease: Lease, books: [Book]) -> List<Charge> {
 }
 
 fn charge(lease: Lease, book: Book, take year_costs: Costs, base: Base, cap: Amount?) -> Charge {
+  claim if succeeds and year_costs.is_covered(book.floor) { is_within_spending(result) }
+
   within_cap = min(year_costs.capped, cap else year_costs.capped)
   allowed = money.add(within_cap, year_costs.uncapped)
 

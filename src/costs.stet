@@ -2,6 +2,7 @@
 import time { Year }
 import ./books { Book }
 import ./entries { Line }
+import ./floors { Floor }
 import ./money { Amount, Percent }
 import ./works { Work }
 
@@ -15,6 +16,15 @@ pub data Costs {
   uncapped: Amount,
 }
 
+// What the landlord really spent and may recover in this year, from all its tenants together.
+pub spec fn Costs.recoverable_cents(self) -> Int {
+  @lines.sum(line => line.recoverable.units) + @installments.units
+}
+
+pub spec fn Costs.is_covered(self, floor: Floor) -> Bool {
+  floor.covers(@capped.units + @uncapped.units, @recoverable_cents())
+}
+
 // A major work that was done in an earlier year.
 data Carried { work: Work, done_in: Year, is_capped: Bool }
 
@@ -23,6 +33,10 @@ fn Carried.balance_after(self, year: Year) -> Amount { @work.balance_after(u16(y
 
 // The books have to be in order of year.
 pub fn tally_years(books: [Book], gross_up_to: Percent?) -> List<Costs> {
+  claim if succeeds {
+    result.size == books.size and every at, year in result { year.is_covered(books[at].floor) }
+  }
+
   var years = List<Costs>(), carried = List<Carried>()
   for book in books {
     years.push(tally(book, carried, gross_up_to))
@@ -39,8 +53,12 @@ pub fn tally_years(books: [Book], gross_up_to: Percent?) -> List<Costs> {
 }
 
 fn tally(book: Book, carried: [Carried], gross_up_to: Percent?) -> Costs {
+  claim if succeeds { result.is_covered(book.floor) }
+
   var costs = Costs { lines: [], installments: 0, still_deferred: 0, capped: 0, uncapped: 0 }
   for _, entry in book.entries {
+    invariant costs.is_covered(book.floor)
+
     line = entry.line(book.floor, gross_up_to)
     costs.add(money.add(line.recoverable, line.vacancy_adjustment), line.expense.is_capped)
     costs.still_deferred = money.add(costs.still_deferred, line.deferred)
@@ -48,6 +66,8 @@ fn tally(book: Book, carried: [Carried], gross_up_to: Percent?) -> Costs {
   }
 
   for each in carried {
+    invariant costs.is_covered(book.floor)
+
     installment = each.installment(book.year)
     costs.add(installment, each.is_capped)
     costs.installments = money.add(costs.installments, installment)

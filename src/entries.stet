@@ -68,6 +68,13 @@ pub fn Entry.line(self, floor: Floor, gross_up_to: Percent?) -> Line {
     result.vacancy_adjustment == floor.vacancy_adjustment(@upkeep, gross_up_to)
   }
 
+  claim if succeeds {
+    floor.covers(
+      result.recoverable.units + result.vacancy_adjustment.units,
+      result.recoverable.units,
+    )
+  }
+
   // A major work costs the same however full the center is, so only upkeep can vary.
   variable: Amount = if @expense.varies_with_occupancy { @upkeep } else { 0 }
   Line {

@@ -25,6 +25,11 @@ pub fn Floor.new(year: Year, store_area: Area, center_area: Area, occupancy: Per
   Floor { store_area, center_area, occupancy }
 }
 
+// Whether the store's exact share of `shared_cents` is no more than `spent_cents`.
+pub spec fn Floor.covers(self, shared_cents: Int, spent_cents: Int) -> Bool {
+  shared_cents * @store_area.units <= spent_cents * @center_area.units
+}
+
 // The store's share of a cost, by floor area, to the nearest cent.
 pub fn Floor.store_share(self, cost: Amount) -> Amount {
   claim result <= cost
@@ -50,9 +55,7 @@ pub fn Floor.vacancy_adjustment(self, cost: Amount, target: Percent?) -> Amount 
   }
 
   // The store's share of the adjusted cost is never more than what was really spent.
-  claim if succeeds {
-    (cost.units + result.units) * @store_area.units <= cost.units * @center_area.units
-  }
+  claim if succeeds { @covers(cost.units + result.units, cost.units) }
 
   full = target else return 0
   if full <= @occupancy { return 0 }
