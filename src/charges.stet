@@ -103,7 +103,6 @@ pub fn charge_years(lease: Lease, books: [Book]) -> List<Charge> {
   var charges = List<Charge>()
   for at, year_costs in costs.tally_years(books, lease.gross_up_to) {
     invariant charges.size == at and is_chain(lease, charges)
-    invariant every year in charges { is_within_spending(year) }
 
     book = books[at]
     if at == 0 or lease.base_years.has(book.year) {

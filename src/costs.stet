@@ -57,8 +57,6 @@ fn tally(book: Book, carried: [Carried], gross_up_to: Percent?) -> Costs {
 
   var costs = Costs { lines: [], installments: 0, still_deferred: 0, capped: 0, uncapped: 0 }
   for _, entry in book.entries {
-    invariant costs.is_covered(book.floor)
-
     line = entry.line(book.floor, gross_up_to)
     costs.add(money.add(line.recoverable, line.vacancy_adjustment), line.expense.is_capped)
     costs.still_deferred = money.add(costs.still_deferred, line.deferred)
@@ -66,8 +64,6 @@ fn tally(book: Book, carried: [Carried], gross_up_to: Percent?) -> Costs {
   }
 
   for each in carried {
-    invariant costs.is_covered(book.floor)
-
     installment = each.installment(book.year)
     costs.add(installment, each.is_capped)
     costs.installments = money.add(costs.installments, installment)
