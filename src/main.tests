@@ -31,6 +31,27 @@ test "the report on the new roof" with scenarios {
   })
 }
 
+const other_terms = """
+  \{"lease": \{"gross_up_to": 100, "base_years": [2021], "pays_only_increases": true,
+      "cap": \{"kind": "cumulative", "percent": 2.5},
+      "audit_clause": \{"landlord_pays_above": 5, "measured_over": "all_years"}},
+    "years": [
+      \{"year": 2021, "store_area": 1, "center_area": 4, "occupancy": 100,
+        "expenses": [\{"name": "Security", "amount": 1000}]},
+      \{"year": 2022, "store_area": 1, "center_area": 4, "occupancy": 100,
+        "expenses": [\{"name": "Security", "amount": 1400, "is_capped": false}]}],
+    "findings": [
+      \{"finding": "reclassified", "year": 2022, "expense": "Security", "is_capped": true},
+      \{"finding": "remeasured", "year": 2022, "center_area": 5}]}
+  """
+
+test "the terms and findings that the roof doesn't use are read too" with scenarios {
+  with_tool(() => {
+    expect run_command("", input: other_terms).stdout
+      .ends_with("The landlord owes the store 95.00.\nThe landlord pays for the audit.\n")
+  })
+}
+
 test "the report says which side owes the other" with scenarios {
   with_tool(() => {
     expect run_command("", input: sample.replace("300", "200")).stdout
