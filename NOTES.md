@@ -10,6 +10,12 @@ SPEC.md is a short brief, and leases differ. The owner should check these choice
   its refunds, and isn't hidden.
 - **What did the store pay?** The brief doesn't list it among the inputs. It may be given for a
   year, and is otherwise what the lease charges on the landlord's figures, before any finding.
+- **What does a cap limit?** The center's capped costs, after the vacancy adjustment, and not the
+  store's bill. So a change in floor area passes through in full.
+- **Do major works bear interest?** No. The first installment falls in the year of the work, and an
+  installment is capped if its expense is.
+- **Are any years closed, or partial?** No. Every year that's given is a whole year and is settled,
+  including a base year.
 
 ## Rules that must always hold
 1. Each expense's recoverable, deferred and excluded parts add up to its amount, to the cent.
@@ -22,3 +28,20 @@ SPEC.md is a short brief, and leases differ. The owner should check these choice
 6. A year's refund is what the store paid, less what it should have paid.
 7. The landlord pays for the audit when the overcharge is above the lease's threshold, and only
    then.
+
+## Other rules
+- Years may come in any order, but each once and with no gap. Every base year has to be among them.
+- An expense's name is matched exactly, and is unique in its year.
+- No expense is negative. A credit is netted against its expense, or entered as an exclusion.
+- Occupancy can't be below the store's own percentage of the center, even as the landlord stated it.
+- A finding that matches no year or expense is refused, and so is a field that isn't known.
+- Exclusions and major works can't add up to more than their expense.
+- An expense may be reclassified once, and a year remeasured once.
+- A major work is never adjusted for vacancies, and no cost is adjusted downward.
+- Caps and vacancy adjustments round down to the cent, and a compounded cap does so each year. The
+  store's share rounds to the nearest cent, and up from a half.
+- A base year has no cap. If its capped costs are 0, so is every cap that's built on it.
+- A cap that's too large for 64 bits of cents can't be reached, and is left out.
+- Where the store pays only for increases, the cap is applied first. A year that costs less than
+  its base year is free, and earns no credit.
+- The store pays for the audit if the lease has no clause, or the overcharge equals the threshold.
