@@ -30,6 +30,10 @@ pub Restatement is Json
 pub fn restate(audit: Audit) -> Restatement {
   claim if succeeds { result.years.size == audit.years.size }
   claim if succeeds {
+    every year in result.years { year.restated.year == year.year }
+  }
+
+  claim if succeeds {
     charges.is_chain(audit.lease, result.years.map(year => year.restated))
   }
 
@@ -54,19 +58,45 @@ pub fn restate(audit: Audit) -> Restatement {
 
   var ledger = ordered.map(statement => Book(statement))
   stated = charges.charge_years(audit.lease, ledger)
-  for finding in audit.findings { books.correct(edit ledger, finding) }
+  for finding in audit.findings {
+    invariant ledger.size == ordered.size
+    invariant every at, book in ledger { book.year == ordered[at].year }
+
+    books.correct(edit ledger, finding)
+  }
+
   restated = charges.charge_years(audit.lease, ledger)
 
   var years = List<RestatedYear>()
-  for at, statement in ordered { years.push(settle(statement, stated[at], restated[at])) }
+  for at, statement in ordered {
+    invariant years.size == at
+    invariant every done, year in years {
+      year.year == ordered[done].year and year.restated == restated[done]
+    }
 
+    years.push(settle(statement, stated[at], restated[at]))
+  }
+
+  net_refund = total_refund(years)
   accounts = years.map(year => year.account())
-  total = audit_cost.combined(accounts)
   audit_paid_by = audit_cost.payer(audit.lease.audit_clause, accounts)
-  Restatement { years, net_refund: total.paid - total.owed, audit_paid_by }
+  Restatement { years, net_refund, audit_paid_by }
 }
 
-fn RestatedYear.account(self) -> Account { Account { paid: @paid, owed: @restated.store_share } }
+fn total_refund(years: [RestatedYear]) -> Money {
+  claim if succeeds and years.all(year => year.refund == year.paid - year.restated.store_share) {
+    result == years.sum(year => year.refund)
+  }
+
+  total = audit_cost.combined(years.map(year => year.account()))
+  total.paid - total.owed
+}
+
+fn RestatedYear.account(self) -> Account {
+  claim result.paid == @paid and result.owed == @restated.store_share
+
+  Account { paid: @paid, owed: @restated.store_share }
+}
 
 fn settle(statement: Statement, take stated: Charge, take restated: Charge) -> RestatedYear {
   claim result.year == statement.year

@@ -41,6 +41,9 @@ pub fn payer(clause: AuditClause?, accounts: [Account]) -> Payer {
 }
 
 pub fn combined(accounts: [Account]) -> Account {
+  claim if succeeds { result.paid == accounts.sum(year => year.paid) }
+  claim if succeeds { result.owed == accounts.sum(year => year.owed) }
+
   Account {
     paid: money.total(accounts.map(year => year.paid)),
     owed: money.total(accounts.map(year => year.owed)),

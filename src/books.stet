@@ -10,6 +10,8 @@ import ./works { Work }
 pub data Book { year: Year, floor: Floor, entries: Map<Text, Entry>, is_remeasured: Bool = false }
 
 pub fn Book.new(statement: Statement) -> Book {
+  claim if succeeds { result.year == statement.year }
+
   year = statement.year
   var entries = Map<Text, Entry>()
   for expense in statement.expenses {
@@ -24,6 +26,9 @@ pub fn Book.new(statement: Statement) -> Book {
 // A finding that matches nothing is refused, since skipping it would lose a refund. So is
 // a second one that reclassifies an expense or remeasures a year, since their order would matter.
 pub fn correct(edit books: List<Book>, finding: Finding) {
+  claim books.size == (old books).size
+  claim every at, each in books { each.year == (old books)[at].year }
+
   year = finding.year()
   edit book = books.first_where(each => each.year == year) else fail Problem.unknown_year(year)
   match finding {

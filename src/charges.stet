@@ -97,6 +97,10 @@ pub spec fn is_within_spending(year: Charge) -> Bool {
 pub fn charge_years(lease: Lease, books: [Book]) -> List<Charge> {
   claim if succeeds { result.size == books.size and is_chain(lease, result) }
   claim if succeeds {
+    every at, year in result { year.year == books[at].year }
+  }
+
+  claim if succeeds {
     every year in result { is_within_spending(year) }
   }
 
