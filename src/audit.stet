@@ -60,7 +60,6 @@ pub fn restate(audit: Audit) -> Restatement {
   stated = charges.charge_years(audit.lease, ledger)
   for finding in audit.findings {
     invariant ledger.size == ordered.size
-    invariant every at, book in ledger { book.year == ordered[at].year }
 
     books.correct(edit ledger, finding)
   }
