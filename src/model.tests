@@ -10,16 +10,35 @@ import ./samples { excluded, major_work }
 import ./statements { Expense, Measure, Statement }
 
 type Cents = Int where 0 <= it <= 10_000_000
-type Rate = Int where 0 <= it <= 100
 type Span = Int where 1 <= it <= 6
 type Space = Int where 0 <= it <= 1000
+type WholePercent = Int where 0 <= it <= 100
+type Hundredths = Int where 0 <= it <= 99
+type TenThousandths = Int where 0 <= it <= 9999
+
+// Fractions are drawn apart, so that whole numbers, and the ties that they give, stay common.
+data Rate { percent: WholePercent, fraction: TenThousandths? }
+data Extent { whole: Space, fraction: Hundredths? }
+
+const million = 1_000_000
+
+fn Rate.millionths(self) -> Int { min(@percent * 10_000 + (@fraction else 0), million) }
+fn Extent.hundredths(self) -> Int { @whole * 100 + (@fraction else 0) }
 
 // The generated audit is made of true parts, which are added up to give the landlord's statements.
 // So its findings always fit.
+data Parts { upkeep: Cents, barred: Cents, works: List<(Cents, Span)> }
+
+// A finding on all of an expense leaves out its amount.
+type Makeup = mixed(Parts) | all_barred(Cents) | all_work(Cents, Span)
+
 data Class { varies: Bool, is_capped: Bool }
-data Item { upkeep: Cents, barred: Cents, works: List<(Cents, Span)>, class: Class, stated: Class }
-data Layout { store: Span, others: Space, occupied: Rate }
-data Plan { items: List<Item>, layout: Layout, stated: Layout?, is_base: Bool, paid: Cents? }
+data NewClass { varies: Bool?, is_capped: Bool? }
+data Item { makeup: Makeup, stated: Class, found: NewClass? }
+
+data Survey { store: Extent, others: Extent, occupied: Rate }
+data NewSurvey { store: Extent?, others: Extent?, occupied: Rate? }
+data Plan { items: List<Item>, stated: Survey, found: NewSurvey?, is_base: Bool, paid: Cents? }
 
 data Terms {
   gross_up_to: Rate?,
@@ -28,9 +47,52 @@ data Terms {
   clause: (Period, Rate)?,
 }
 
-fn Layout.center(self) -> Int { @store + @others }
-fn Layout.occupancy(self) -> Int { max(@occupied, (100 * @store).ceil_div(@center())) }
-fn Item.amount(self) -> Int { @upkeep + @barred + @works.sum(((cost, _)) => cost) }
+fn Item.parts(self) -> Parts {
+  match @makeup {
+    :mixed(parts) => parts
+    :all_barred(barred) => Parts { upkeep: 0, barred, works: [] }
+    :all_work(cost, life) => Parts { upkeep: 0, barred: 0, works: [(cost, life)] }
+  }
+}
+
+fn Item.amount(self) -> Int {
+  parts = @parts()
+  parts.upkeep + parts.barred + parts.works.sum(((cost, _)) => cost)
+}
+
+fn Item.class(self) -> Class {
+  Class {
+    varies: @found?.varies else @stated.varies,
+    is_capped: @found?.is_capped else @stated.is_capped,
+  }
+}
+
+// Areas are in hundredths, and occupancy in millionths.
+data Layout { store: Int, center: Int, occupancy: Int }
+
+// The year's layout as it was stated, and as it was found to be. The store has to fit in both, so
+// a figure that no finding corrects is made large enough for both.
+fn Plan.layouts(self) -> (Layout, Layout) {
+  stores = [@stated.store, @found?.store else @stated.store].map(area => max(area.hundredths(), 1))
+  centers = if @found?.others is some(others) {
+    [stores[0] + @stated.others.hundredths(), stores[1] + others.hundredths()]
+  } else {
+    [max(stores[0], stores[1]) + @stated.others.hundredths(); 2]
+  }
+
+  least = [0, 1].map(at => (million * stores[at]).ceil_div(centers[at]))
+  occupied = max(@stated.occupied.millionths(), least[0])
+  occupancies = if @found?.occupied is some(rate) {
+    [occupied, max(rate.millionths(), least[1])]
+  } else {
+    [max(occupied, least[1]); 2]
+  }
+
+  (
+    Layout { store: stores[0], center: centers[0], occupancy: occupancies[0] },
+    Layout { store: stores[1], center: centers[1], occupancy: occupancies[1] },
+  )
+}
 
 // The model
 
@@ -45,22 +107,18 @@ fn Model.view(self, is_audited: Bool) -> View {
   View {
     terms: @terms,
     rows: @years.map(year => year.items.map(item => if is_audited {
-      Row { upkeep: item.upkeep, works: item.works, class: item.class }
+      Row { upkeep: item.parts().upkeep, works: item.parts().works, class: item.class() }
     } else {
       Row { upkeep: item.amount(), works: [], class: item.stated }
     })),
-    layouts: @years.map(year => if is_audited {
-      year.layout
-    } else {
-      year.stated else year.layout
-    }),
+    layouts: @years.map(year => if is_audited { year.layouts().1 } else { year.layouts().0 }),
     bases: @years.map(year => year.is_base),
   }
 }
 
 fn View.pool(self, year: Int, is_capped: Bool) -> Int {
-  occupancy = @layouts[year].occupancy()
-  target = max(@terms.gross_up_to else 0, occupancy)
+  occupancy = @layouts[year].occupancy
+  target = max(@terms.gross_up_to?.millionths() else 0, occupancy)
   var sum = 0
   for done_in in 0..=year {
     for row in @rows[done_in] {
@@ -88,11 +146,12 @@ fn View.cap(self, year: Int) -> Int? {
   base = @base(year)
   if year == base { return none }
 
+  rise = rate.millionths()
   var level = @pool(base, true)
-  if kind == :cumulative { return level * (100 + rate * (year - base)) / 100 }
+  if kind == :cumulative { return level * (million + rise * (year - base)) / million }
 
   for next in base + 1..=year {
-    level = try Int.of(i128(level) * (100 + rate) / 100)  // No cost can reach a larger cap.
+    level = try Int.of(i128(level) * (million + rise) / million)  // No cost reaches a larger cap.
     if kind == :year_over_year and next < year { level = min(level, @pool(next, true)) }
   }
 
@@ -106,15 +165,18 @@ fn View.share(self, year: Int) -> Int {
   }
 
   layout = @layouts[year]
-  (2 * shared * layout.store + layout.center()) / (2 * layout.center())
+  (2 * shared * layout.store + layout.center) / (2 * layout.center)
 }
 
 fn is_landlords_bill(clause: (Period, Rate)?, paid: [Int], owed: [Int]) -> Bool {
   (period, rate) = clause else return false
-  if period == :all_years { return 100 * (paid.sum() - owed.sum()) > rate * owed.sum() }
+  threshold = rate.millionths()
+  if period == :all_years {
+    return million * (paid.sum() - owed.sum()) > threshold * owed.sum()
+  }
 
   for at, due in owed {
-    if 100 * (paid[at] - due) > rate * due { return true }
+    if million * (paid[at] - due) > threshold * due { return true }
   }
 
   false
@@ -123,7 +185,7 @@ fn is_landlords_bill(clause: (Period, Rate)?, paid: [Int], owed: [Int]) -> Bool 
 // The same audit, as the library takes it
 
 fn amount(cents: Int) -> Amount { Money.units(cents) }
-fn percent(rate: Int) -> Percent { Points(rate) }
+fn percent(rate: Rate) -> Percent { Points.units(rate.millionths()) }
 
 fn Model.lease(self) -> Lease {
   var base_years: List<Year> = [2000]
@@ -144,12 +206,12 @@ fn Model.lease(self) -> Lease {
 }
 
 fn Plan.statement(self, year: Int) -> Statement {
-  layout = @stated else @layout
+  (layout, _) = @layouts()
   Statement {
     year,
-    store_area: Measure(layout.store),
-    center_area: Measure(layout.center()),
-    occupancy: percent(layout.occupancy()),
+    store_area: Measure.units(layout.store),
+    center_area: Measure.units(layout.center),
+    occupancy: Points.units(layout.occupancy),
     paid: @paid.map(cents => amount(cents)),
     expenses: List.filled_by(@items.size, at => Expense {
       name: "{at}",
@@ -164,10 +226,16 @@ fn Plan.findings(self, year: Int) -> List<Finding> {
   var found = List<Finding>()
   for at, item in @items {
     expense = "{at}"
-    if item.barred > 0 { found.push(excluded(year, expense, amount(item.barred))) }
-    for (cost, life) in item.works { found.push(major_work(year, expense, life, amount(cost))) }
-    if item.class != item.stated {
-      Class { varies, is_capped } = item.class
+    match item.makeup {
+      :mixed(Parts { barred, works, .. }) => {
+        if barred > 0 { found.push(excluded(year, expense, amount(barred))) }
+        for (cost, life) in works { found.push(major_work(year, expense, life, amount(cost))) }
+      }
+      :all_barred(_) => found.push(excluded(year, expense))
+      :all_work(_, life) => found.push(major_work(year, expense, life))
+    }
+
+    if item.found is some(NewClass { varies, is_capped }) {
       found.push(:reclassified(Reclassification {
         year,
         expense,
@@ -177,13 +245,13 @@ fn Plan.findings(self, year: Int) -> List<Finding> {
     }
   }
 
-  if @stated is not none {
-    found.push(:remeasured(Remeasurement {
-      year,
-      store_area: Measure(@layout.store),
-      center_area: Measure(@layout.center()),
-      occupancy: percent(@layout.occupancy()),
-    }))
+  if @found is some(survey) {
+    (_, layout) = @layouts()
+    var measured = Remeasurement { year }
+    if survey.store is not none { measured.store_area = Measure.units(layout.store) }
+    if survey.others is not none { measured.center_area = Measure.units(layout.center) }
+    if survey.occupied is not none { measured.occupancy = Points.units(layout.occupancy) }
+    found.push(:remeasured(measured))
   }
 
   found
