@@ -5,6 +5,7 @@ import time { Year }
 import ./audit_cost { Account, Payer }
 import ./books { Book }
 import ./charges { Charge }
+import ./facts { Facts }
 import ./findings { Finding }
 import ./lease { Lease }
 import ./money { Amount, Money }
@@ -26,11 +27,22 @@ pub data Restatement { years: List<RestatedYear>, net_refund: Money, audit_paid_
 pub Audit is Json
 pub Restatement is Json
 
+spec fn Audit.by_year(self) -> [Statement] { @years.sorted_by(statement => statement.year) }
+
 // Fails with a Problem if the audit contradicts itself.
 pub fn restate(audit: Audit) -> Restatement {
   claim if succeeds { result.years.size == audit.years.size }
   claim if succeeds {
     every year in result.years { year.restated.year == year.year }
+  }
+
+  // The restated charges come from the statements as every finding corrects them.
+  claim if succeeds {
+    charges.is_built_on(
+      audit.lease,
+      result.years.map(year => year.restated),
+      audit.by_year().map(statement => facts.audited(statement, audit.findings)),
+    )
   }
 
   claim if succeeds {
@@ -58,8 +70,12 @@ pub fn restate(audit: Audit) -> Restatement {
 
   var ledger = ordered.map(statement => Book(statement))
   stated = charges.charge_years(audit.lease, ledger)
-  for finding in audit.findings {
+  for done, finding in audit.findings {
     invariant ledger.size == ordered.size
+    invariant every at, book in ledger { book.year == ordered[0].year + at }
+    invariant every at, book in ledger {
+      book.facts() == facts.audited(ordered[at], audit.findings[..done])
+    }
 
     books.correct(edit ledger, finding)
   }

@@ -1,20 +1,43 @@
 // The center's books: a checked copy of each statement, which findings then correct.
 import time { Year }
 import ./entries { Entry }
+import ./facts { Facts }
 import ./findings { Finding }
 import ./floors { Floor }
 import ./problems { Problem }
 import ./statements { Statement }
 import ./works { Work }
 
-pub data Book { year: Year, floor: Floor, entries: Map<Text, Entry>, is_remeasured: Bool = false }
+pub type Book {
+  pub readonly year: Year,
+  pub readonly floor: Floor,
+  pub readonly entries: Map<Text, Entry>,
+  is_remeasured: Bool = false,
+}
+  claim every name, entry in @entries { entry.expense.name == name }
+
+pub spec fn Book.facts(self) -> Facts {
+  Facts {
+    year: @year,
+    store_area: @floor.store_area,
+    center_area: @floor.center_area,
+    occupancy: @floor.occupancy,
+    items: @entries.values().map(entry => entry.item()),
+  }
+}
 
 pub fn Book.new(statement: Statement) -> Book {
-  claim if succeeds { result.year == statement.year }
+  claim if succeeds { result.facts() == facts.stated(statement) }
 
   year = statement.year
   var entries = Map<Text, Entry>()
-  for expense in statement.expenses {
+  for at, expense in statement.expenses {
+    invariant entries.size == at
+    invariant every name, entry in entries { entry.expense.name == name }
+    invariant every done, entry in entries.values() {
+      entry.item() == facts.stated(statement).items[done]
+    }
+
     if entries.has(expense.name) { fail Problem.repeated_expense(year, expense.name) }
     entries[expense.name] = Entry(expense)
   }
@@ -28,6 +51,9 @@ pub fn Book.new(statement: Statement) -> Book {
 pub fn correct(edit books: List<Book>, finding: Finding) {
   claim books.size == (old books).size
   claim every at, each in books { each.year == (old books)[at].year }
+  claim if succeeds and every at, each in old books { each.year == (old books)[0].year + at } {
+    every at, each in books { each.facts() == (old books)[at].facts().after(finding) }
+  }
 
   year = finding.year()
   edit book = books.first_where(each => each.year == year) else fail Problem.unknown_year(year)

@@ -2,6 +2,7 @@
 import time { Year }
 import ./books { Book }
 import ./costs { Costs }
+import ./facts { Facts }
 import ./lease { Cap, Lease }
 import ./money { Amount, Percent }
 
@@ -92,10 +93,18 @@ pub spec fn is_within_spending(year: Charge) -> Bool {
   year.store_share.units <= year.costs.recoverable_cents()
 }
 
+// Each year's charge is worked out from that year's facts.
+pub spec fn is_built_on(lease: Lease, charges: [Charge], years: [Facts]) -> Bool {
+  charges.size == years.size and every at, each in charges {
+    each.year == years[at].year and each.costs.lists(years[at], lease.gross_up_to)
+  }
+}
+
 // The books have to be in order of year, with no gap. Nothing is kept from an earlier call, so each
 // cap is built on the books as they are now.
 pub fn charge_years(lease: Lease, books: [Book]) -> List<Charge> {
   claim if succeeds { result.size == books.size and is_chain(lease, result) }
+  claim if succeeds { is_built_on(lease, result, books.map(book => book.facts())) }
   claim if succeeds {
     every at, year in result { year.year == books[at].year }
   }
@@ -107,6 +116,7 @@ pub fn charge_years(lease: Lease, books: [Book]) -> List<Charge> {
   var charges = List<Charge>()
   for at, year_costs in costs.tally_years(books, lease.gross_up_to) {
     invariant charges.size == at and is_chain(lease, charges)
+    invariant is_built_on(lease, charges, books[..at].map(book => book.facts()))
 
     book = books[at]
     if at == 0 or lease.base_years.has(book.year) {

@@ -2,6 +2,7 @@
 import time { Year }
 import ./books { Book }
 import ./entries { Line }
+import ./facts { Facts }
 import ./floors { Floor }
 import ./money { Amount, Percent }
 import ./works { Work }
@@ -25,6 +26,12 @@ pub spec fn Costs.is_covered(self, floor: Floor) -> Bool {
   floor.covers(@capped.units + @uncapped.units, @recoverable_cents())
 }
 
+// Each of the year's expenses has its line, in the statement's order.
+pub spec fn Costs.lists(self, year: Facts, gross_up_to: Percent?) -> Bool {
+  @lines.size == year.items.size
+    and every at, line in @lines { line.shows(year.items[at], year.occupancy, gross_up_to) }
+}
+
 // A major work that was done in an earlier year.
 data Carried { work: Work, done_in: Year, is_capped: Bool }
 
@@ -35,6 +42,10 @@ fn Carried.balance_after(self, year: Year) -> Amount { @work.balance_after(u16(y
 pub fn tally_years(books: [Book], gross_up_to: Percent?) -> List<Costs> {
   claim if succeeds {
     result.size == books.size and every at, year in result { year.is_covered(books[at].floor) }
+  }
+
+  claim if succeeds {
+    every at, year in result { year.lists(books[at].facts(), gross_up_to) }
   }
 
   var years = List<Costs>(), carried = List<Carried>()
@@ -54,6 +65,7 @@ pub fn tally_years(books: [Book], gross_up_to: Percent?) -> List<Costs> {
 
 fn tally(book: Book, carried: [Carried], gross_up_to: Percent?) -> Costs {
   claim if succeeds { result.is_covered(book.floor) }
+  claim if succeeds { result.lists(book.facts(), gross_up_to) }
 
   var costs = Costs { lines: [], installments: 0, still_deferred: 0, capped: 0, uncapped: 0 }
   for _, entry in book.entries {

@@ -1,5 +1,6 @@
 // How one expense is divided into what's recoverable, deferred and excluded.
 import json { Json }
+import ./facts { Item }
 import ./floors { Floor }
 import ./money { Amount, Percent }
 import ./statements { Expense }
@@ -14,6 +15,10 @@ pub type Entry {
   pub readonly is_reclassified: Bool = false,
 }
   claim @upkeep + @excluded + @works.sum(work => work.cost) == @expense.amount
+
+pub spec fn Entry.item(self) -> Item {
+  Item { expense: @expense, excluded_cents: @excluded.units, works: @works }
+}
 
 pub fn Entry.new(take expense: Expense) -> Entry { Entry { upkeep: expense.amount, expense } }
 
@@ -61,7 +66,16 @@ pub type Line {
 
 pub Line is Json
 
+pub spec fn Line.shows(self, item: Item, occupancy: Percent, gross_up_to: Percent?) -> Bool {
+  @expense == item.expense
+    and @recoverable.units == item.upkeep_cents() + item.due_cents(0)
+    and @deferred.units == item.left_cents(0)
+    and @excluded.units == item.excluded_cents
+    and @vacancy_adjustment.units == item.vacancy_cents(occupancy, gross_up_to)
+}
+
 pub fn Entry.line(self, floor: Floor, gross_up_to: Percent?) -> Line {
+  claim if succeeds { result.shows(@item(), floor.occupancy, gross_up_to) }
   claim if succeeds { result.expense == @expense and result.excluded == @excluded }
   claim if succeeds { result.deferred == @works.sum(work => work.balance_after(0)) }
   claim if succeeds and @expense.varies_with_occupancy {

@@ -31,6 +31,11 @@ pub data Statement {
 // Sorts the statements by year. A gap is refused, since each year is built on the one before it.
 pub fn in_order(statements: [Statement]) -> List<Statement> {
   claim if succeeds { result.size > 0 and is_permutation(result, statements) }
+  claim if succeeds { result == statements.sorted_by(statement => statement.year) }
+  claim if succeeds {
+    every at, statement in result { statement.year == result[0].year + at }
+  }
+
   claim if succeeds {
     every at in 1..result.size { result[at].year == result[at - 1].year + 1 }
   }

@@ -5,10 +5,21 @@ pub type Life = Int where it >= 1
 
 pub data Work { cost: Amount, life_years: Life }
 
+pub spec fn Work.recovered_cents(self, years: Int) -> Int {
+  @cost.units * min(years, @life_years) / @life_years
+}
+
+// The installment that's due `age` years after the work was done, and what's left after it.
+pub spec fn Work.due_cents(self, age: Int) -> Int {
+  @recovered_cents(age + 1) - @recovered_cents(age)
+}
+
+pub spec fn Work.left_cents(self, age: Int) -> Int { @cost.units - @recovered_cents(age + 1) }
+
 // How much of the cost its first `years` installments recover. Rounding this running total, and
 // not each installment, is what keeps a cent from being lost.
 fn Work.recovered_in(self, years: Size) -> Amount {
-  claim result.units == @cost.units * min(years, @life_years) / @life_years
+  claim result.units == @recovered_cents(years)
 
   @cost.mul_div(min(years, @life_years), @life_years, :floor)
     else panic("a share is no more than the whole")
@@ -16,6 +27,7 @@ fn Work.recovered_in(self, years: Size) -> Amount {
 
 // The installment that's due `age` years after the one in which the work was done.
 pub fn Work.installment(self, age: u16) -> Amount {
+  claim result.units == @due_cents(age)
   claim result <= @cost
   claim if age >= @life_years { result == 0 }
 
@@ -28,7 +40,11 @@ pub fn Work.installment(self, age: u16) -> Amount {
 }
 
 // What's still deferred once that installment has been charged.
-pub fn Work.balance_after(self, age: u16) -> Amount { @cost - @recovered_in(Int(age) + 1) }
+pub fn Work.balance_after(self, age: u16) -> Amount {
+  claim result.units == @left_cents(age)
+
+  @cost - @recovered_in(Int(age) + 1)
+}
 
 // Each installment comes off the balance, which starts as the cost and is 0 when the life ends. So
 // the installments add up to the cost.

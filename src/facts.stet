@@ -1,0 +1,91 @@
+// What the findings mean, for claims to use. Nothing here runs, and it calls none of the code that
+// it judges.
+import time { Year }
+import ./findings { Finding }
+import ./money { Percent }
+import ./statements { Area, Expense, Statement }
+import ./works { Work }
+
+// An expense in its right classes, and what the findings take out of it.
+pub spec data Item { expense: Expense, excluded_cents: Int, works: List<Work> }
+
+// All that's known of a year, from its statement and the findings.
+pub spec data Facts {
+  year: Year,
+  store_area: Area,
+  center_area: Area,
+  occupancy: Percent,
+  items: List<Item>,
+}
+
+// A statement as the findings correct it. With no findings, it's the landlord's figures.
+pub spec fn audited(statement: Statement, found: [Finding]) -> Facts {
+  claim result.year == statement.year
+
+  last = found.last() else return stated(statement)
+  audited(statement, found[..found.size - 1]).after(last)
+}
+
+pub spec fn stated(statement: Statement) -> Facts {
+  Facts {
+    year: statement.year,
+    store_area: statement.store_area,
+    center_area: statement.center_area,
+    occupancy: statement.occupancy,
+    items: statement.expenses.map(expense => Item { expense, excluded_cents: 0, works: [] }),
+  }
+}
+
+// A finding changes only its own year.
+pub spec fn Facts.after(self, finding: Finding) -> Facts {
+  if finding is :remeasured(found) and found.year == @year {
+    return Facts {
+      ..self,
+      store_area: found.store_area else @store_area,
+      center_area: found.center_area else @center_area,
+      occupancy: found.occupancy else @occupancy,
+    }
+  }
+
+  Facts { ..self, items: @items.map(item => item.after(@year, finding)) }
+}
+
+// And in that year, it changes only the expense that it names.
+pub spec fn Item.after(self, year: Year, finding: Finding) -> Item {
+  match finding {
+    :excluded(found) if found.year == year and found.expense == @expense.name => Item {
+      ..self,
+      excluded_cents: @excluded_cents + (found.amount else @expense.amount).units,
+    }
+    :major_work(found) if found.year == year and found.expense == @expense.name => {
+      work = Work { cost: found.amount else @expense.amount, life_years: found.life_years }
+      Item { ..self, works: @works + [work] }
+    }
+    :reclassified(found) if found.year == year and found.expense == @expense.name => {
+      varies_with_occupancy = found.varies_with_occupancy else @expense.varies_with_occupancy
+      is_capped = found.is_capped else @expense.is_capped
+      Item { ..self, expense: Expense { ..@expense, varies_with_occupancy, is_capped } }
+    }
+    else => self
+  }
+}
+
+// What's left of an expense as an ordinary cost of its year.
+pub spec fn Item.upkeep_cents(self) -> Int {
+  @expense.amount.units - @excluded_cents - @works.sum(work => work.cost.units)
+}
+
+// Its works' installments, `age` years after they were done.
+pub spec fn Item.due_cents(self, age: Int) -> Int { @works.sum(work => work.due_cents(age)) }
+
+// What's left of its works after those installments.
+pub spec fn Item.left_cents(self, age: Int) -> Int { @works.sum(work => work.left_cents(age)) }
+
+// Only upkeep that varies with occupancy is adjusted, and only in a year that's below the target.
+pub spec fn Item.vacancy_cents(self, occupancy: Percent, target: Percent?) -> Int {
+  if @expense.varies_with_occupancy and target is some(full) and 0 < occupancy < full {
+    @upkeep_cents() * full.units / occupancy.units - @upkeep_cents()
+  } else {
+    0
+  }
+}
