@@ -53,6 +53,25 @@ pub fn restate(audit: Audit) -> Restatement {
     every year in result.years { charges.is_within_spending(year.restated) }
   }
 
+  // The stated charges follow the same rules, on the landlord's figures.
+  claim if succeeds {
+    charges.is_built_on(
+      audit.lease,
+      result.years.map(year => year.stated),
+      audit.by_year().map(statement => facts.stated(statement)),
+    )
+  }
+
+  claim if succeeds {
+    charges.is_chain(audit.lease, result.years.map(year => year.stated))
+  }
+
+  claim if succeeds {
+    every at, year in result.years {
+      year.paid == (audit.by_year()[at].paid else year.stated.store_share)
+    }
+  }
+
   claim if succeeds {
     every year in result.years { year.refund == year.paid - year.restated.store_share }
   }
@@ -86,7 +105,10 @@ pub fn restate(audit: Audit) -> Restatement {
   for at, statement in ordered {
     invariant years.size == at
     invariant every done, year in years {
-      year.year == ordered[done].year and year.restated == restated[done]
+      year.year == ordered[done].year
+        and year.stated == stated[done]
+        and year.restated == restated[done]
+        and year.paid == (ordered[done].paid else year.stated.store_share)
     }
 
     years.push(settle(statement, stated[at], restated[at]))

@@ -61,6 +61,7 @@ pub spec fn keeps_cap(lease: Lease, year: Charge) -> Bool {
   year.within_cap == min(year.costs.capped, year.cap else year.costs.capped)
     and year.shared
       == if lease.pays_only_increases { max(allowed - year.base.total, 0) } else { allowed }
+    and year.base_deduction == allowed - year.shared
 }
 
 // Every year is held to a cap that's built on the years before it in this same list.
@@ -96,7 +97,9 @@ pub spec fn is_within_spending(year: Charge) -> Bool {
 // Each year's charge is worked out from that year's facts.
 pub spec fn is_built_on(lease: Lease, charges: [Charge], years: [Facts]) -> Bool {
   charges.size == years.size and every at, each in charges {
-    each.year == years[at].year and each.costs.lists(years[at], lease.gross_up_to)
+    each.year == years[at].year
+      and each.costs.lists(years[at], lease.gross_up_to)
+      and each.store_share.units == years[at].share_cents(each.shared.units)
   }
 }
 
@@ -135,6 +138,9 @@ pub fn charge_years(lease: Lease, books: [Book]) -> List<Charge> {
 
 fn charge(lease: Lease, book: Book, take year_costs: Costs, base: Base, cap: Amount?) -> Charge {
   claim if succeeds and year_costs.is_covered(book.floor) { is_within_spending(result) }
+  claim if succeeds {
+    result.store_share.units == book.facts().share_cents(result.shared.units)
+  }
 
   within_cap = min(year_costs.capped, cap else year_costs.capped)
   allowed = money.add(within_cap, year_costs.uncapped)

@@ -70,6 +70,11 @@ pub spec fn Item.after(self, year: Year, finding: Finding) -> Item {
   }
 }
 
+// The store's share of a cost by floor area, to the nearest cent, and up from a half.
+pub spec fn Facts.share_cents(self, cost_cents: Int) -> Int {
+  (2 * cost_cents * @store_area.units + @center_area.units) / (2 * @center_area.units)
+}
+
 // What's left of an expense as an ordinary cost of its year.
 pub spec fn Item.upkeep_cents(self) -> Int {
   @expense.amount.units - @excluded_cents - @works.sum(work => work.cost.units)

@@ -33,6 +33,8 @@ pub spec fn Floor.covers(self, shared_cents: Int, spent_cents: Int) -> Bool {
 // The store's share of a cost, by floor area, to the nearest cent.
 pub fn Floor.store_share(self, cost: Amount) -> Amount {
   claim result <= cost
+  claim result.units
+    == (2 * cost.units * @store_area.units + @center_area.units) / (2 * @center_area.units)
   claim 2 * (result.units * @center_area.units - cost.units * @store_area.units).abs()
     <= @center_area.units
 
