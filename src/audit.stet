@@ -88,10 +88,11 @@ pub fn restate(audit: Audit) -> Restatement {
   audit.lease.check_base_years(ordered[0].year, ordered[ordered.size - 1].year)
 
   var ledger = ordered.map(statement => Book(statement))
+  prove ledger.map(book => book.facts()) == ordered.map(statement => facts.stated(statement))
   stated = charges.charge_years(audit.lease, ledger)
   for done, finding in audit.findings {
     invariant ledger.size == ordered.size
-    invariant every at, book in ledger { book.year == ordered[0].year + at }
+    invariant books.are_consecutive(ledger)
     invariant every at, book in ledger {
       book.facts() == facts.audited(ordered[at], audit.findings[..done])
     }
@@ -99,6 +100,8 @@ pub fn restate(audit: Audit) -> Restatement {
     books.correct(edit ledger, finding)
   }
 
+  prove ledger.map(book => book.facts())
+    == ordered.map(statement => facts.audited(statement, audit.findings))
   restated = charges.charge_years(audit.lease, ledger)
 
   var years = List<RestatedYear>()
@@ -113,6 +116,8 @@ pub fn restate(audit: Audit) -> Restatement {
 
     years.push(settle(statement, stated[at], restated[at]))
   }
+
+  prove years.map(year => year.stated) == stated and years.map(year => year.restated) == restated
 
   net_refund = total_refund(years)
   accounts = years.map(year => year.account())

@@ -26,6 +26,10 @@ pub spec fn Book.facts(self) -> Facts {
   }
 }
 
+pub spec fn are_consecutive(books: [Book]) -> Bool {
+  every at, book in books { book.year == books[0].year + at }
+}
+
 pub fn Book.new(statement: Statement) -> Book {
   claim if succeeds { result.facts() == facts.stated(statement) }
 
@@ -51,7 +55,7 @@ pub fn Book.new(statement: Statement) -> Book {
 pub fn correct(edit books: List<Book>, finding: Finding) {
   claim books.size == (old books).size
   claim every at, each in books { each.year == (old books)[at].year }
-  claim if succeeds and every at, each in old books { each.year == (old books)[0].year + at } {
+  claim if succeeds and are_consecutive(old books) {
     every at, each in books { each.facts() == (old books)[at].facts().after(finding) }
   }
 

@@ -1,6 +1,6 @@
 // Works out what the lease charges the store in each year, from a set of books.
 import time { Year }
-import ./books { Book }
+import ./books { Book, are_consecutive }
 import ./costs { Costs }
 import ./facts { Facts }
 import ./lease { Cap, Lease }
@@ -99,13 +99,14 @@ pub spec fn is_built_on(lease: Lease, charges: [Charge], years: [Facts]) -> Bool
   charges.size == years.size and every at, each in charges {
     each.year == years[at].year
       and each.costs.lists(years[at], lease.gross_up_to)
+      and each.costs.adds_up(each.year, years[..at])
       and each.store_share.units == years[at].share_cents(each.shared.units)
   }
 }
 
-// The books have to be in order of year, with no gap. Nothing is kept from an earlier call, so each
-// cap is built on the books as they are now.
+// Nothing is kept from an earlier call, so each cap is built on the books as they are now.
 pub fn charge_years(lease: Lease, books: [Book]) -> List<Charge> {
+  proved require are_consecutive(books)
   claim if succeeds { result.size == books.size and is_chain(lease, result) }
   claim if succeeds { is_built_on(lease, result, books.map(book => book.facts())) }
   claim if succeeds {

@@ -1,8 +1,10 @@
 // Adds up what the landlord may share out in each year, before any cap.
+part proofs/costs
+
 import time { Year }
-import ./books { Book }
+import ./books { Book, are_consecutive }
 import ./entries { Line }
-import ./facts { Facts }
+import ./facts { Facts, Item }
 import ./floors { Floor }
 import ./money { Amount, Percent }
 import ./works { Work }
@@ -32,14 +34,59 @@ pub spec fn Costs.lists(self, year: Facts, gross_up_to: Percent?) -> Bool {
     and every at, line in @lines { line.shows(year.items[at], year.occupancy, gross_up_to) }
 }
 
+// The lines' recoverable parts and vacancy adjustments, on one side of the cap.
+pub spec fn Costs.own_cents(self, is_capped: Bool) -> Int {
+  @lines.sum(line => if line.expense.is_capped == is_capped {
+    line.recoverable.units + line.vacancy_adjustment.units
+  } else {
+    0
+  })
+}
+
+// The totals hold the lines and the earlier years' works, and nothing else.
+pub spec fn Costs.adds_up(self, year: Year, earlier: [Facts]) -> Bool {
+  capped_due = earlier.sum(done => done.due_cents(year, true))
+  uncapped_due = earlier.sum(done => done.due_cents(year, false))
+  left = earlier.sum(done => done.left_cents(year))
+  @capped.units == @own_cents(true) + capped_due
+    and @uncapped.units == @own_cents(false) + uncapped_due
+    and @installments.units == capped_due + uncapped_due
+    and @still_deferred.units == @lines.sum(line => line.deferred.units) + left
+}
+
 // A major work that was done in an earlier year.
 data Carried { work: Work, done_in: Year, is_capped: Bool }
 
 fn Carried.installment(self, year: Year) -> Amount { @work.installment(u16(year - @done_in)) }
 fn Carried.balance_after(self, year: Year) -> Amount { @work.balance_after(u16(year - @done_in)) }
 
-// The books have to be in order of year.
+spec fn due_cents(carried: [Carried], year: Int, is_capped: Bool) -> Int {
+  carried.sum(each => if each.is_capped == is_capped {
+    each.work.due_cents(year - each.done_in)
+  } else {
+    0
+  })
+}
+
+spec fn left_cents(carried: [Carried], year: Int) -> Int {
+  carried.sum(each => each.work.left_cents(year - each.done_in))
+}
+
+// In `year`, the works that are carried come to the same as all the works of the earlier years.
+spec fn stands_for(carried: [Carried], earlier: [Facts], year: Int) -> Bool {
+  due_cents(carried, year, true) == earlier.sum(done => done.due_cents(year, true))
+    and due_cents(carried, year, false) == earlier.sum(done => done.due_cents(year, false))
+    and left_cents(carried, year) == earlier.sum(done => done.left_cents(year))
+}
+
 pub fn tally_years(books: [Book], gross_up_to: Percent?) -> List<Costs> {
+  spec known = books.map(book => book.facts())
+
+  proved require are_consecutive(books)
+  claim if succeeds {
+    every at, year in result { year.adds_up(books[at].year, known[..at]) }
+  }
+
   claim if succeeds {
     result.size == books.size and every at, year in result { year.is_covered(books[at].floor) }
   }
@@ -49,23 +96,69 @@ pub fn tally_years(books: [Book], gross_up_to: Percent?) -> List<Costs> {
   }
 
   var years = List<Costs>(), carried = List<Carried>()
-  for book in books {
+  for at, book in books {
+    invariant years.size == at
+    invariant every each in carried { each.done_in < books[0].year + at }
+    invariant every year: Year {
+      if at == 0 or year >= books[0].year + at { stands_for(carried, known[..at], year) }
+    }
+
     years.push(tally(book, carried, gross_up_to))
 
-    carried.retain(each => each.balance_after(book.year) > 0)
-    for _, entry in book.entries {
-      for work in entry.works {
-        carried.push(Carried { work, done_in: book.year, is_capped: entry.expense.is_capped })
-      }
+    spec before = carried
+    carry_forward(edit carried, book)
+    prove every year: Year {
+      if year > book.year { stands_for(carried, known[..at] + [book.facts()], year) }
+    } by {
+      still_stands_for(before, known[..at], book.facts(), year)
     }
   }
 
   years
 }
 
+spec fn unpaid(carried: [Carried], year: Int) -> [Carried] {
+  carried.filter(each => each.work.left_cents(year - each.done_in) > 0)
+}
+
+spec fn works_of(items: [Item], done_in: Year) -> [Carried] {
+  items.flat_map(item => item.works.map(work => Carried {
+    work,
+    done_in,
+    is_capped: item.expense.is_capped,
+  }))
+}
+
+// Drops the works that the book's year paid off, and takes on those that were done in it.
+fn carry_forward(edit carried: List<Carried>, book: Book) {
+  proved require every each in carried { each.done_in <= book.year }
+  claim carried == unpaid(old carried, book.year) + works_of(book.facts().items, book.year)
+  claim every each in carried { each.done_in <= book.year }
+
+  carried.retain(each => each.balance_after(book.year) > 0)
+  prove carried == unpaid(old carried, book.year)
+  spec kept = carried
+  for _, entry in book.entries {
+    invariant carried
+      == kept + works_of(book.facts().items[..book.entries.size - _rest.size()], book.year)
+
+    for work in entry.works {
+      carried.push(Carried { work, done_in: book.year, is_capped: entry.expense.is_capped })
+    }
+  }
+}
+
 fn tally(book: Book, carried: [Carried], gross_up_to: Percent?) -> Costs {
   claim if succeeds { result.is_covered(book.floor) }
   claim if succeeds { result.lists(book.facts(), gross_up_to) }
+  claim if succeeds {
+    result.capped.units == result.own_cents(true) + due_cents(carried, book.year, true)
+      and result.uncapped.units == result.own_cents(false) + due_cents(carried, book.year, false)
+      and result.installments.units
+        == due_cents(carried, book.year, true) + due_cents(carried, book.year, false)
+      and result.still_deferred.units
+        == result.lines.sum(line => line.deferred.units) + left_cents(carried, book.year)
+  }
 
   var costs = Costs { lines: [], installments: 0, still_deferred: 0, capped: 0, uncapped: 0 }
   for _, entry in book.entries {

@@ -94,3 +94,17 @@ pub spec fn Item.vacancy_cents(self, occupancy: Percent, target: Percent?) -> In
     0
   }
 }
+
+// The installments that this year's works bring to a later year, on one side of the cap.
+pub spec fn Facts.due_cents(self, later: Int, is_capped: Bool) -> Int {
+  @items.sum(item => if item.expense.is_capped == is_capped {
+    item.due_cents(later - @year)
+  } else {
+    0
+  })
+}
+
+// What's left of this year's works at the end of a later year.
+pub spec fn Facts.left_cents(self, later: Int) -> Int {
+  @items.sum(item => item.left_cents(later - @year))
+}

@@ -56,3 +56,10 @@ pub proof fn is_paid_for_once(work: Work, age: u16) {
 
   claim if age + 1 >= work.life_years { work.balance_after(age) == 0 }
 }
+
+// So a work that's paid off can be forgotten.
+pub proof fn stays_paid_off(work: Work, age: Int, later: Int) {
+  require 0 <= age < later and work.left_cents(age) <= 0
+
+  claim work.due_cents(later) == 0 and work.left_cents(later) == 0
+}
