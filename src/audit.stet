@@ -1,5 +1,7 @@
 // The library's entry point: `restate` takes an Audit, and returns each year's refund and who pays
 // for the audit.
+part harms, proofs/harms
+
 import json { Json }
 import time { Year }
 import ./audit_cost { Account, Payer }
@@ -34,6 +36,10 @@ pub fn restate(audit: Audit) -> Restatement {
   claim if succeeds { result.years.size == audit.years.size }
   claim if succeeds {
     every year in result.years { year.restated.year == year.year }
+  }
+
+  claim if succeeds {
+    every at, year in result.years { year.year == result.years[0].year + at }
   }
 
   // The restated charges come from the statements as every finding corrects them.

@@ -24,6 +24,8 @@ pub spec fn Costs.recoverable_cents(self) -> Int {
   @lines.sum(line => line.recoverable.units) + @installments.units
 }
 
+pub spec fn Costs.excluded_cents(self) -> Int { @lines.sum(line => line.excluded.units) }
+
 pub spec fn Costs.is_covered(self, floor: Floor) -> Bool {
   floor.covers(@capped.units + @uncapped.units, @recoverable_cents())
 }

@@ -21,6 +21,7 @@ pub spec data Facts {
 // A statement as the findings correct it. With no findings, it's the landlord's figures.
 pub spec fn audited(statement: Statement, found: [Finding]) -> Facts {
   claim result.year == statement.year
+  claim result.billed_cents() == statement.billed_cents()
 
   last = found.last() else return stated(statement)
   audited(statement, found[..found.size - 1]).after(last)
@@ -107,4 +108,17 @@ pub spec fn Facts.due_cents(self, later: Int, is_capped: Bool) -> Int {
 // What's left of this year's works at the end of a later year.
 pub spec fn Facts.left_cents(self, later: Int) -> Int {
   @items.sum(item => item.left_cents(later - @year))
+}
+
+pub spec fn Facts.billed_cents(self) -> Int { @items.sum(item => item.expense.amount.units) }
+
+// A year's installments come off what was left the year before.
+pub proof fn installments_pay_off(done: Facts, later: Int) {
+  claim done.left_cents(later - 1)
+    == done.due_cents(later, true) + done.due_cents(later, false) + done.left_cents(later)
+
+  prove every item in done.items {
+    item.left_cents(later - 1 - done.year)
+      == item.due_cents(later - done.year) + item.left_cents(later - done.year)
+  }
 }

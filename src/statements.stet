@@ -28,6 +28,8 @@ pub data Statement {
   paid: Amount? = none,
 }
 
+pub spec fn Statement.billed_cents(self) -> Int { @expenses.sum(expense => expense.amount.units) }
+
 // Sorts the statements by year. A gap is refused, since each year is built on the one before it.
 pub fn in_order(statements: [Statement]) -> List<Statement> {
   claim if succeeds { result.size > 0 and is_permutation(result, statements) }

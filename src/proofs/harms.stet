@@ -1,0 +1,52 @@
+// The lemmas behind src/harms.stet.
+part of audit
+
+import ../costs { Costs }
+import ../money { Percent }
+
+proof fn counts_each_cent_once(audit: Audit, ordered: [Statement], restated: [Charge], count: Int) {
+  spec years = ordered.map(statement => facts.audited(statement, audit.findings))
+
+  require 0 <= count <= ordered.size and charges.is_built_on(audit.lease, restated, years)
+  require every at, statement in ordered { statement.year == ordered[0].year + at }
+
+  claim accounted_cents(restated[..count])
+    == ordered[..count].sum(statement => statement.billed_cents())
+
+  if count > 0 {
+    at = count - 1
+    counts_each_cent_once(audit, ordered, restated, at)
+    year_balances(restated[at].costs, years[at], years[..at], audit.lease.gross_up_to)
+    if at > 0 {
+      year_balances(restated[at - 1].costs, years[at - 1], years[..at - 1], audit.lease.gross_up_to)
+      prove years[..at] == years[..at - 1] + [years[at - 1]]
+    }
+  }
+}
+
+spec fn left_cents(years: [Facts], year: Int) -> Int { years.sum(done => done.left_cents(year)) }
+
+proof fn year_balances(costs: Costs, year: Facts, earlier: [Facts], gross_up_to: Percent?) {
+  require costs.lists(year, gross_up_to) and costs.adds_up(year.year, earlier)
+  claim costs.still_deferred.units == left_cents(earlier + [year], year.year)
+  claim costs.recoverable_cents() + costs.excluded_cents() + costs.still_deferred.units
+    == left_cents(earlier, year.year - 1) + year.billed_cents()
+
+  prove costs.lines.sum(line => line.deferred.units) == year.left_cents(year.year)
+  prove costs.lines.sum(line => line.recoverable.units + line.excluded.units + line.deferred.units)
+    == year.billed_cents()
+  prove every done in earlier {
+    done.left_cents(year.year - 1)
+      == done.due_cents(year.year, true)
+        + done.due_cents(year.year, false)
+        + done.left_cents(year.year)
+  } by {
+    facts.installments_pay_off(done, year.year)
+  }
+}
+
+proof fn shares_are_accounted_for(years: [Charge]) {
+  require every year in years { charges.is_within_spending(year) }
+  claim years.sum(year => year.store_share.units + year.costs.excluded_cents())
+    <= accounted_cents(years)
+}
