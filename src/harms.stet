@@ -2,6 +2,8 @@
 // those rules, and would share their mistakes, so these are worded without them.
 part of audit
 
+import ./lease { Cap }
+
 // What some years recovered or excluded, and what was still deferred when the last of them ended.
 spec fn accounted_cents(years: [Charge]) -> Int {
   last = years.last() else return 0
@@ -30,4 +32,53 @@ pub proof fn nobody_pays_twice(audit: Audit, answer: Restatement) {
       and audit.by_year()[..restated.size] == audit.by_year()
     shares_are_accounted_for(restated)
   }
+}
+
+// All that's added to what a year really cost comes from expenses that vary with occupancy.
+pub proof fn fixed_costs_are_never_grossed_up(audit: Audit, answer: Restatement) {
+  require restate(audit) returns given and given == answer
+
+  claim every year in answer.years {
+    costs = year.restated.costs
+    added = costs.lines.sum(line => if line.expense.varies_with_occupancy {
+      line.vacancy_adjustment.units
+    } else {
+      0
+    })
+
+    costs.capped.units + costs.uncapped.units == costs.recoverable_cents() + added
+  }
+}
+
+// An inflated base year can't keep a later year high. `age` years on, the capped costs that are
+// shared out have risen no faster than the lease allows from the base year's corrected costs.
+pub proof fn caps_grow_from_the_corrected_base(
+  audit: Audit,
+  answer: Restatement,
+  terms: Cap,
+  from: Int,
+  age: Int,
+) {
+  spec restated = answer.years.map(year => year.restated)
+  spec base = restated[from].costs.capped.units
+  spec allowed = restated[from + age].within_cap.units
+  spec rise = terms.percent.units
+
+  require restate(audit) returns given and given == answer
+  require audit.lease.cap == terms and is_base_of(audit.lease, restated, from, from + age)
+
+  claim if terms.kind == :cumulative {
+    allowed * 1_000_000 <= base * (1_000_000 + rise * age)
+  } else {
+    allowed * 1_000_000.power(age) <= base * (1_000_000 + rise).power(age)
+  }
+
+  caps_grow_from_base(audit.lease, terms, restated, from, age)
+}
+
+// Whether the year at `from` is the latest base year, up to the one at `at`.
+spec fn is_base_of(lease: Lease, years: [Charge], from: Int, at: Int) -> Bool {
+  0 <= from <= at < years.size
+    and lease.base_years.has(years[from].year)
+    and every later in from + 1..at + 1 { not lease.base_years.has(years[later].year) }
 }

@@ -50,3 +50,52 @@ proof fn shares_are_accounted_for(years: [Charge]) {
   claim years.sum(year => year.store_share.units + year.costs.excluded_cents())
     <= accounted_cents(years)
 }
+
+spec fn is_within_growth(cents: Int, base: Int, rise: Int, age: Int) -> Bool {
+  age >= 0 and cents * 1_000_000.power(age) <= base * (1_000_000 + rise).power(age)
+}
+
+proof fn grows_one_year(next: Int, last: Int, base: Int, rise: Int, age: Int) {
+  require rise >= 0 and is_within_growth(last, base, rise, age)
+  require next * 1_000_000 <= last * (1_000_000 + rise)
+  claim is_within_growth(next, base, rise, age + 1)
+}
+
+proof fn caps_grow_from_base(lease: Lease, terms: Cap, years: [Charge], from: Int, age: Int) {
+  spec base = years[from].costs.capped.units
+  spec year = years[from + age]
+  spec rise = terms.percent.units
+
+  require lease.cap == terms and is_base_of(lease, years, from, from + age)
+  require charges.is_chain(lease, years)
+    and every at, each in years { each.year == years[0].year + at }
+  decreases age
+
+  claim year.base.year == years[from].year and year.base.capped.units == base
+  claim if terms.kind == :cumulative {
+    year.within_cap.units * 1_000_000 <= base * (1_000_000 + rise * age)
+  } else {
+    is_within_growth(year.within_cap.units, base, rise, age)
+  }
+
+  claim if terms.kind == :compounded and age > 0 {
+    is_within_growth(ceiling_cents(year), base, rise, age)
+  }
+
+  if age > 0 {
+    caps_grow_from_base(lease, terms, years, from, age - 1)
+    last = years[from + age - 1]
+    prove charges.follows(lease, last, year) and charges.keeps_cap(lease, year)
+    if terms.kind == :year_over_year {
+      grows_one_year(year.within_cap.units, last.within_cap.units, base, rise, age - 1)
+    }
+
+    if terms.kind == :compounded {
+      level = if age == 1 { base } else { ceiling_cents(last) }
+      grows_one_year(ceiling_cents(year), level, base, rise, age - 1)
+      grows_one_year(year.within_cap.units, level, base, rise, age - 1)
+    }
+  }
+}
+
+spec fn ceiling_cents(year: Charge) -> Int { year.cap?.units else Int.max_value() }
