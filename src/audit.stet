@@ -11,6 +11,7 @@ import ./facts { Facts }
 import ./findings { Finding }
 import ./lease { Lease }
 import ./money { Amount, Money }
+import ./refusals
 import ./statements { Statement }
 
 // All that the analyst supplies. The years may be in any order.
@@ -33,6 +34,12 @@ spec fn Audit.by_year(self) -> [Statement] { @years.sorted_by(statement => state
 
 // Fails with a Problem if the audit contradicts itself.
 pub fn restate(audit: Audit) -> Restatement {
+  claim if refusals.is_valid(audit.lease, audit.by_year(), audit.findings) {
+    succeeds or fails :too_large
+  } else {
+    fails
+  }
+
   claim if succeeds { result.years.size == audit.years.size }
   claim if succeeds {
     every year in result.years { year.restated.year == year.year }
@@ -103,9 +110,13 @@ pub fn restate(audit: Audit) -> Restatement {
       book.facts() == facts.audited(ordered[at], audit.findings[..done])
     }
 
+    invariant refusals.is_valid(audit.lease, ordered, audit.findings[..done])
+
     books.correct(edit ledger, finding)
   }
 
+  prove audit.findings[..audit.findings.size] == audit.findings
+  prove refusals.is_valid(audit.lease, audit.by_year(), audit.findings)
   prove ledger.map(book => book.facts())
     == ordered.map(statement => facts.audited(statement, audit.findings))
   restated = charges.charge_years(audit.lease, ledger)
@@ -132,6 +143,7 @@ pub fn restate(audit: Audit) -> Restatement {
 }
 
 fn total_refund(years: [RestatedYear]) -> Money {
+  claim succeeds or fails :too_large
   claim if succeeds and years.all(year => year.refund == year.paid - year.restated.store_share) {
     result == years.sum(year => year.refund)
   }

@@ -26,6 +26,7 @@ pub spec fn landlord_pays(clause: AuditClause?, accounts: [Account]) -> Bool {
 }
 
 pub fn payer(clause: AuditClause?, accounts: [Account]) -> Payer {
+  claim succeeds or fails :too_large
   claim if succeeds { (result == :landlord) == landlord_pays(clause, accounts) }
 
   // A landlord who never overcharged never pays.

@@ -5,6 +5,7 @@ import ./facts { Facts }
 import ./findings { Finding }
 import ./floors { Floor }
 import ./problems { Problem }
+import ./refusals
 import ./statements { Statement }
 import ./works { Work }
 
@@ -23,6 +24,7 @@ pub spec fn Book.facts(self) -> Facts {
     center_area: @floor.center_area,
     occupancy: @floor.occupancy,
     items: @entries.values().map(entry => entry.item()),
+    is_remeasured: @is_remeasured,
   }
 }
 
@@ -32,6 +34,7 @@ pub spec fn are_consecutive(books: [Book]) -> Bool {
 
 pub fn Book.new(statement: Statement) -> Book {
   claim if succeeds { result.facts() == facts.stated(statement) }
+  claim succeeds == refusals.is_consistent(statement)
 
   year = statement.year
   var entries = Map<Text, Entry>()
@@ -57,6 +60,10 @@ pub fn correct(edit books: List<Book>, finding: Finding) {
   claim every at, each in books { each.year == (old books)[at].year }
   claim if succeeds and are_consecutive(old books) {
     every at, each in books { each.facts() == (old books)[at].facts().after(finding) }
+  }
+
+  claim if are_consecutive(old books) {
+    succeeds == any each in old books { refusals.accepts(each.facts(), finding) }
   }
 
   year = finding.year()

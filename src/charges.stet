@@ -107,6 +107,7 @@ pub spec fn is_built_on(lease: Lease, charges: [Charge], years: [Facts]) -> Bool
 // Nothing is kept from an earlier call, so each cap is built on the books as they are now.
 pub fn charge_years(lease: Lease, books: [Book]) -> List<Charge> {
   proved require are_consecutive(books)
+  claim succeeds or fails :too_large
   claim if succeeds { result.size == books.size and is_chain(lease, result) }
   claim if succeeds { is_built_on(lease, result, books.map(book => book.facts())) }
   claim if succeeds {

@@ -17,7 +17,12 @@ pub type Entry {
   claim @upkeep + @excluded + @works.sum(work => work.cost) == @expense.amount
 
 pub spec fn Entry.item(self) -> Item {
-  Item { expense: @expense, excluded_cents: @excluded.units, works: @works }
+  Item {
+    expense: @expense,
+    excluded_cents: @excluded.units,
+    works: @works,
+    is_reclassified: @is_reclassified,
+  }
 }
 
 pub fn Entry.new(take expense: Expense) -> Entry { Entry { upkeep: expense.amount, expense } }

@@ -7,7 +7,12 @@ import ./statements { Area, Expense, Statement }
 import ./works { Work }
 
 // An expense in its right classes, and what the findings take out of it.
-pub spec data Item { expense: Expense, excluded_cents: Int, works: List<Work> }
+pub spec data Item {
+  expense: Expense,
+  excluded_cents: Int,
+  works: List<Work>,
+  is_reclassified: Bool = false,
+}
 
 // All that's known of a year, from its statement and the findings.
 pub spec data Facts {
@@ -16,6 +21,7 @@ pub spec data Facts {
   center_area: Area,
   occupancy: Percent,
   items: List<Item>,
+  is_remeasured: Bool = false,
 }
 
 // A statement as the findings correct it. With no findings, it's the landlord's figures.
@@ -45,6 +51,7 @@ pub spec fn Facts.after(self, finding: Finding) -> Facts {
       store_area: found.store_area else @store_area,
       center_area: found.center_area else @center_area,
       occupancy: found.occupancy else @occupancy,
+      is_remeasured: true,
     }
   }
 
@@ -65,7 +72,11 @@ pub spec fn Item.after(self, year: Year, finding: Finding) -> Item {
     :reclassified(found) if found.year == year and found.expense == @expense.name => {
       varies_with_occupancy = found.varies_with_occupancy else @expense.varies_with_occupancy
       is_capped = found.is_capped else @expense.is_capped
-      Item { ..self, expense: Expense { ..@expense, varies_with_occupancy, is_capped } }
+      Item {
+        ..self,
+        expense: Expense { ..@expense, varies_with_occupancy, is_capped },
+        is_reclassified: true,
+      }
     }
     else => self
   }

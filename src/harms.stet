@@ -38,16 +38,15 @@ pub proof fn nobody_pays_twice(audit: Audit, answer: Restatement) {
 pub proof fn fixed_costs_are_never_grossed_up(audit: Audit, answer: Restatement) {
   require restate(audit) returns given and given == answer
 
-  claim every year in answer.years {
-    costs = year.restated.costs
-    added = costs.lines.sum(line => if line.expense.varies_with_occupancy {
-      line.vacancy_adjustment.units
-    } else {
-      0
-    })
-
-    costs.capped.units + costs.uncapped.units == costs.recoverable_cents() + added
+  claim every year in answer.years { adds_only_to_variable_costs(year.restated.costs) } by {
+    totals_hold_adjustments(year.restated.costs)
   }
+}
+
+spec fn adds_only_to_variable_costs(costs: Costs) -> Bool {
+  variable = costs.lines.filter(line => line.expense.varies_with_occupancy)
+  costs.capped.units + costs.uncapped.units
+    == costs.recoverable_cents() + variable.sum(line => line.vacancy_adjustment.units)
 }
 
 // An inflated base year can't keep a later year high. `age` years on, the capped costs that are

@@ -2,6 +2,7 @@
 import time { Year }
 import ./money { Percent }
 import ./problems { Problem }
+import ./refusals
 
 pub data Lease {
   // In an emptier year, costs that vary with occupancy count as if the center had been this full.
@@ -31,6 +32,8 @@ pub type Period = any_year | all_years
 
 // Starting at any year but a base year would build every later year on the wrong costs.
 pub fn Lease.check_base_years(self, first: Year, last: Year) {
+  claim succeeds == refusals.has_base_years(self, first, last)
+
   for year in @base_years {
     if not (first <= year <= last) { fail Problem.unknown_year(year) }
   }

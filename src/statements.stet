@@ -2,6 +2,7 @@
 import time { Year }
 import ./money { Amount, Percent }
 import ./problems { Problem }
+import ./refusals
 
 pub type Measure = Decimal(2)
 
@@ -32,6 +33,7 @@ pub spec fn Statement.billed_cents(self) -> Int { @expenses.sum(expense => expen
 
 // Sorts the statements by year. A gap is refused, since each year is built on the one before it.
 pub fn in_order(statements: [Statement]) -> List<Statement> {
+  claim succeeds == refusals.has_no_gap(statements.sorted_by(statement => statement.year))
   claim if succeeds { result.size > 0 and is_permutation(result, statements) }
   claim if succeeds { result == statements.sorted_by(statement => statement.year) }
   claim if succeeds {

@@ -51,6 +51,20 @@ proof fn shares_are_accounted_for(years: [Charge]) {
     <= accounted_cents(years)
 }
 
+proof fn totals_hold_adjustments(costs: Costs) {
+  require costs.capped.units + costs.uncapped.units
+    == costs.own_cents(true) + costs.own_cents(false) + costs.installments.units
+  claim adds_only_to_variable_costs(costs)
+
+  filter_sum(
+    costs.lines,
+    line => line.expense.varies_with_occupancy,
+    line => line.vacancy_adjustment.units,
+  )
+  prove costs.own_cents(true) + costs.own_cents(false)
+    == costs.lines.sum(line => line.recoverable.units + line.vacancy_adjustment.units)
+}
+
 spec fn is_within_growth(cents: Int, base: Int, rise: Int, age: Int) -> Bool {
   age >= 0 and cents * 1_000_000.power(age) <= base * (1_000_000 + rise).power(age)
 }

@@ -1,0 +1,54 @@
+// Which audits make sense, for claims to use. Nothing here runs.
+import ./facts { Facts }
+import ./findings { Finding }
+import ./lease { Lease }
+import ./statements { Statement }
+
+// The statements are in order of year.
+pub spec fn is_valid(lease: Lease, years: [Statement], found: [Finding]) -> Bool {
+  has_no_gap(years)
+    and has_base_years(lease, years[0].year, years[years.size - 1].year)
+    and (every statement in years { is_consistent(statement) })
+    and every at, finding in found {
+      any statement in years { accepts(facts.audited(statement, found[..at]), finding) }
+    }
+}
+
+pub spec fn has_no_gap(years: [Statement]) -> Bool {
+  years.size > 0 and every at, statement in years { statement.year == years[0].year + at }
+}
+
+pub spec fn has_base_years(lease: Lease, first: Int, last: Int) -> Bool {
+  (every year in lease.base_years { first <= year <= last })
+    and (lease.base_years.has(first) or (lease.cap is none and not lease.pays_only_increases))
+}
+
+pub spec fn is_consistent(statement: Statement) -> Bool {
+  holds_store(facts.stated(statement)) and every at, expense in statement.expenses {
+    every earlier in 0..at { statement.expenses[earlier].name != expense.name }
+  }
+}
+
+// The store fits in the part of the center that's occupied.
+spec fn holds_store(year: Facts) -> Bool {
+  year.store_area.units * 1_000_000 <= year.center_area.units * year.occupancy.units
+}
+
+// Whether a finding is about this year, and fits what the findings before it have left.
+pub spec fn accepts(year: Facts, finding: Finding) -> Bool {
+  match finding {
+    :excluded(found) => found.year == year.year and any item in year.items {
+      item.expense.name == found.expense
+        and (found.amount else item.expense.amount).units <= item.upkeep_cents()
+    }
+    :major_work(found) => found.year == year.year and any item in year.items {
+      item.expense.name == found.expense
+        and (found.amount else item.expense.amount).units <= item.upkeep_cents()
+    }
+    :reclassified(found) => found.year == year.year and any item in year.items {
+      item.expense.name == found.expense and not item.is_reclassified
+    }
+    :remeasured(found) =>
+      found.year == year.year and not year.is_remeasured and holds_store(year.after(finding))
+  }
+}
