@@ -34,6 +34,8 @@ spec fn Audit.by_year(self) -> [Statement] { @years.sorted_by(statement => state
 
 // Fails with a Problem if the audit contradicts itself.
 pub fn restate(audit: Audit) -> Restatement {
+  claim never panics
+  claim terminates
   claim if refusals.is_valid(audit.lease, audit.by_year(), audit.findings) {
     succeeds or fails :too_large
   } else {

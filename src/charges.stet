@@ -121,6 +121,7 @@ pub fn charge_years(lease: Lease, books: [Book]) -> List<Charge> {
   var charges = List<Charge>()
   for at, year_costs in costs.tally_years(books, lease.gross_up_to) {
     invariant charges.size == at and is_chain(lease, charges)
+    invariant every each in charges { each.base.year <= each.year }
     invariant is_built_on(lease, charges, books[..at].map(book => book.facts()))
 
     book = books[at]
@@ -164,6 +165,8 @@ fn charge(lease: Lease, book: Book, take year_costs: Costs, base: Base, cap: Amo
 }
 
 fn next_cap(terms: Cap?, previous: Charge, year: Year) -> Amount? {
+  proved require previous.base.year <= year
+
   Cap { kind, percent } = try terms
   base = previous.base
   match kind {

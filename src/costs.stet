@@ -59,8 +59,13 @@ pub spec fn Costs.adds_up(self, year: Year, earlier: [Facts]) -> Bool {
 // A major work that was done in an earlier year.
 data Carried { work: Work, done_in: Year, is_capped: Bool }
 
-fn Carried.installment(self, year: Year) -> Amount { @work.installment(u16(year - @done_in)) }
-fn Carried.balance_after(self, year: Year) -> Amount { @work.balance_after(u16(year - @done_in)) }
+inline fn Carried.installment(self, year: Year) -> Amount {
+  @work.installment(u16(year - @done_in))
+}
+
+inline fn Carried.balance_after(self, year: Year) -> Amount {
+  @work.balance_after(u16(year - @done_in))
+}
 
 spec fn due_cents(carried: [Carried], year: Int, is_capped: Bool) -> Int {
   carried.sum(each => if each.is_capped == is_capped {
@@ -151,6 +156,7 @@ fn carry_forward(edit carried: List<Carried>, book: Book) {
 }
 
 fn tally(book: Book, carried: [Carried], gross_up_to: Percent?) -> Costs {
+  proved require every each in carried { each.done_in <= book.year }
   claim if succeeds { result.is_covered(book.floor) }
   claim if succeeds { result.lists(book.facts(), gross_up_to) }
   claim if succeeds {
