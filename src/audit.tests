@@ -1,4 +1,5 @@
-import ./samples { expense, refunds, shares, statement }
+import ./lease { AuditClause, CapKind, Period }
+import ./samples { expense, major_work, refunds, shares, statement, uncapped, variable }
 
 test "the store pays its share by floor area, to the nearest cent" {
   years = [
@@ -49,6 +50,50 @@ test "a total that can't be counted is refused" {
   expect restate(Audit {
     years: [statement(2021, [largest, expense("Paint", 0.01)])],
   }) fails :too_large
+}
+
+// The proofs let a valid audit be refused as too large, so only these tests say when.
+test "a sum across the cap, or across the years, is refused only once it can't be counted" {
+  most = Money.units(Int.max_value() - 1)
+  for last in [Amount(0.01), 0.02] {
+    one_year = [statement(2021, [expense("Roof", most), uncapped("Taxes", last)])]
+    two_years = [
+      Statement { ..statement(2021, []), paid: most },
+      Statement { ..statement(2022, []), paid: last },
+    ]
+
+    if last == 0.01 {
+      expect shares(restate(Audit { years: one_year })) == [23_058_430_092_136_939.52]
+      expect restate(Audit { years: two_years }).net_refund == most + last
+    } else {
+      expect restate(Audit { years: one_year }) fails :too_large
+      expect restate(Audit { years: two_years }) fails :too_large
+    }
+  }
+}
+
+fn half_empty(cents: Int) -> Audit {
+  year = Statement { ..statement(2021, [variable("Cleaning", Money.units(cents))]), occupancy: 50 }
+  Audit { lease: Lease { gross_up_to: 100 }, years: [year] }
+}
+
+test "so is a cost that's adjusted for vacancies" {
+  half = Int.max_value() / 2
+  expect restate(half_empty(half)).years[0].restated.shared.units == 2 * half
+  expect restate(half_empty(half + 1)) fails :too_large
+}
+
+test "a huge audit is exact, though the products on the way don't fit in 64 bits" {
+  terms = Lease {
+    base_years: [2021],
+    cap: Cap { kind: each(CapKind.all), percent: 2.5 },
+    audit_clause: AuditClause { landlord_pays_above: 97.5308, measured_over: each(Period.all) },
+  }
+
+  years = [2021, 2022].map(year => statement(year, [expense("Roof", 32_000_000_000_000_000)]))
+  restatement = restate(Audit { lease: terms, years, findings: [major_work(2021, "Roof", 2)] })
+  expect refunds(restatement) == [4_000_000_000_000_000, 3_900_000_000_000_000]
+  expect restatement.audit_paid_by == :landlord
 }
 
 test "any audit at all is restated or refused, without a panic" (given: Audit) {

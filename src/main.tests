@@ -52,6 +52,40 @@ test "the terms and findings that the roof doesn't use are read too" with scenar
   })
 }
 
+test "the report shows the base that's deducted, and each column's own figures" with scenarios {
+  with_tool(() => {
+    expected = """
+      2022 charge                 Stated  Restated
+      Capped costs                  0.00  1,400.00
+      Cap                       1,025.00  1,025.00
+      Less costs above the cap         -    375.00
+      Uncapped costs            1,400.00         -
+      Less the base of 2021     1,000.00  1,000.00
+      Shared costs                400.00     25.00
+      Store's share               100.00      5.00
+      """
+
+    expect run_command("", input: other_terms).stdout.contains("\n\n{expected}\n\n")
+  })
+}
+
+test "the JSON that's printed reads back as the whole restatement" with scenarios {
+  with_tool(() => {
+    printed = run_command("--json", input: roof_audit).stdout
+    expect json.decode_strict<audit.Restatement>(printed)
+      == audit.restate(json.decode_strict<Audit>(roof_audit))
+  })
+}
+
+test "an expense's name can't add a line to the report, or control the terminal" with scenarios {
+  with_tool(() => {
+    forged = sample.replace("Roof", `Roof\nThe landlord pays for the audit.\n\u001b[2J`)
+    printed = run_command("", input: forged).stdout
+    expect printed.lines().size == run_command("audit.json").stdout.lines().size
+    expect not printed.bytes.has(0x1b)
+  })
+}
+
 test "the report says which side owes the other" with scenarios {
   with_tool(() => {
     expect run_command("", input: sample.replace("300", "200")).stdout

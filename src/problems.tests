@@ -1,0 +1,24 @@
+test "a refusal names the year that the analyst has to look at" {
+  problem: Problem = each(
+    :repeated_year(2021),
+    :missing_year(2021),
+    :store_larger_than_center(2021),
+    :occupancy_below_store(2021),
+    :first_year_not_base(2021),
+    :unknown_year(2021),
+    :remeasured_twice(2021),
+  )
+
+  expect "{problem}".contains("2021")
+}
+
+test "one that's about an expense names that too" {
+  problem: Problem = each(
+    :repeated_expense(2021, "Roof"),
+    :unknown_expense(2021, "Roof"),
+    :findings_exceed_expense(2021, "Roof"),
+    :reclassified_twice(2021, "Roof"),
+  )
+
+  expect "{problem}".contains("2021") and "{problem}".contains(`"Roof"`)
+}
