@@ -26,10 +26,7 @@ pub proof fn nobody_pays_twice(audit: Audit, answer: Restatement) {
   // Over all the years, the store never owes more than was billed and not excluded.
   claim restated.sum(year => year.store_share.units + year.costs.excluded_cents())
       <= audit.years.sum(year => year.billed_cents()) by {
-    counts_each_cent_once(audit, audit.by_year(), restated, restated.size)
     permutation_sum(audit.by_year(), audit.years, year => year.billed_cents())
-    prove restated[..restated.size] == restated
-      and audit.by_year()[..restated.size] == audit.by_year()
     shares_are_accounted_for(restated)
   }
 }

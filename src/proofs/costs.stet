@@ -26,11 +26,6 @@ proof fn takes_on_every_work(items: [Item], done_in: Year, later: Int, is_capped
   if items.last() is some(last) {
     rest = items[..items.size - 1]
     takes_on_every_work(rest, done_in, later, is_capped)
-    added = last.works.map(work => Carried { work, done_in, is_capped: last.expense.is_capped })
-    prove works_of(items, done_in) == works_of(rest, done_in) + added
-    prove left_cents(added, later) == last.left_cents(later - done_in)
-    prove due_cents(added, later, is_capped)
-      == if last.expense.is_capped == is_capped { last.due_cents(later - done_in) } else { 0 }
   }
 }
 
@@ -46,6 +41,7 @@ proof fn paid_off_adds_nothing(carried: [Carried], year: Int, later: Int) {
         and each.work.left_cents(later - each.done_in) == 0
     }
   } by {
+    // What a work has recovered never falls, and never passes its cost.
     works.stays_paid_off(each.work, year - each.done_in, later - each.done_in)
   }
 }

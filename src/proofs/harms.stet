@@ -19,7 +19,6 @@ proof fn counts_each_cent_once(audit: Audit, ordered: [Statement], restated: [Ch
     year_balances(restated[at].costs, years[at], years[..at], audit.lease.gross_up_to)
     if at > 0 {
       year_balances(restated[at - 1].costs, years[at - 1], years[..at - 1], audit.lease.gross_up_to)
-      prove years[..at] == years[..at - 1] + [years[at - 1]]
     }
   }
 }
@@ -56,11 +55,6 @@ proof fn totals_hold_adjustments(costs: Costs) {
     == costs.own_cents(true) + costs.own_cents(false) + costs.installments.units
   claim adds_only_to_variable_costs(costs)
 
-  filter_sum(
-    costs.lines,
-    line => line.expense.varies_with_occupancy,
-    line => line.vacancy_adjustment.units,
-  )
   prove costs.own_cents(true) + costs.own_cents(false)
     == costs.lines.sum(line => line.recoverable.units + line.vacancy_adjustment.units)
 }
@@ -99,7 +93,6 @@ proof fn caps_grow_from_base(lease: Lease, terms: Cap, years: [Charge], from: In
   if age > 0 {
     caps_grow_from_base(lease, terms, years, from, age - 1)
     last = years[from + age - 1]
-    prove charges.follows(lease, last, year) and charges.keeps_cap(lease, year)
     if terms.kind == :year_over_year {
       grows_one_year(year.within_cap.units, last.within_cap.units, base, rise, age - 1)
     }
@@ -107,7 +100,6 @@ proof fn caps_grow_from_base(lease: Lease, terms: Cap, years: [Charge], from: In
     if terms.kind == :compounded {
       level = if age == 1 { base } else { ceiling_cents(last) }
       grows_one_year(ceiling_cents(year), level, base, rise, age - 1)
-      grows_one_year(year.within_cap.units, level, base, rise, age - 1)
     }
   }
 }
