@@ -140,6 +140,7 @@ pub fn charge_years(lease: Lease, books: [Book]) -> List<Charge> {
 }
 
 fn charge(lease: Lease, book: Book, take year_costs: Costs, base: Base, cap: Amount?) -> Charge {
+  claim succeeds or fails :too_large
   claim if succeeds and year_costs.is_covered(book.floor) { is_within_spending(result) }
   claim if succeeds {
     result.store_share.units == book.facts().share_cents(result.shared.units)

@@ -90,6 +90,7 @@ pub fn tally_years(books: [Book], gross_up_to: Percent?) -> List<Costs> {
   spec known = books.map(book => book.facts())
 
   proved require are_consecutive(books)
+  claim succeeds or fails :too_large
   claim if succeeds {
     every at, year in result { year.adds_up(books[at].year, known[..at]) }
   }
@@ -157,6 +158,7 @@ fn carry_forward(edit carried: List<Carried>, book: Book) {
 
 fn tally(book: Book, carried: [Carried], gross_up_to: Percent?) -> Costs {
   proved require every each in carried { each.done_in <= book.year }
+  claim succeeds or fails :too_large
   claim if succeeds { result.is_covered(book.floor) }
   claim if succeeds { result.lists(book.facts(), gross_up_to) }
   claim if succeeds {
