@@ -42,6 +42,8 @@ SPEC.md is a short brief, and leases differ. The owner should check these choice
   store's share rounds to the nearest cent, and up from a half.
 - A base year has no cap. If its capped costs are 0, so is every cap that's built on it.
 - A cap that's too large for 64 bits of cents can't be reached, and is left out.
+- An audit is refused if a year's costs or deferred works, or all the years' payments or shares,
+  add up to more than 64 bits of cents, even if the refund would fit.
 - Where the store pays only for increases, the cap is applied first. A year that costs less than
   its base year is free, and earns no credit.
 - The store pays for the audit if the lease has no clause, or the overcharge equals the threshold.

@@ -77,22 +77,45 @@ test "a roof that was billed as a repair" {
 
 ## What's proved, and what's tested
 
+The claims on `restate`, in src/audit.stet, tie its answer to the audit that it was given.
+src/facts.stet says what the findings mean, src/refusals.stet which audits are valid, and
+src/harms.stet what must never happen to the store.
+
+Proved, for every audit:
+- `restate` ends, and doesn't crash unless memory runs out.
+- An audit that contradicts itself, or has a finding that matches nothing, is refused. A valid one
+  can only be refused as too large.
+
 Proved, for every restatement that's returned:
-- Each line's recoverable, deferred and excluded parts add up to its expense's amount, in cents.
+- Each year is there, with a line for each of its expenses. Each finding is applied once, to the
+  year and expense that it names, and a class or a measure that it leaves out stays as stated.
+- Each line's recoverable, deferred and excluded parts are what the findings make them, and add up
+  to its expense's amount, in cents.
+- Only upkeep that varies with occupancy is adjusted for vacancies, by its own year's corrected
+  occupancy.
+- A year's capped and uncapped costs are exactly its recoverable parts, its vacancy adjustments and
+  the installments due on earlier years' works, each on its own side of the cap.
 - A major work's installments are each within a cent of an equal share, add up to its cost, and
-  stop when its life ends. Charging each one in the right year is only tested.
-- An expense that doesn't vary with occupancy has no vacancy adjustment.
-- Each restated cap is the one that the lease gives from the restated years before it, and the
-  capped costs that are shared out are never above it.
-- The store's share is never more than the year's recoverable parts and installments.
+  stop when its life ends.
+- Nobody pays for a roof twice. At the end of each year, all that's been billed so far equals what
+  was recoverable or excluded, plus the installments charged and what's still deferred.
+- Each restated cap is the one that the lease gives from the corrected years before it. The capped
+  costs that are shared out are never above it, or above the corrected base year's costs grown at
+  the lease's rate.
+- The store's share is the shared costs times its fraction of that year's corrected floor area, to
+  the nearest cent. It's never more than the year's recoverable parts and installments, and the
+  shares never add up to more than was billed and not excluded.
+- The stated charges follow the same rules on the landlord's figures. A year's `paid` is its
+  statement's, or else its stated share.
 - Each refund is the year's `paid` less its restated share, and the net refund is their sum.
 - On those figures, the landlord pays for the audit exactly when the lease's clause says so.
 
-Only tested, by examples, and for the sums by comparing generated audits with a slow model:
-- That each finding corrects the right expense, and each cost is counted on the right side of the
-  cap.
-- That each year uses its own areas, occupancy and payment.
-- Which audits are refused, and that none crashes the program.
-- Reading the JSON and printing the report.
+The proofs stop at `restate`, and these are only tested:
+- That an audit is called too large only when a sum doesn't fit in 64 bits of cents.
+- Which reason is given for refusing an invalid audit, and its wording.
+- The command: reading the JSON, printing the tables or the JSON, and the exit codes.
+
+The tests also compare generated audits with a slow model that shares no code with the library or
+its claims. Those audits have fractional percentages and areas, and findings that leave fields out.
 
 Ranges, and sums that are too large for 64 bits of cents, are checked at run time.
