@@ -9,9 +9,12 @@ trap 'rm -rf "$outside"' EXIT
 cd "$outside"
 stet new user tool empty
 cd user
+
+# This refuses a library that hides any type in its input, its answer or its failures.
 stet add "$library" shop/center_charges
 
 cat > src/caller.stet <<'END'
+import json
 import shop/center_charges { Audit, Expense, MajorWork, Statement, restate }
 
 test "a roof that was billed as a repair" {
@@ -26,6 +29,19 @@ test "a roof that was billed as a repair" {
   roof = MajorWork { year: 2022, expense: "Roof", life_years: 20 }
   restatement = restate(Audit { years: [statement], findings: [:major_work(roof)] })
   expect restatement.years[0].refund == 71_250
+}
+
+// This only compiles if a caller can build any audit, and use any answer or refusal.
+test "every audit gets an answer that a caller can save, or a reason to show" (given: Audit) {
+  expect json.decode_strict<Audit>(json.encode(given)) == given
+
+  restatement = restate(given) catch problem {
+    reason: center_charges.Problem = problem
+    expect not "{reason}".is_empty()
+    return
+  }
+
+  expect json.decode_strict<center_charges.Restatement>(json.encode(restatement)) == restatement
 }
 END
 stet test src/caller.stet
