@@ -52,13 +52,12 @@ Each of the `findings` has its kind in `finding`, a `year`, a `note?` for your o
 
 ## The library
 
-`restate`, in src/audit.stet, takes the same data and does no input or output. It fails with a
-`Problem` if the audit contradicts itself. From a module in src/:
+Add this folder to your own Stet project with `stet add DIR shop/center_charges`, where `shop` is
+any scope that you like. `restate` takes the same data as the command, and does no input or output.
+It fails with a `Problem` if the audit contradicts itself. center_charges.stet lists the types.
 
 ```stet
-import ./audit { Audit }
-import ./findings { MajorWork }
-import ./statements { Expense, Statement }
+import shop/center_charges { Audit, Expense, MajorWork, Statement, restate }
 
 test "a roof that was billed as a repair" {
   statement = Statement {
@@ -70,7 +69,7 @@ test "a roof that was billed as a repair" {
   }
 
   roof = MajorWork { year: 2022, expense: "Roof", life_years: 20 }
-  restatement = audit.restate(Audit { years: [statement], findings: [:major_work(roof)] })
+  restatement = restate(Audit { years: [statement], findings: [:major_work(roof)] })
   expect restatement.years[0].refund == 71_250
 }
 ```

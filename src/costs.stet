@@ -20,24 +20,24 @@ pub data Costs {
 }
 
 // What the landlord really spent and may recover in this year, from all its tenants together.
-pub spec fn Costs.recoverable_cents(self) -> Int {
+internal spec fn Costs.recoverable_cents(self) -> Int {
   @lines.sum(line => line.recoverable.units) + @installments.units
 }
 
-pub spec fn Costs.excluded_cents(self) -> Int { @lines.sum(line => line.excluded.units) }
+internal spec fn Costs.excluded_cents(self) -> Int { @lines.sum(line => line.excluded.units) }
 
-pub spec fn Costs.is_covered(self, floor: Floor) -> Bool {
+internal spec fn Costs.is_covered(self, floor: Floor) -> Bool {
   floor.covers(@capped.units + @uncapped.units, @recoverable_cents())
 }
 
 // Each of the year's expenses has its line, in the statement's order.
-pub spec fn Costs.lists(self, year: Facts, gross_up_to: Percent?) -> Bool {
+internal spec fn Costs.lists(self, year: Facts, gross_up_to: Percent?) -> Bool {
   @lines.size == year.items.size
     and every at, line in @lines { line.shows(year.items[at], year.occupancy, gross_up_to) }
 }
 
 // The lines' recoverable parts and vacancy adjustments, on one side of the cap.
-pub spec fn Costs.own_cents(self, is_capped: Bool) -> Int {
+internal spec fn Costs.own_cents(self, is_capped: Bool) -> Int {
   @lines.sum(line => if line.expense.is_capped == is_capped {
     line.recoverable.units + line.vacancy_adjustment.units
   } else {
@@ -46,7 +46,7 @@ pub spec fn Costs.own_cents(self, is_capped: Bool) -> Int {
 }
 
 // The totals hold the lines and the earlier years' works, and nothing else.
-pub spec fn Costs.adds_up(self, year: Year, earlier: [Facts]) -> Bool {
+internal spec fn Costs.adds_up(self, year: Year, earlier: [Facts]) -> Bool {
   capped_due = earlier.sum(done => done.due_cents(year, true))
   uncapped_due = earlier.sum(done => done.due_cents(year, false))
   left = earlier.sum(done => done.left_cents(year))

@@ -71,7 +71,7 @@ pub type Line {
 
 pub Line is Json
 
-pub spec fn Line.shows(self, item: Item, occupancy: Percent, gross_up_to: Percent?) -> Bool {
+internal spec fn Line.shows(self, item: Item, occupancy: Percent, gross_up_to: Percent?) -> Bool {
   @expense == item.expense
     and @recoverable.units == item.upkeep_cents() + item.due_cents(0)
     and @deferred.units == item.left_cents(0)

@@ -31,7 +31,7 @@ pub data AuditClause { landlord_pays_above: Percent, measured_over: Period = :an
 pub type Period = any_year | all_years
 
 // Starting at any year but a base year would build every later year on the wrong costs.
-pub fn Lease.check_base_years(self, first: Year, last: Year) {
+internal fn Lease.check_base_years(self, first: Year, last: Year) {
   claim succeeds == refusals.has_base_years(self, first, last)
 
   for year in @base_years {

@@ -29,7 +29,9 @@ pub data Statement {
   paid: Amount? = none,
 }
 
-pub spec fn Statement.billed_cents(self) -> Int { @expenses.sum(expense => expense.amount.units) }
+internal spec fn Statement.billed_cents(self) -> Int {
+  @expenses.sum(expense => expense.amount.units)
+}
 
 // Sorts the statements by year. A gap is refused, since each year is built on the one before it.
 pub fn in_order(statements: [Statement]) -> List<Statement> {

@@ -29,6 +29,7 @@ test "a roof that was billed as a repair" {
   roof = MajorWork { year: 2022, expense: "Roof", life_years: 20 }
   restatement = restate(Audit { years: [statement], findings: [:major_work(roof)] })
   expect restatement.years[0].refund == 71_250
+  expect json.encode(restatement).contains(`"net_refund":71250.00`)
 }
 
 // This only compiles if a caller can build any audit, and use any answer or refusal.
