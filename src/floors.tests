@@ -1,5 +1,5 @@
 import ./audit { Audit, Restatement }
-import ./findings { Finding }
+import ./findings { Finding, Remeasurement }
 import ./lease { Lease }
 import ./samples { excluded, expense, major_work, refunds, shares, statement, variable }
 import ./statements { Statement }
@@ -39,4 +39,24 @@ test "a major work isn't grossed up, even if it was billed under a variable expe
 test "the only occupant pays for all of a variable cost, and no more" {
   expect shares(restate_at(25, 100)) == [900]
   expect restate_at(each(24.9999, 0.85, 0), 100) fails :occupancy_below_store(2021)
+}
+
+// The store's 50,000 is 62.5% of the area that the landlord divides by.
+fn restate_small_center(occupancy: Percent, found: Remeasurement) -> Restatement {
+  year = statement(2021, [variable("Cleaning", 1200)])
+  audit.restate(Audit {
+    lease: Lease { gross_up_to: 90 },
+    years: [Statement { ..year, center_area: 80_000, occupancy }],
+    findings: [:remeasured(found)],
+  })
+}
+
+test "a landlord who divided by the leased area alone, and grossed up too, owes a refund" {
+  found = Remeasurement { year: 2021, center_area: 200_000 }
+  expect refunds(restate_small_center(40, found)) == [1012.50]  // 1,687.50 less 675
+}
+
+test "so does one who put occupancy below the store's own part of the center" {
+  found = Remeasurement { year: 2021, occupancy: 90 }
+  expect refunds(restate_small_center(60, found)) == [375]  // 1,125 less 750
 }
