@@ -70,8 +70,8 @@ fn Item.class(self) -> Class {
 // Areas are in hundredths, and occupancy in millionths.
 data Layout { store: Int, center: Int, occupancy: Int }
 
-// The year's layout as it was stated, and as it was found to be. The store has to fit in both, so
-// a figure that no finding corrects is made large enough for both.
+// The year's layout as it was stated, and as it was found to be. Only the second has to have the
+// store within its occupied part. A figure that no finding corrects is made large enough for both.
 fn Plan.layouts(self) -> (Layout, Layout) {
   stores = [@stated.store, @found?.store else @stated.store].map(area => max(area.hundredths(), 1))
   centers = if @found?.others is some(others) {
@@ -81,7 +81,7 @@ fn Plan.layouts(self) -> (Layout, Layout) {
   }
 
   least = [0, 1].map(at => (million * stores[at]).ceil_div(centers[at]))
-  occupied = max(@stated.occupied.millionths(), least[0])
+  occupied = max(@stated.occupied.millionths(), min(least[0], million / 100 + 1))
   occupancies = if @found?.occupied is some(rate) {
     [occupied, max(rate.millionths(), least[1])]
   } else {

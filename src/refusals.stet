@@ -6,6 +6,11 @@ import ./statements { Statement }
 
 // The statements are in order of year.
 pub spec fn is_valid(lease: Lease, years: [Statement], found: [Finding]) -> Bool {
+  can_apply(lease, years, found)
+    and every statement in years { holds_store(facts.audited(statement, found)) }
+}
+
+pub spec fn can_apply(lease: Lease, years: [Statement], found: [Finding]) -> Bool {
   has_no_gap(years)
     and has_base_years(lease, years[0].year, years[years.size - 1].year)
     and (every statement in years { is_consistent(statement) })
@@ -24,9 +29,15 @@ pub spec fn has_base_years(lease: Lease, first: Int, last: Int) -> Bool {
 }
 
 pub spec fn is_consistent(statement: Statement) -> Bool {
-  holds_store(facts.stated(statement)) and every at, expense in statement.expenses {
+  is_billable(facts.stated(statement)) and every at, expense in statement.expenses {
     every earlier in 0..at { statement.expenses[earlier].name != expense.name }
   }
+}
+
+// The landlord's figures may be wrong, since that's what the audit is for. They only have to be
+// ones that a bill could come from, and not a fraction that was typed for a percentage.
+spec fn is_billable(year: Facts) -> Bool {
+  holds_store(year) or (year.store_area <= year.center_area and year.occupancy > 1)
 }
 
 // The store fits in the part of the center that's occupied.
@@ -49,6 +60,6 @@ pub spec fn accepts(year: Facts, finding: Finding) -> Bool {
       item.expense.name == found.expense and not item.is_reclassified
     }
     :remeasured(found) =>
-      found.year == year.year and not year.is_remeasured and holds_store(year.after(finding))
+      found.year == year.year and not year.is_remeasured and is_billable(year.after(finding))
   }
 }
