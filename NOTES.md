@@ -33,7 +33,8 @@ SPEC.md is a short brief, and leases differ. The owner should check these choice
 - Years may come in any order, but each once and with no gap. Every base year has to be among them.
 - An expense's name is matched exactly, and is unique in its year.
 - No expense is negative. A credit is netted against its expense, or entered as an exclusion.
-- Occupancy can't be below the store's own percentage of the center, even as the landlord stated it.
+- Once the findings are applied, occupancy can't be below the store's own percentage of the center.
+  The landlord's figure may be, unless it's 1 or less, which is taken for a mistyped fraction.
 - A finding that matches no year or expense is refused, and so is a field that isn't known.
 - Exclusions and major works can't add up to more than their expense.
 - An expense may be reclassified once, and a year remeasured once.

@@ -112,12 +112,13 @@ pub fn restate(audit: Audit) -> Restatement {
       book.facts() == facts.audited(ordered[at], audit.findings[..done])
     }
 
-    invariant refusals.is_valid(audit.lease, ordered, audit.findings[..done])
+    invariant refusals.can_apply(audit.lease, ordered, audit.findings[..done])
 
     books.correct(edit ledger, finding)
   }
 
   prove audit.findings[..audit.findings.size] == audit.findings
+  books.check_occupancy(ledger)
   prove refusals.is_valid(audit.lease, audit.by_year(), audit.findings)
   prove ledger.map(book => book.facts())
     == ordered.map(statement => facts.audited(statement, audit.findings))

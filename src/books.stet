@@ -98,6 +98,15 @@ pub fn correct(edit books: List<Book>, finding: Finding) {
   }
 }
 
+// This comes after the findings, since a wrong area or occupancy may be just what the audit found.
+pub fn check_occupancy(books: [Book]) {
+  claim succeeds == books.all(book => book.floor.holds_store())
+
+  for book in books {
+    if not book.floor.holds_store() { fail Problem.occupancy_below_store(book.year) }
+  }
+}
+
 fn Book.entry(edit self, name: Str) -> edit Entry fails Problem {
   @entries.get(name) else fail Problem.unknown_expense(@year, name)
 }

@@ -114,7 +114,7 @@ pub fn charge_years(lease: Lease, books: [Book]) -> List<Charge> {
     every at, year in result { year.year == books[at].year }
   }
 
-  claim if succeeds {
+  claim if succeeds and books.all(book => book.floor.holds_store()) {
     every year in result { is_within_spending(year) }
   }
 
@@ -141,7 +141,10 @@ pub fn charge_years(lease: Lease, books: [Book]) -> List<Charge> {
 
 fn charge(lease: Lease, book: Book, take year_costs: Costs, base: Base, cap: Amount?) -> Charge {
   claim succeeds or fails :too_large
-  claim if succeeds and year_costs.is_covered(book.floor) { is_within_spending(result) }
+  claim if succeeds and book.floor.holds_store() and year_costs.is_covered(book.floor) {
+    is_within_spending(result)
+  }
+
   claim if succeeds {
     result.store_share.units == book.facts().share_cents(result.shared.units)
   }

@@ -26,8 +26,9 @@ internal spec fn Costs.recoverable_cents(self) -> Int {
 
 internal spec fn Costs.excluded_cents(self) -> Int { @lines.sum(line => line.excluded.units) }
 
+// On a floor that holds the store, its share of these costs is no more than what's recoverable.
 internal spec fn Costs.is_covered(self, floor: Floor) -> Bool {
-  floor.covers(@capped.units + @uncapped.units, @recoverable_cents())
+  not floor.holds_store() or floor.covers(@capped.units + @uncapped.units, @recoverable_cents())
 }
 
 // Each of the year's expenses has its line, in the statement's order.

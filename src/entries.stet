@@ -87,7 +87,7 @@ pub fn Entry.line(self, floor: Floor, gross_up_to: Percent?) -> Line {
     result.vacancy_adjustment == floor.vacancy_adjustment(@upkeep, gross_up_to)
   }
 
-  claim if succeeds {
+  claim if succeeds and floor.holds_store() {
     floor.covers(
       result.recoverable.units + result.vacancy_adjustment.units,
       result.recoverable.units,

@@ -9,20 +9,26 @@ pub type Floor {
   pub readonly center_area: Area,
   pub readonly occupancy: Percent,
 }
-  // The store is one of the occupants.
-  claim @store_area.units * money.whole <= @center_area.units * @occupancy.units
   claim @store_area <= @center_area and @occupancy > 0
 
+// Takes any figures that a bill could come from, even if they can't be true.
 pub fn Floor.new(year: Year, store_area: Area, center_area: Area, occupancy: Percent) -> Floor {
   if store_area > center_area { fail Problem.store_larger_than_center(year) }
 
-  // Otherwise, the store's share of a grossed-up cost could be more than the whole cost. This also
-  // catches 0.85 written for 85 percent.
-  if i128(store_area.units) * money.whole > i128(center_area.units) * occupancy.units {
+  // This catches 0.85 written for 85 percent.
+  if occupancy <= 1 and not fits(store_area, center_area, occupancy) {
     fail Problem.occupancy_below_store(year)
   }
 
   Floor { store_area, center_area, occupancy }
+}
+
+// Whether the store can be one of the occupants. If not, its share of a grossed-up cost could be
+// more than the whole cost.
+pub fn Floor.holds_store(self) -> Bool { fits(@store_area, @center_area, @occupancy) }
+
+fn fits(store_area: Area, center_area: Area, occupancy: Percent) -> Bool {
+  i128(store_area.units) * money.whole <= i128(center_area.units) * occupancy.units
 }
 
 // Whether the store's exact share of `shared_cents` is no more than `spent_cents`.
@@ -57,7 +63,7 @@ pub fn Floor.vacancy_adjustment(self, cost: Amount, target: Percent?) -> Amount 
   }
 
   // The store's share of the adjusted cost is never more than what was really spent.
-  claim if succeeds { @covers(cost.units + result.units, cost.units) }
+  claim if succeeds and @holds_store() { @covers(cost.units + result.units, cost.units) }
 
   full = target else return 0
   if full <= @occupancy { return 0 }

@@ -60,3 +60,17 @@ test "so does one who put occupancy below the store's own part of the center" {
   found = Remeasurement { year: 2021, occupancy: 90 }
   expect refunds(restate_small_center(60, found)) == [375]  // 1,125 less 750
 }
+
+test "the store has to fit once the findings are applied" {
+  stated: Percent = each(40, 90)
+  fitting = Remeasurement { year: 2021, occupancy: 62.5 }
+  expect shares(restate_small_center(stated, fitting)) == [1080]
+
+  short = Remeasurement { year: 2021, occupancy: 62.4999 }
+  expect restate_small_center(stated, short) fails :occupancy_below_store(2021)
+}
+
+test "a fraction that's typed for a percentage is refused, even if a finding corrects it" {
+  found = Remeasurement { year: 2021, occupancy: 90 }
+  expect restate_small_center(each(0, 0.85, 1), found) fails :occupancy_below_store(2021)
+}
