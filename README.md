@@ -83,7 +83,8 @@ src/harms.stet what must never happen to the store.
 Proved, for every audit:
 - `restate` ends, and doesn't crash unless memory runs out.
 - An audit that contradicts itself, or has a finding that matches nothing, is refused. A valid one
-  can only be refused as too large.
+  is always restated, unless all its expenses, vacancy adjustments and payments add up to more than
+  64 bits of cents (about 92 quadrillion), before or after the findings.
 
 Proved, for every restatement that's returned:
 - Each year is there, with a line for each of its expenses. Each finding is applied once, to the
@@ -110,7 +111,7 @@ Proved, for every restatement that's returned:
 - On those figures, the landlord pays for the audit exactly when the lease's clause says so.
 
 The proofs stop at `restate`, and these are only tested:
-- That an audit is called too large only when a sum doesn't fit in 64 bits of cents.
+- Which of the audits above that size are refused as too large.
 - Which reason is given for refusing an invalid audit, and its wording.
 - The command: reading the JSON, printing the tables or the JSON, and the exit codes.
 

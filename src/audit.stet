@@ -1,6 +1,6 @@
 // The library's entry point: `restate` takes an Audit, and returns each year's refund and who pays
 // for the audit.
-part harms, proofs/harms
+part harms, proofs/audit, proofs/harms
 
 import json { Json }
 import time { Year }
@@ -37,7 +37,9 @@ pub fn restate(audit: Audit) -> Restatement {
   claim never panics
   claim terminates
   claim if refusals.is_valid(audit.lease, audit.by_year(), audit.findings) {
-    succeeds or fails :too_large
+    succeeds
+      or (fails :too_large
+        and not refusals.is_countable(audit.lease, audit.by_year(), audit.findings))
   } else {
     fails
   }
@@ -114,6 +116,10 @@ pub fn restate(audit: Audit) -> Restatement {
 
     invariant refusals.can_apply(audit.lease, ordered, audit.findings[..done])
 
+    prove if refusals.can_apply(audit.lease, ordered, audit.findings) {
+      any book in ledger { refusals.accepts(book.facts(), finding) }
+    }
+
     books.correct(edit ledger, finding)
   }
 
@@ -138,6 +144,7 @@ pub fn restate(audit: Audit) -> Restatement {
   }
 
   prove years.map(year => year.stated) == stated and years.map(year => year.restated) == restated
+  proof accounts_are_bounded(years, ordered, stated, restated)
 
   net_refund = total_refund(years)
   accounts = years.map(year => year.account())
@@ -147,6 +154,7 @@ pub fn restate(audit: Audit) -> Restatement {
 
 fn total_refund(years: [RestatedYear]) -> Money {
   claim succeeds or fails :too_large
+  claim succeeds == audit_cost.are_countable(years.map(year => year.account()))
   claim if succeeds and years.all(year => year.refund == year.paid - year.restated.store_share) {
     result == years.sum(year => year.refund)
   }

@@ -52,7 +52,7 @@ test "a total that can't be counted is refused" {
   }) fails :too_large
 }
 
-// The proofs let a valid audit be refused as too large, so only these tests say when.
+// The proofs let any audit past 64 bits of cents be refused, so only these tests say which are.
 test "a sum across the cap, or across the years, is refused only once it can't be counted" {
   most = Money.units(Int.max_value() - 1)
   for last in [Amount(0.01), 0.02] {

@@ -26,7 +26,7 @@ pub spec fn landlord_pays(clause: AuditClause?, accounts: [Account]) -> Bool {
 }
 
 pub fn payer(clause: AuditClause?, accounts: [Account]) -> Payer {
-  claim succeeds or fails :too_large
+  claim succeeds or (fails :too_large and not are_countable(accounts))
   claim if succeeds { (result == :landlord) == landlord_pays(clause, accounts) }
 
   // A landlord who never overcharged never pays.
@@ -41,7 +41,13 @@ pub fn payer(clause: AuditClause?, accounts: [Account]) -> Payer {
   if is_over { :landlord } else { :store }
 }
 
+pub spec fn are_countable(accounts: [Account]) -> Bool {
+  accounts.sum(year => year.paid.units) <= Int.max_value()
+    and accounts.sum(year => year.owed.units) <= Int.max_value()
+}
+
 pub fn combined(accounts: [Account]) -> Account {
+  claim succeeds == are_countable(accounts)
   claim if succeeds { result.paid == accounts.sum(year => year.paid) }
   claim if succeeds { result.owed == accounts.sum(year => year.owed) }
 

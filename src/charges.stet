@@ -106,8 +106,11 @@ pub spec fn is_built_on(lease: Lease, charges: [Charge], years: [Facts]) -> Bool
 
 // Nothing is kept from an earlier call, so each cap is built on the books as they are now.
 pub fn charge_years(lease: Lease, books: [Book]) -> List<Charge> {
+  spec most = facts.gross_cents(books.map(book => book.facts()), lease.gross_up_to)
+
   proved require are_consecutive(books)
-  claim succeeds or fails :too_large
+  claim succeeds or (fails :too_large and most > Int.max_value())
+  claim if succeeds { result.sum(year => year.store_share.units) <= most }
   claim if succeeds { result.size == books.size and is_chain(lease, result) }
   claim if succeeds { is_built_on(lease, result, books.map(book => book.facts())) }
   claim if succeeds {
@@ -118,11 +121,14 @@ pub fn charge_years(lease: Lease, books: [Book]) -> List<Charge> {
     every year in result { is_within_spending(year) }
   }
 
+  tallied = costs.tally_years(books, lease.gross_up_to)
   var charges = List<Charge>()
-  for at, year_costs in costs.tally_years(books, lease.gross_up_to) {
+  for at, year_costs in tallied {
     invariant charges.size == at and is_chain(lease, charges)
     invariant every each in charges { each.base.year <= each.year }
     invariant is_built_on(lease, charges, books[..at].map(book => book.facts()))
+    invariant charges.sum(year => year.store_share.units)
+      <= tallied[..at].sum(year => year.total_cents())
 
     book = books[at]
     if at == 0 or lease.base_years.has(book.year) {
@@ -140,7 +146,8 @@ pub fn charge_years(lease: Lease, books: [Book]) -> List<Charge> {
 }
 
 fn charge(lease: Lease, book: Book, take year_costs: Costs, base: Base, cap: Amount?) -> Charge {
-  claim succeeds or fails :too_large
+  claim succeeds or (fails :too_large and year_costs.total_cents() > Int.max_value())
+  claim if succeeds { result.store_share.units <= year_costs.total_cents() }
   claim if succeeds and book.floor.holds_store() and year_costs.is_covered(book.floor) {
     is_within_spending(result)
   }

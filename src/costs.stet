@@ -24,6 +24,8 @@ internal spec fn Costs.recoverable_cents(self) -> Int {
   @lines.sum(line => line.recoverable.units) + @installments.units
 }
 
+internal spec fn Costs.total_cents(self) -> Int { @capped.units + @uncapped.units }
+
 internal spec fn Costs.excluded_cents(self) -> Int { @lines.sum(line => line.excluded.units) }
 
 // On a floor that holds the store, its share of these costs is no more than what's recoverable.
@@ -80,6 +82,11 @@ spec fn left_cents(carried: [Carried], year: Int) -> Int {
   carried.sum(each => each.work.left_cents(year - each.done_in))
 }
 
+// What's left of the works as `year` begins.
+spec fn owing_cents(carried: [Carried], year: Int) -> Int {
+  due_cents(carried, year, true) + due_cents(carried, year, false) + left_cents(carried, year)
+}
+
 // In `year`, the works that are carried come to the same as all the works of the earlier years.
 spec fn stands_for(carried: [Carried], earlier: [Facts], year: Int) -> Bool {
   due_cents(carried, year, true) == earlier.sum(done => done.due_cents(year, true))
@@ -89,9 +96,11 @@ spec fn stands_for(carried: [Carried], earlier: [Facts], year: Int) -> Bool {
 
 pub fn tally_years(books: [Book], gross_up_to: Percent?) -> List<Costs> {
   spec known = books.map(book => book.facts())
+  spec most = facts.gross_cents(known, gross_up_to)
 
   proved require are_consecutive(books)
-  claim succeeds or fails :too_large
+  claim succeeds or (fails :too_large and most > Int.max_value())
+  claim if succeeds { result.sum(year => year.total_cents()) <= most }
   claim if succeeds {
     every at, year in result { year.adds_up(books[at].year, known[..at]) }
   }
@@ -104,6 +113,8 @@ pub fn tally_years(books: [Book], gross_up_to: Percent?) -> List<Costs> {
     every at, year in result { year.lists(books[at].facts(), gross_up_to) }
   }
 
+  spec first = books.first()?.year else 0
+  spec var deferred = 0
   var years = List<Costs>(), carried = List<Carried>()
   for at, book in books {
     invariant years.size == at
@@ -112,7 +123,18 @@ pub fn tally_years(books: [Book], gross_up_to: Percent?) -> List<Costs> {
       if at == 0 or year >= books[0].year + at { stands_for(carried, known[..at], year) }
     }
 
+    invariant deferred == known[..at].sum(done => done.left_cents(first + at - 1))
+    invariant deferred >= 0
+    invariant years.sum(year => year.total_cents()) + deferred
+      <= facts.gross_cents(known[..at], gross_up_to)
+
+    proof one_more_year(known, at, gross_up_to)
+    prove book.year == first + at and known[at] == book.facts()
+    prove deferred == owing_cents(carried, book.year)
     years.push(tally(book, carried, gross_up_to))
+    prove years[at].lines.sum(line => line.deferred.units) == known[at].left_cents(book.year)
+    spec deferred = years[at].still_deferred.units
+    prove deferred == known[..at + 1].sum(done => done.left_cents(book.year))
 
     spec before = carried
     carry_forward(edit carried, book)
@@ -158,8 +180,11 @@ fn carry_forward(edit carried: List<Carried>, book: Book) {
 }
 
 fn tally(book: Book, carried: [Carried], gross_up_to: Percent?) -> Costs {
+  spec most = book.facts().gross_cents(gross_up_to) + owing_cents(carried, book.year)
+
   proved require every each in carried { each.done_in <= book.year }
-  claim succeeds or fails :too_large
+  claim succeeds or (fails :too_large and most > Int.max_value())
+  claim if succeeds { result.total_cents() + result.still_deferred.units <= most }
   claim if succeeds { result.is_covered(book.floor) }
   claim if succeeds { result.lists(book.facts(), gross_up_to) }
   claim if succeeds {
@@ -173,13 +198,24 @@ fn tally(book: Book, carried: [Carried], gross_up_to: Percent?) -> Costs {
 
   var costs = Costs { lines: [], installments: 0, still_deferred: 0, capped: 0, uncapped: 0 }
   for _, entry in book.entries {
+    invariant costs.lines.size == book.entries.size - _rest.size()
+    invariant costs.total_cents() + costs.still_deferred.units
+      <= gross_of_first(book.facts(), costs.lines.size, gross_up_to)
+
+    proof one_more_item(book.facts(), costs.lines.size, gross_up_to)
+    prove entry.item() == book.facts().items[costs.lines.size]
     line = entry.line(book.floor, gross_up_to)
     costs.add(money.add(line.recoverable, line.vacancy_adjustment), line.expense.is_capped)
     costs.still_deferred = money.add(costs.still_deferred, line.deferred)
     costs.lines.push(line)
   }
 
-  for each in carried {
+  for at, each in carried {
+    invariant costs.total_cents() + costs.still_deferred.units
+      <= book.facts().gross_cents(gross_up_to) + owing_cents(carried[..at], book.year)
+    invariant costs.installments.units <= costs.total_cents()
+
+    proof one_more_work(carried, at, book.year)
     installment = each.installment(book.year)
     costs.add(installment, each.is_capped)
     costs.installments = money.add(costs.installments, installment)

@@ -123,6 +123,23 @@ pub spec fn Facts.left_cents(self, later: Int) -> Int {
 
 pub spec fn Facts.billed_cents(self) -> Int { @items.sum(item => item.expense.amount.units) }
 
+// What was billed, with its adjustments for vacancies.
+pub spec fn Facts.gross_cents(self, target: Percent?) -> Int {
+  claim result >= 0
+
+  @items.sum(item => item.gross_cents(@occupancy, target))
+}
+
+pub spec fn Item.gross_cents(self, occupancy: Percent, target: Percent?) -> Int {
+  claim result >= 0
+
+  @expense.amount.units + max(@vacancy_cents(occupancy, target), 0)
+}
+
+pub spec fn gross_cents(years: [Facts], target: Percent?) -> Int {
+  years.sum(year => year.gross_cents(target))
+}
+
 // A year's installments come off what was left the year before.
 pub proof fn installments_pay_off(done: Facts, later: Int) {
   claim done.left_cents(later - 1)

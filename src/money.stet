@@ -20,6 +20,7 @@ pub fn add(a: Amount, b: Amount) -> Amount {
 }
 
 pub fn total(amounts: [Amount]) -> Amount {
+  claim succeeds == (amounts.sum(amount => amount.units) <= Int.max_value())
   claim if succeeds { result == amounts.sum() }
 
   var sum: Amount = 0

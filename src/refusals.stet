@@ -19,6 +19,13 @@ pub spec fn can_apply(lease: Lease, years: [Statement], found: [Finding]) -> Boo
     }
 }
 
+// All the expenses, their adjustments and the payments add up to no more than 64 bits of cents.
+pub spec fn is_countable(lease: Lease, years: [Statement], found: [Finding]) -> Bool {
+  stated = facts.gross_cents(years.map(year => facts.stated(year)), lease.gross_up_to)
+  audited = facts.gross_cents(years.map(year => facts.audited(year, found)), lease.gross_up_to)
+  max(stated, audited) + years.sum(year => year.paid?.units else 0) <= Int.max_value()
+}
+
 pub spec fn has_no_gap(years: [Statement]) -> Bool {
   years.size > 0 and every at, statement in years { statement.year == years[0].year + at }
 }

@@ -45,3 +45,55 @@ proof fn paid_off_adds_nothing(carried: [Carried], year: Int, later: Int) {
     works.stays_paid_off(each.work, year - each.done_in, later - each.done_in)
   }
 }
+
+// Why no total on the way is more than all the expenses and their adjustments.
+
+spec fn gross_of_first(year: Facts, count: Int, target: Percent?) -> Int {
+  require 0 <= count <= year.items.size
+
+  year.items[..count].sum(item => item.gross_cents(year.occupancy, target))
+}
+
+proof fn one_more_item(year: Facts, at: Int, target: Percent?) {
+  require 0 <= at < year.items.size
+  claim gross_of_first(year, at + 1, target)
+    == gross_of_first(year, at, target) + year.items[at].gross_cents(year.occupancy, target)
+  claim gross_of_first(year, at + 1, target) <= year.gross_cents(target)
+}
+
+proof fn one_more_work(carried: [Carried], at: Int, year: Int) {
+  spec work = carried[at].work
+  spec age = year - carried[at].done_in
+
+  require 0 <= at < carried.size and every each in carried { each.done_in <= year }
+  decreases carried.size - at
+
+  claim owing_cents(carried[..at + 1], year)
+    == owing_cents(carried[..at], year) + work.due_cents(age) + work.left_cents(age)
+  claim owing_cents(carried[..at], year)
+    <= owing_cents(carried[..at + 1], year)
+    <= owing_cents(carried, year)
+
+  prove work.recovered_cents(age) <= work.cost.units
+  if at + 1 < carried.size { one_more_work(carried, at + 1, year) }
+}
+
+proof fn one_more_year(years: [Facts], at: Int, target: Percent?) {
+  spec year = years[at].year
+
+  require 0 <= at < years.size
+
+  claim facts.gross_cents(years[..at], target) + years[at].gross_cents(target)
+    <= facts.gross_cents(years, target)
+  claim years[..at].sum(done => done.left_cents(year - 1))
+    == years[..at].sum(done => done.due_cents(year, true))
+      + years[..at].sum(done => done.due_cents(year, false))
+      + years[..at].sum(done => done.left_cents(year))
+
+  prove every done in years[..at] {
+    done.left_cents(year - 1)
+      == done.due_cents(year, true) + done.due_cents(year, false) + done.left_cents(year)
+  } by {
+    facts.installments_pay_off(done, year)
+  }
+}

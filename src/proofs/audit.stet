@@ -1,0 +1,24 @@
+// Why the accounts can be added up whenever the charges and the payments can.
+part of audit
+
+proof fn accounts_are_bounded(
+  years: [RestatedYear],
+  ordered: [Statement],
+  stated: [Charge],
+  restated: [Charge],
+) {
+  spec accounts = years.map(year => year.account())
+
+  require years.size == ordered.size
+  require years.map(year => year.stated) == stated and years.map(year => year.restated) == restated
+  require every at, year in years { year.paid == (ordered[at].paid else year.stated.store_share) }
+
+  claim accounts.sum(year => year.owed.units) == restated.sum(year => year.store_share.units)
+  claim accounts.sum(year => year.paid.units)
+    <= stated.sum(year => year.store_share.units) + ordered.sum(year => year.paid?.units else 0)
+
+  if years.size > 0 {
+    last = years.size - 1
+    accounts_are_bounded(years[..last], ordered[..last], stated[..last], restated[..last])
+  }
+}
