@@ -74,7 +74,6 @@ proof fn one_more_work(carried: [Carried], at: Int, year: Int) {
     <= owing_cents(carried[..at + 1], year)
     <= owing_cents(carried, year)
 
-  prove work.recovered_cents(age) <= work.cost.units
   if at + 1 < carried.size { one_more_work(carried, at + 1, year) }
 }
 

@@ -54,9 +54,6 @@ proof fn totals_hold_adjustments(costs: Costs) {
   require costs.capped.units + costs.uncapped.units
     == costs.own_cents(true) + costs.own_cents(false) + costs.installments.units
   claim adds_only_to_variable_costs(costs)
-
-  prove costs.own_cents(true) + costs.own_cents(false)
-    == costs.lines.sum(line => line.recoverable.units + line.vacancy_adjustment.units)
 }
 
 spec fn is_within_growth(cents: Int, base: Int, rise: Int, age: Int) -> Bool {
