@@ -47,6 +47,7 @@ pub spec fn are_countable(accounts: [Account]) -> Bool {
 }
 
 pub fn combined(accounts: [Account]) -> Account {
+  claim succeeds or fails :too_large
   claim succeeds == are_countable(accounts)
   claim if succeeds { result.paid == accounts.sum(year => year.paid) }
   claim if succeeds { result.owed == accounts.sum(year => year.owed) }

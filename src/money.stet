@@ -20,6 +20,7 @@ pub fn add(a: Amount, b: Amount) -> Amount {
 }
 
 pub fn total(amounts: [Amount]) -> Amount {
+  claim succeeds or fails :too_large
   claim succeeds == (amounts.sum(amount => amount.units) <= Int.max_value())
   claim if succeeds { result == amounts.sum() }
 
