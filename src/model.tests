@@ -6,6 +6,7 @@ import ./charges { Charge }
 import ./findings { Finding, Reclassification, Remeasurement }
 import ./lease { AuditClause, Cap, CapKind, Lease, Period }
 import ./money { Amount, Money, Percent, Points }
+import ./problems { Problem }
 import ./samples { excluded, major_work }
 import ./statements { Expense, Measure, Statement }
 
@@ -316,4 +317,98 @@ test "the order of the years and findings doesn't matter" (
   given = Model { terms, years: [first] + later }.audit()
   backward = Audit { ..given, years: given.years.reversed(), findings: given.findings.reversed() }
   expect audit.restate(backward) == audit.restate(given)
+}
+
+type Mistake =
+  | year_twice
+  | year_skipped
+  | expense_twice
+  | store_too_large
+  | center_too_empty
+  | no_such_year
+  | no_such_expense
+  | too_much_excluded
+  | too_much_spread
+  | reclassified_twice
+  | remeasured_twice
+
+// Makes one mistake in a valid audit, at the year in that position, and returns the reason for it.
+fn Mistake.make(self, edit given: Audit, at: Int) -> Problem {
+  year = given.years[at].year
+  next = 2000 + given.years.size
+  roof = Expense { name: "Roof", amount: 100 }
+  given.years[at].expenses.push(roof)
+  match self {
+    :year_twice => {
+      given.years.push(given.years[at])
+      :repeated_year(year)
+    }
+    :year_skipped => {
+      given.years.push(Statement { ..given.years[at], year: next + 1 + at })
+      :missing_year(next)
+    }
+    :expense_twice => {
+      given.years[at].expenses.insert(0, roof)
+      :repeated_expense(year, "Roof")
+    }
+    :store_too_large => {
+      given.years[at].store_area = given.years[at].center_area + 0.01
+      :store_larger_than_center(year)
+    }
+    :center_too_empty => {
+      given.findings.retain(finding => finding.year() != year)
+      given.years[at] = Statement {
+        ..given.years[at],
+        store_area: 1,
+        center_area: 2,
+        occupancy: 49,
+      }
+
+      :occupancy_below_store(year)
+    }
+    :no_such_year => {
+      given.findings.push(excluded(next + at, "Roof"))
+      :unknown_year(next + at)
+    }
+    :no_such_expense => {
+      given.findings.push(excluded(year, "roof"))
+      :unknown_expense(year, "roof")
+    }
+    :too_much_excluded => {
+      given.findings.extend([major_work(year, "Roof", 2, 60), excluded(year, "Roof", 40.01)])
+      :findings_exceed_expense(year, "Roof")
+    }
+    :too_much_spread => {
+      given.findings.extend([excluded(year, "Roof", 60), major_work(year, "Roof", 2, 40.01)])
+      :findings_exceed_expense(year, "Roof")
+    }
+    :reclassified_twice => {
+      given.findings.grow_by(2, :reclassified(Reclassification { year, expense: "Roof" }))
+      :reclassified_twice(year, "Roof")
+    }
+    :remeasured_twice => {
+      given.findings.grow_by(2, :remeasured(Remeasurement { year }))
+      :remeasured_twice(year)
+    }
+  }
+}
+
+test "one mistake in any year is refused for that reason, and names that year" (
+  terms: Terms,
+  earlier: List<Plan>,
+  wrong: Plan,
+  later: Plan?,
+  mistake: Mistake,
+) {
+  var years = earlier + [wrong]
+  if later is some(plan) { years.push(plan) }
+
+  var given = Model { terms, years }.audit()
+  reason = mistake.make(edit given, earlier.size)
+  expect refusal(given) == reason
+}
+
+fn refusal(given: Audit) -> Problem? {
+  _ = audit.restate(given) catch problem { return problem }
+  none
 }
