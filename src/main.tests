@@ -60,12 +60,19 @@ test "the report shows the base that's deducted, and each column's own figures" 
       Cap                       1,025.00  1,025.00
       Less costs above the cap         -    375.00
       Uncapped costs            1,400.00         -
-      Less the base of 2021     1,000.00  1,000.00
+      Less costs up to 2021's   1,000.00  1,000.00
       Shared costs                400.00     25.00
       Store's share               100.00      5.00
       """
 
     expect run_command("", input: other_terms).stdout.contains("\n\n{expected}\n\n")
+  })
+}
+
+test "a year that costs less than its base doesn't show its own costs as the base" with scenarios {
+  with_tool(() => {
+    expect run_command("", input: other_terms.replace("1400", "600")).stdout
+      .contains("\nLess costs up to 2021's    600.00    600.00\n")
   })
 }
 

@@ -54,7 +54,7 @@ fn working(charge: Charge) -> List<(Text, Text?)> {
     ("Cap", charge.cap.map(cap => figure(cap))),
     ("Less costs above the cap", unless_zero(charge.costs.capped - charge.within_cap)),
     ("Uncapped costs", unless_zero(charge.costs.uncapped)),
-    ("Less the base of {charge.base.year}", unless_zero(charge.base_deduction)),
+    ("Less costs up to {charge.base.year}'s", unless_zero(charge.base_deduction)),
     ("Shared costs", figure(charge.shared)),
     ("Store's share", figure(charge.store_share)),
     ("Center's works still deferred", unless_zero(charge.costs.still_deferred)),
