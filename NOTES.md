@@ -16,6 +16,20 @@ SPEC.md is a short brief, and leases differ. The owner should check these choice
   installment is capped if its expense is.
 - **Are any years closed, or partial?** No. Every year that's given is a whole year and is settled,
   including a base year.
+- **Does one cheap year lower a year-over-year cap for good?** Yes, until the next base year. If all
+  of a year's capped costs are excluded, every cap after it is 0. A lease might set a floor instead.
+- **Is a roof that was only billed too early an overcharge?** Yes, under `any_year`. The landlord
+  pays for the audit even if later installments bring the net refund to 0. `all_years` nets them.
+- **Which of the landlord's figures are too wrong to correct?** A store that's larger than the
+  center, and an occupancy of 1 or less that can't hold the store. Both are taken for typing
+  mistakes, and refused. They could be accepted where `paid` is given.
+- **Is 0.95 in a lease term a mistake for 95?** It's taken as written, so a `gross_up_to` of 0.95
+  adjusts nothing, and a cap of 0.05 is a twentieth of a percent. They could be refused.
+- **May the lease name a base year outside the audit,** such as a later renewal? No, since a
+  mistyped year would then go unnoticed. It has to be left out.
+- **Does any audit need more than 64 bits of cents,** about 92 quadrillion? It's taken that none
+  does. An audit is refused if a year's costs or deferred works, or all the years' payments or
+  shares, add up to more, even if the refund would fit.
 
 ## Rules that must always hold
 1. Each expense's recoverable, deferred and excluded parts add up to its amount, to the cent.
@@ -30,7 +44,7 @@ SPEC.md is a short brief, and leases differ. The owner should check these choice
    then.
 
 ## Other rules
-- Years may come in any order, but each once and with no gap. Every base year has to be among them.
+- Years may come in any order, but each once and with no gap.
 - An expense's name is matched exactly, and is unique in its year.
 - No expense is negative. A credit is netted against its expense, or entered as an exclusion.
 - Once the findings are applied, occupancy can't be below the store's own percentage of the center.
@@ -43,8 +57,6 @@ SPEC.md is a short brief, and leases differ. The owner should check these choice
   store's share rounds to the nearest cent, and up from a half.
 - A base year has no cap. If its capped costs are 0, so is every cap that's built on it.
 - A cap that's too large for 64 bits of cents can't be reached, and is left out.
-- An audit is refused if a year's costs or deferred works, or all the years' payments or shares,
-  add up to more than 64 bits of cents, even if the refund would fit.
 - Where the store pays only for increases, the cap is applied first. A year that costs less than
   its base year is free, and earns no credit.
 - The store pays for the audit if the lease has no clause, or the overcharge equals the threshold.

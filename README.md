@@ -82,9 +82,10 @@ src/harms.stet what must never happen to the store.
 
 Proved, for every audit:
 - `restate` ends, and doesn't crash unless memory runs out.
-- An audit that contradicts itself, or has a finding that matches nothing, is refused. A valid one
-  is always restated, unless all its expenses, vacancy adjustments and payments add up to more than
-  64 bits of cents (about 92 quadrillion), before or after the findings.
+- An invalid audit is refused, such as one with a finding that matches nothing, or whose corrected
+  figures contradict each other.
+- A valid one is always restated, unless all its expenses, vacancy adjustments and payments add up
+  to more than 64 bits of cents (about 92 quadrillion), before or after the findings.
 
 Proved, for every restatement that's returned:
 - Each year is there, with a line for each of its expenses. Each finding is applied once, to the
@@ -105,8 +106,8 @@ Proved, for every restatement that's returned:
 - The store's share is the shared costs times its fraction of that year's corrected floor area, to
   the nearest cent. It's never more than the year's recoverable parts and installments, and the
   shares never add up to more than was billed and not excluded.
-- The stated charges follow the same rules on the landlord's figures. A year's `paid` is its
-  statement's, or else its stated share.
+- The stated charges are worked out the same way on the landlord's figures, though a stated share
+  can be more than was spent. A year's `paid` is its statement's, or else its stated share.
 - Each refund is the year's `paid` less its restated share, and the net refund is their sum.
 - On those figures, the landlord pays for the audit exactly when the lease's clause says so.
 
@@ -116,6 +117,7 @@ The proofs stop at `restate`, and these are only tested:
 - The command: reading the JSON, printing the tables or the JSON, and the exit codes.
 
 The tests also compare generated audits with a slow model that shares no code with the library or
-its claims. Those audits have fractional percentages and areas, and findings that leave fields out.
+its claims. Those audits have fractional percentages and areas, findings that leave fields out, and
+landlord's figures that can't be true. test/library.sh calls the library from another project.
 
 Ranges, and sums that are too large for 64 bits of cents, are checked at run time.
