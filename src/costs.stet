@@ -123,6 +123,7 @@ pub fn tally_years(books: [Book], gross_up_to: Percent?) -> List<Costs> {
       if at == 0 or year >= books[0].year + at { stands_for(carried, known[..at], year) }
     }
 
+    // What's been shared out and what's still deferred never pass what came in, so they fit too.
     invariant deferred == known[..at].sum(done => done.left_cents(first + at - 1))
     invariant deferred >= 0
     invariant years.sum(year => year.total_cents()) + deferred
