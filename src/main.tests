@@ -114,6 +114,19 @@ test "a mistake in the audit exits with 1, and says where it is" with scenarios 
   })
 }
 
+test "a lease percentage that was typed as a fraction is refused, by its name" with scenarios {
+  (term, right, typed) = each(
+    ("gross_up_to", `"gross_up_to": 95`, `"gross_up_to": 0.95`),
+    ("cap", `"percent": 5`, `"percent": 0.05`),
+    ("landlord_pays_above", `"landlord_pays_above": 3`, `"landlord_pays_above": 0.03`),
+  )
+
+  with_tool(() => {
+    expect run_command(each("", "--json"), input: roof_audit.replace(right, typed))
+      == refusal("the lease's {term} looks like a fraction: write a percentage, such as 5 for 5%")
+  })
+}
+
 test "a file that can't be read exits with 2" with scenarios {
   with_tool(() => {
     expect run_command("x")
