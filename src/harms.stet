@@ -3,6 +3,7 @@
 part of audit
 
 import ./lease { Cap }
+import ./money { Percent }
 
 // What some years recovered or excluded, and what was still deferred when the last of them ended.
 spec fn accounted_cents(years: [Charge]) -> Int {
@@ -29,6 +30,21 @@ pub proof fn nobody_pays_twice(audit: Audit, answer: Restatement) {
     permutation_sum(audit.by_year(), audit.years, year => year.billed_cents())
     shares_are_accounted_for(restated)
   }
+}
+
+// No demand is worked out from a spreadsheet's fraction, whatever percentage the lease really has.
+// A cap or a threshold of 50% or more is left out, since its fraction is a term that a lease may
+// have.
+pub proof fn fractions_are_never_restated(audit: Audit, answer: Restatement, meant: Percent) {
+  require restate(audit) returns given and given == answer
+
+  claim not is_fraction_for(audit.lease.gross_up_to, meant)
+  claim meant >= 50 or not is_fraction_for(audit.lease.cap?.percent, meant)
+  claim meant >= 50 or not is_fraction_for(audit.lease.audit_clause?.landlord_pays_above, meant)
+}
+
+spec fn is_fraction_for(typed: Percent?, meant: Percent) -> Bool {
+  typed is some(figure) and figure != meant and figure.units * 100 == meant.units
 }
 
 // All that's added to what a year really cost comes from expenses that vary with occupancy.

@@ -48,6 +48,20 @@ data Terms {
   clause: (Period, Rate)?,
 }
 
+// The same terms, with a point added to each rate that would be taken for a fraction.
+fn Terms.valid(self) -> Terms {
+  Terms {
+    ..self,
+    gross_up_to: @gross_up_to.map(rate => rate.above(10_000)),
+    cap: @cap.map(((kind, rate)) => (kind, rate.above(4999))),
+    clause: @clause.map(((period, rate)) => (period, rate.above(4999))),
+  }
+}
+
+fn Rate.above(self, most_refused: Int) -> Rate {
+  if 0 < @millionths() <= most_refused { Rate { ..self, percent: @percent + 1 } } else { self }
+}
+
 fn Item.parts(self) -> Parts {
   match @makeup {
     :mixed(parts) => parts
@@ -276,7 +290,7 @@ fn expect_matches(charge: Charge, view: View, at: Int) {
 }
 
 test "a restatement matches the model" (terms: Terms, first: Plan, later: List<Plan>) {
-  model = Model { terms, years: [first] + later }
+  model = Model { terms: terms.valid(), years: [first] + later }
   (stated, audited) = (model.view(false), model.view(true))
   paid = List.filled_by(model.years.size, at => model.years[at].paid else stated.share(at))
   owed = List.filled_by(model.years.size, at => audited.share(at))
@@ -290,7 +304,8 @@ test "a restatement matches the model" (terms: Terms, first: Plan, later: List<P
   }
 
   expect restatement.net_refund.units == paid.sum() - owed.sum()
-  expect (restatement.audit_paid_by == :landlord) == is_landlords_bill(terms.clause, paid, owed)
+  expect (restatement.audit_paid_by == :landlord)
+    == is_landlords_bill(model.terms.clause, paid, owed)
 }
 
 test "every cent so far is recovered, excluded or still deferred" (
@@ -298,7 +313,7 @@ test "every cent so far is recovered, excluded or still deferred" (
   first: Plan,
   later: List<Plan>,
 ) {
-  model = Model { terms, years: [first] + later }
+  model = Model { terms: terms.valid(), years: [first] + later }
   var spent = 0, settled = 0
   for at, year in audit.restate(model.audit()).years {
     costs = year.restated.costs
@@ -314,9 +329,18 @@ test "the order of the years and findings doesn't matter" (
   first: Plan,
   later: List<Plan>,
 ) {
-  given = Model { terms, years: [first] + later }.audit()
+  given = Model { terms: terms.valid(), years: [first] + later }.audit()
   backward = Audit { ..given, years: given.years.reversed(), findings: given.findings.reversed() }
   expect audit.restate(backward) == audit.restate(given)
+}
+
+test "a lease is refused if any of its rates looks like a fraction, and only then" (
+  terms: Terms,
+  first: Plan,
+  later: List<Plan>,
+) {
+  given = Model { terms, years: [first] + later }.audit()
+  expect (refusal(given) is none) == (terms == terms.valid())
 }
 
 type Mistake =
@@ -403,7 +427,7 @@ test "one mistake in any year is refused for that reason, and names that year" (
   var years = earlier + [wrong]
   if later is some(plan) { years.push(plan) }
 
-  var given = Model { terms, years }.audit()
+  var given = Model { terms: terms.valid(), years }.audit()
   reason = mistake.make(edit given, earlier.size)
   expect refusal(given) == reason
 }

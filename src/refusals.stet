@@ -6,7 +6,8 @@ import ./statements { Statement }
 
 // The statements are in order of year.
 pub spec fn is_valid(lease: Lease, years: [Statement], found: [Finding]) -> Bool {
-  can_apply(lease, years, found)
+  has_no_fraction(lease)
+    and can_apply(lease, years, found)
     and every statement in years { holds_store(facts.audited(statement, found)) }
 }
 
@@ -28,6 +29,15 @@ pub spec fn is_countable(lease: Lease, years: [Statement], found: [Finding]) -> 
 
 pub spec fn has_no_gap(years: [Statement]) -> Bool {
   years.size > 0 and every at, statement in years { statement.year == years[0].year + at }
+}
+
+// Each of the lease's percentages is 0, or too large to be taken for a fraction.
+pub spec fn has_no_fraction(lease: Lease) -> Bool {
+  (if lease.gross_up_to is some(target) { target == 0 or target > 1 })
+    and (if lease.cap is some(cap) { cap.percent == 0 or cap.percent >= 0.5 })
+    and if lease.audit_clause is some(clause) {
+      clause.landlord_pays_above == 0 or clause.landlord_pays_above >= 0.5
+    }
 }
 
 pub spec fn has_base_years(lease: Lease, first: Int, last: Int) -> Bool {
