@@ -1,8 +1,7 @@
 # Notes
 
 ## Open questions
-- **Is 0.95 in a lease term a mistake for 95?** It's taken as written, so a `gross_up_to` of 0.95
-  adjusts nothing, and a cap of 0.05 is a twentieth of a percent. They could be refused.
+None.
 
 ## Rules that must always hold
 1. Each expense's recoverable, deferred and excluded parts add up to its amount, to the cent.
@@ -15,6 +14,9 @@
 6. A year's refund is what the store paid, less what it should have paid.
 7. The landlord pays for the audit when the overcharge is above the lease's threshold, and only
    then.
+8. No refund or payer is ever worked out from a lease term that looks like a fraction: a
+   `gross_up_to` above 0 and no more than 1, or a cap or a `landlord_pays_above` above 0 and below
+   0.5. The audit is refused, and the figure is never converted.
 
 ## Other rules
 - Years may come in any order, but each once and with no gap.

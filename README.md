@@ -37,6 +37,14 @@ Percentages run from 0 to 100, with up to four. A field with a `?` may be left o
 | `pays_only_increases?` | If true, the store only shares in costs above the base year's. |
 | `audit_clause?` | The landlord pays for the audit if it overcharged by more than `landlord_pays_above` percent of what was owed. `measured_over?` is `any_year` (the default) or `all_years`. |
 
+Write a percentage as 5 for 5%, and not as a spreadsheet's 0.05. A lease term that looks like a
+fraction is refused and never converted, even if it would change no figure:
+- a `gross_up_to` above 0 and no more than 1
+- a `cap` whose `percent` is above 0 and below 0.5
+- a `landlord_pays_above` above 0 and below 0.5
+
+Zero is valid for all three. If several are wrong, the reason names the first in that order.
+
 Each of the `years` is the landlord's statement, as it was before the audit. It has `year`,
 `store_area`, `center_area`, `occupancy`, `expenses` and `paid?`, which is what the store paid. An
 expense has `name`, `amount`, `varies_with_occupancy?` (false) and `is_capped?` (true).
@@ -54,7 +62,9 @@ Each of the `findings` has its kind in `finding`, a `year`, a `note?` for your o
 
 Add this folder to your own Stet project with `stet add DIR shop/center_charges`, where `shop` is
 any scope that you like. `restate` takes the same data as the command, and does no input or output.
-It fails with a `Problem` if the audit contradicts itself. center_charges.stet lists the types.
+It fails with a `Problem` if the audit contradicts itself, or with `:fraction_for_percent(term)`,
+whose `Term` is `:gross_up_to`, `:cap` or `:landlord_pays_above`. center_charges.stet lists the
+types.
 
 ```stet
 import shop/center_charges { Audit, Expense, MajorWork, Statement, restate }
@@ -84,7 +94,9 @@ Proved, for every audit:
 - `restate` ends, and doesn't crash unless memory runs out.
 - An invalid audit is refused, such as one with a finding that matches nothing, or whose corrected
   figures contradict each other.
-- A valid one is always restated, unless all its expenses, vacancy adjustments and payments add up
+- No refund or payer comes from a lease term in the ranges above. So a term that was typed as a
+  fraction is always refused, except a cap or a threshold of 50% or more, as 0.5 is a valid term.
+- A valid audit is always restated, unless all its expenses, vacancy adjustments and payments add up
   to more than 64 bits of cents (about 92 quadrillion), before or after the findings.
 
 Proved, for every restatement that's returned:
@@ -113,7 +125,7 @@ Proved, for every restatement that's returned:
 
 The proofs stop at `restate`, and these are only tested:
 - Which of the audits above that size are refused as too large.
-- Which reason is given for refusing an invalid audit, and its wording.
+- Which reason is given for refusing an invalid audit, which term it names, and its wording.
 - The command: reading the JSON, printing the tables or the JSON, and the exit codes.
 
 The tests also compare generated audits with a slow model that shares no code with the library or

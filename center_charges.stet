@@ -47,6 +47,7 @@ pub type Costs = costs.Costs
 pub type Line = entries.Line
 pub type Payer = audit_cost.Payer
 pub type Problem = problems.Problem
+pub type Term = problems.Term
 
 // Units
 pub type Money = money.Money

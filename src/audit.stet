@@ -32,7 +32,7 @@ pub Restatement is Json
 
 spec fn Audit.by_year(self) -> [Statement] { @years.sorted_by(statement => statement.year) }
 
-// Fails with a Problem if the audit contradicts itself.
+// Fails with a Problem if the audit contradicts itself, or has a fraction for a percentage.
 pub fn restate(audit: Audit) -> Restatement {
   claim never panics
   claim terminates
@@ -101,6 +101,7 @@ pub fn restate(audit: Audit) -> Restatement {
     )
   }
 
+  audit.lease.check_percentages()
   ordered = statements.in_order(audit.years)
   audit.lease.check_base_years(ordered[0].year, ordered[ordered.size - 1].year)
 

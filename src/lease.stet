@@ -30,6 +30,21 @@ pub data AuditClause { landlord_pays_above: Percent, measured_over: Period = :an
 
 pub type Period = any_year | all_years
 
+// A spreadsheet holds 95% as 0.95. Such a figure is refused and never converted, since the input
+// can't show what was meant.
+internal fn Lease.check_percentages(self) {
+  claim succeeds == refusals.has_no_fraction(self)
+
+  if @gross_up_to is some(target) and 0 < target <= 1 {
+    fail Problem.fraction_for_percent(:gross_up_to)
+  }
+
+  if @cap is some(cap) and 0 < cap.percent < 0.5 { fail Problem.fraction_for_percent(:cap) }
+  if @audit_clause is some(clause) and 0 < clause.landlord_pays_above < 0.5 {
+    fail Problem.fraction_for_percent(:landlord_pays_above)
+  }
+}
+
 // Starting at any year but a base year would build every later year on the wrong costs.
 internal fn Lease.check_base_years(self, first: Year, last: Year) {
   claim succeeds == refusals.has_base_years(self, first, last)

@@ -334,13 +334,23 @@ test "the order of the years and findings doesn't matter" (
   expect audit.restate(backward) == audit.restate(given)
 }
 
-test "a lease is refused if any of its rates looks like a fraction, and only then" (
+test "a lease is refused for the first rate that looks like a fraction, if it has one" (
   terms: Terms,
   first: Plan,
   later: List<Plan>,
 ) {
-  given = Model { terms, years: [first] + later }.audit()
-  expect (refusal(given) is none) == (terms == terms.valid())
+  valid = terms.valid()
+  reason: Problem? = if terms.gross_up_to != valid.gross_up_to {
+    :fraction_for_percent(:gross_up_to)
+  } else if terms.cap != valid.cap {
+    :fraction_for_percent(:cap)
+  } else if terms.clause != valid.clause {
+    :fraction_for_percent(:landlord_pays_above)
+  } else {
+    none
+  }
+
+  expect refusal(Model { terms, years: [first] + later }.audit()) == reason
 }
 
 type Mistake =

@@ -1,7 +1,11 @@
 // The reasons for refusing an audit. Each is something that the analyst has to correct.
 import time { Year }
 
+// The lease's percentages, by the names that the analyst knows them by.
+pub type Term = gross_up_to | cap | landlord_pays_above
+
 pub type Problem =
+  | fraction_for_percent(Term)
   | no_years
   | repeated_year(Year)
   | missing_year(Year)
@@ -19,6 +23,8 @@ pub type Problem =
 pub Problem is Shown {
   fn text(self) -> Text {
     match self {
+      :fraction_for_percent(term) =>
+        "the lease's {term.name} looks like a fraction: write a percentage, such as 5 for 5%"
       :no_years => "there are no years to restate"
       :repeated_year(year) => "{year} is given twice"
       :missing_year(year) => "{year} is missing, and later years are built on it"

@@ -15,7 +15,7 @@ stet add "$library" shop/center_charges
 
 cat > src/caller.stet <<'END'
 import json
-import shop/center_charges { Audit, Expense, MajorWork, Statement, restate }
+import shop/center_charges { Audit, Cap, Expense, Lease, MajorWork, Statement, Term, restate }
 
 test "a roof that was billed as a repair" {
   statement = Statement {
@@ -30,6 +30,12 @@ test "a roof that was billed as a repair" {
   restatement = restate(Audit { years: [statement], findings: [:major_work(roof)] })
   expect restatement.years[0].refund == 71_250
   expect json.encode(restatement).contains(`"net_refund":71250.00`)
+}
+
+test "a caller can tell which term was typed as a fraction" {
+  lease = Lease { base_years: [2022], cap: Cap { kind: :year_over_year, percent: 0.05 } }
+  statement = Statement { year: 2022, store_area: 1, center_area: 4, occupancy: 90, expenses: [] }
+  expect restate(Audit { lease, years: [statement] }) fails :fraction_for_percent(Term.cap)
 }
 
 // This only compiles if a caller can build any audit, and use any answer or refusal.
