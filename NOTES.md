@@ -10,13 +10,19 @@ None.
 3. Only costs that vary with occupancy are adjusted for vacancies.
 4. Capped costs never rise faster than the lease allows, and a corrected year resets every later
    cap that was built on it.
-5. The store is never charged more for a year than the landlord could recover for the whole center.
+5. The store is never charged more for a year than the landlord could recover for the whole center,
+   counting the restated fee.
 6. A year's refund is what the store paid, less what it should have paid.
 7. The landlord pays for the audit when the overcharge is above the lease's threshold, and only
    then.
-8. No refund or payer is ever worked out from a lease term that looks like a fraction: a
-   `gross_up_to` above 0 and no more than 1, or a cap or a `landlord_pays_above` above 0 and below
-   0.5. The audit is refused, and the figure is never converted.
+8. No refund or payer is ever worked out from a rate that looks like a fraction: a `gross_up_to`
+   above 0 and no more than 1, or a cap, a `landlord_pays_above`, an `admin_fee` or a `fee_percent`
+   above 0 and below 0.5. The audit is refused, and the figure is never converted.
+9. The store never pays a fee on a cost that's excluded, still deferred or free of the fee, or on
+   the fee itself, and never at more than the lease's rate.
+10. A fee never takes the capped costs that are shared out above the cap.
+11. Without an `admin_fee` there's no fee, in the figures or in the report, and `bears_fee` changes
+    no figure.
 
 ## Other rules
 - Years may come in any order, but each once and with no gap.
@@ -39,6 +45,13 @@ None.
 - A major work is never adjusted for vacancies, and no cost is adjusted downward.
 - Caps and vacancy adjustments round down to the cent, and a compounded cap does so each year. The
   store's share rounds to the nearest cent, and up from a half.
+- The fee on capped costs and the fee on uncapped costs are each worked out once a year, on the
+  total, and rounded down to the cent.
+- An installment bears the fee only if its expense does, as corrected, in the year of the work.
+- A major work with a life of one year is still a major work, and bears no fee without
+  `on_major_works`.
+- A `fee_percent` is checked even in a year that has a `paid`. Of several that are wrong, the
+  earliest year's is named. If the lease has no `admin_fee`, that's the reason, even for a fraction.
 - A base year is the one that caps grow from. Its costs are only taken off the store's bill if the
   lease has `pays_only_increases`.
 - A base year outside the audit, such as a later renewal, is refused, since a mistyped year would
@@ -54,4 +67,5 @@ None.
 - Under `any_year`, a work that was billed too early is an overcharge, even if later installments
   bring the net refund to 0. `all_years` nets them.
 - Totals beyond 64 bits of cents, about 92 quadrillion, may be refused, even if the refund would
-  fit. Those are a year's costs or deferred works, and all the years' payments or shares.
+  fit. Those are a year's costs with its fee, its deferred works, and all the years' payments or
+  shares.
