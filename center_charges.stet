@@ -30,6 +30,7 @@ pub type Cap = lease.Cap
 pub type CapKind = lease.CapKind
 pub type AuditClause = lease.AuditClause
 pub type Period = lease.Period
+pub type AdminFee = lease.AdminFee
 pub type Statement = statements.Statement
 pub type Expense = statements.Expense
 pub type Finding = findings.Finding

@@ -121,7 +121,7 @@ pub fn charge_years(lease: Lease, books: [Book]) -> List<Charge> {
     every year in result { is_within_spending(year) }
   }
 
-  tallied = costs.tally_years(books, lease.gross_up_to)
+  tallied = costs.tally_years(books, lease)
   var charges = List<Charge>()
   for at, year_costs in tallied {
     invariant charges.size == at and is_chain(lease, charges)

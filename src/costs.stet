@@ -6,6 +6,7 @@ import ./books { Book, are_consecutive }
 import ./entries { Line }
 import ./facts { Facts, Item }
 import ./floors { Floor }
+import ./lease { Lease }
 import ./money { Amount, Percent }
 import ./works { Work }
 
@@ -14,7 +15,12 @@ pub data Costs {
   installments: Amount,    // of earlier years' major works
   still_deferred: Amount,  // what's left of all major works so far, after this year
 
-  // Between them, these hold the recoverable parts, the vacancy adjustments and the installments.
+  // The administrative fee, and the costs that it's a percentage of.
+  fee_bearing: Amount = 0,
+  fee: Amount = 0,
+
+  // Between them, these hold the recoverable parts, the vacancy adjustments, the installments and
+  // the fee.
   capped: Amount,
   uncapped: Amount,
 }
@@ -94,7 +100,8 @@ spec fn stands_for(carried: [Carried], earlier: [Facts], year: Int) -> Bool {
     and left_cents(carried, year) == earlier.sum(done => done.left_cents(year))
 }
 
-pub fn tally_years(books: [Book], gross_up_to: Percent?) -> List<Costs> {
+pub fn tally_years(books: [Book], lease: Lease) -> List<Costs> {
+  spec gross_up_to = lease.gross_up_to
   spec known = books.map(book => book.facts())
   spec most = facts.gross_cents(known, gross_up_to)
 
@@ -132,7 +139,7 @@ pub fn tally_years(books: [Book], gross_up_to: Percent?) -> List<Costs> {
     proof one_more_year(known, at, gross_up_to)
     prove book.year == first + at and known[at] == book.facts()
     prove deferred == owing_cents(carried, book.year)
-    years.push(tally(book, carried, gross_up_to))
+    years.push(tally_with_fee(book, carried, lease))
     prove years[at].lines.sum(line => line.deferred.units) == known[at].left_cents(book.year)
     spec deferred = years[at].still_deferred.units
     prove deferred == known[..at + 1].sum(done => done.left_cents(book.year))
@@ -178,6 +185,37 @@ fn carry_forward(edit carried: List<Carried>, book: Book) {
       carried.push(Carried { work, done_in: book.year, is_capped: entry.expense.is_capped })
     }
   }
+}
+
+fn tally_with_fee(book: Book, carried: [Carried], lease: Lease) -> Costs {
+  proved require every each in carried { each.done_in <= book.year }
+
+  var costs = tally(book, carried, lease.gross_up_to)
+  terms = lease.admin_fee else return costs
+  costs.add_fee(fee_bearing(book, lease.gross_up_to, true), terms.percent, true)
+  costs.add_fee(fee_bearing(book, lease.gross_up_to, false), terms.percent, false)
+  costs
+}
+
+// The year's costs that bear the fee, on one side of the cap.
+fn fee_bearing(book: Book, gross_up_to: Percent?, is_capped: Bool) -> Amount {
+  var sum: Amount = 0
+  for _, entry in book.entries {
+    if entry.expense.is_capped == is_capped {
+      sum = money.add(sum, entry.fee_bearing(book.floor, gross_up_to))
+    }
+  }
+
+  sum
+}
+
+// Rounds down, so that the fee is never a fraction of a cent above the rate.
+fn Costs.add_fee(edit self, bearing: Amount, rate: Percent, is_capped: Bool) {
+  fee = bearing.mul_div(rate.units, money.whole, :floor)
+    else panic("a share is no more than the whole")
+  @fee_bearing = money.add(@fee_bearing, bearing)
+  @fee = money.add(@fee, fee)
+  @add(fee, is_capped)
 }
 
 fn tally(book: Book, carried: [Carried], gross_up_to: Percent?) -> Costs {

@@ -95,13 +95,23 @@ pub fn Entry.line(self, floor: Floor, gross_up_to: Percent?) -> Line {
     )
   }
 
-  // A major work costs the same however full the center is, so only upkeep can vary.
-  variable: Amount = if @expense.varies_with_occupancy { @upkeep } else { 0 }
   Line {
     expense: @expense,
     recoverable: @upkeep + @works.sum(work => work.installment(0)),
     deferred: @works.sum(work => work.balance_after(0)),
     excluded: @excluded,
-    vacancy_adjustment: floor.vacancy_adjustment(variable, gross_up_to),
+    vacancy_adjustment: floor.vacancy_adjustment(@variable_cost(), gross_up_to),
   }
+}
+
+// A major work costs the same however full the center is, so only upkeep can vary.
+fn Entry.variable_cost(self) -> Amount {
+  if @expense.varies_with_occupancy { @upkeep } else { 0 }
+}
+
+// The part of the expense that bears the administrative fee in its own year.
+pub fn Entry.fee_bearing(self, floor: Floor, gross_up_to: Percent?) -> Amount {
+  if not @expense.bears_fee { return 0 }
+
+  money.add(@upkeep, floor.vacancy_adjustment(@variable_cost(), gross_up_to))
 }

@@ -15,6 +15,7 @@ pub data Lease {
   // The store only shares in what a year's costs are above its base year's.
   pays_only_increases: Bool = false,
   audit_clause: AuditClause? = none,
+  admin_fee: AdminFee? = none,
 }
 
 // A limit on how fast the center's capped costs may rise, in percent a year.
@@ -29,6 +30,9 @@ pub type CapKind =
 pub data AuditClause { landlord_pays_above: Percent, measured_over: Period = :any_year }
 
 pub type Period = any_year | all_years
+
+// The landlord may add this percentage of the costs that bear the fee.
+pub data AdminFee { percent: Percent }
 
 // A spreadsheet holds 95% as 0.95. Such a figure is refused and never converted, since the input
 // can't show what was meant.

@@ -4,7 +4,7 @@ import time { Year }
 import ./audit { Audit }
 import ./charges { Charge }
 import ./findings { Finding, Reclassification, Remeasurement }
-import ./lease { AuditClause, Cap, CapKind, Lease, Period }
+import ./lease { AdminFee, AuditClause, Cap, CapKind, Lease, Period }
 import ./money { Amount, Money, Percent, Points }
 import ./problems { Problem }
 import ./samples { excluded, major_work }
@@ -33,7 +33,7 @@ data Parts { upkeep: Cents, barred: Cents, works: List<(Cents, Span)> }
 // A finding on all of an expense leaves out its amount.
 type Makeup = mixed(Parts) | all_barred(Cents) | all_work(Cents, Span)
 
-data Class { varies: Bool, is_capped: Bool }
+data Class { varies: Bool, is_capped: Bool, bears_fee: Bool }
 data NewClass { varies: Bool?, is_capped: Bool? }
 data Item { makeup: Makeup, stated: Class, found: NewClass? }
 
@@ -46,6 +46,7 @@ data Terms {
   cap: (CapKind, Rate)?,
   pays_only_increases: Bool,
   clause: (Period, Rate)?,
+  fee: Rate?,
 }
 
 // The same terms, with a point added to each rate that would be taken for a fraction.
@@ -79,6 +80,7 @@ fn Item.class(self) -> Class {
   Class {
     varies: @found?.varies else @stated.varies,
     is_capped: @found?.is_capped else @stated.is_capped,
+    bears_fee: @stated.bears_fee,
   }
 }
 
@@ -131,25 +133,43 @@ fn Model.view(self, is_audited: Bool) -> View {
   }
 }
 
-fn View.pool(self, year: Int, is_capped: Bool) -> Int {
+// A year's upkeep with its vacancy adjustments, and the installments that are due in it.
+data Spending { upkeep: Int, installments: Int }
+
+fn View.spending(self, year: Int, counts: fn(Class) -> Bool) -> Spending {
   occupancy = @layouts[year].occupancy
   target = max(@terms.gross_up_to?.millionths() else 0, occupancy)
-  var sum = 0
+  var upkeep = 0, installments = 0
   for done_in in 0..=year {
     for row in @rows[done_in] {
-      if row.class.is_capped != is_capped { continue }
+      if not counts(row.class) { continue }
       if done_in == year {
-        sum += if row.class.varies { row.upkeep * target / occupancy } else { row.upkeep }
+        upkeep += if row.class.varies { row.upkeep * target / occupancy } else { row.upkeep }
       }
 
       nth = year - done_in + 1
       for (cost, life) in row.works {
-        if nth <= life { sum += cost * nth / life - cost * (nth - 1) / life }
+        if nth <= life { installments += cost * nth / life - cost * (nth - 1) / life }
       }
     }
   }
 
-  sum
+  Spending { upkeep, installments }
+}
+
+fn View.fee_bearing(self, year: Int, is_capped: Bool) -> Int {
+  if @terms.fee is none { return 0 }
+  @spending(year, class => class.bears_fee and class.is_capped == is_capped).upkeep
+}
+
+fn View.fee(self, year: Int, is_capped: Bool) -> Int {
+  rate = @terms.fee else return 0
+  Int(i128(@fee_bearing(year, is_capped)) * rate.millionths() / million)
+}
+
+fn View.pool(self, year: Int, is_capped: Bool) -> Int {
+  spent = @spending(year, class => class.is_capped == is_capped)
+  spent.upkeep + spent.installments + @fee(year, is_capped)
 }
 
 fn View.base(self, year: Int) -> Int {
@@ -217,6 +237,7 @@ fn Model.lease(self) -> Lease {
       landlord_pays_above: percent(rate),
       measured_over,
     }),
+    admin_fee: @terms.fee.map(rate => AdminFee { percent: percent(rate) }),
   }
 }
 
@@ -233,6 +254,7 @@ fn Plan.statement(self, year: Int) -> Statement {
       amount: amount(@items[at].amount()),
       varies_with_occupancy: @items[at].stated.varies,
       is_capped: @items[at].stated.is_capped,
+      bears_fee: @items[at].stated.bears_fee,
     }),
   }
 }
@@ -283,6 +305,8 @@ fn Model.audit(self) -> Audit {
 }
 
 fn expect_matches(charge: Charge, view: View, at: Int) {
+  expect charge.costs.fee_bearing.units == view.fee_bearing(at, true) + view.fee_bearing(at, false)
+  expect charge.costs.fee.units == view.fee(at, true) + view.fee(at, false)
   expect charge.costs.capped.units == view.pool(at, true)
   expect charge.costs.uncapped.units == view.pool(at, false)
   expect charge.cap.map(cap => cap.units) == view.cap(at)

@@ -15,6 +15,7 @@ pub data Expense {
   amount: Amount,
   varies_with_occupancy: Bool = false,
   is_capped: Bool = true,  // Leases usually leave taxes, insurance and utilities outside the cap.
+  bears_fee: Bool = true,  // This only matters if the lease has an administrative fee.
 }
 
 pub data Statement {

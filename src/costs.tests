@@ -1,0 +1,78 @@
+// The administrative fee. The pairs of figures are for 2022 and 2023.
+import json
+import ./audit { Audit, Restatement }
+import ./lease { AdminFee, Cap }
+import ./money { Money }
+import ./samples { expense, refunds, shares, statement, uncapped }
+
+const roof_audit: [u8] = embed "../examples/roof.json"
+
+// The roof example with a fee of 10%, which its taxes don't bear.
+fn fee_example() -> Audit {
+  var given = json.decode_strict<Audit>(roof_audit)
+  given.lease.admin_fee = AdminFee { percent: 10 }
+  for edit year in given.years {
+    for edit cost in year.expenses { cost.bears_fee = cost.name != "Taxes" }
+  }
+
+  given
+}
+
+fn fees(restatement: Restatement) -> List<Amount> {
+  restatement.years.map(year => year.restated.costs.fee)
+}
+
+test "the fee falls when a roof is spread or a cost is excluded" {
+  restatement = audit.restate(fee_example())
+  years = restatement.years
+  expect years.map(year => year.stated.costs.fee) == [44_000, 20_400]
+  expect years.map(year => year.stated.store_share) == [171_000, 108_600]
+  expect years.map(year => year.restated.costs.fee_bearing) == [140_000, 180_000]
+  expect fees(restatement) == [14_000, 18_000]
+  expect years.map(year => year.restated.costs.capped) == [169_000, 213_000]
+  expect years[1].restated.cap == 177_450
+  expect refunds(restatement) == [78_750, 11_737.50]
+  expect restatement.net_refund == 90_487.50 and restatement.audit_paid_by == :landlord
+}
+
+test "the fee is no part of any line" {
+  given = fee_example()
+  without = Audit { ..given, lease: Lease { ..given.lease, admin_fee: none } }
+  expect audit.restate(given).years.map(year => year.restated.costs.lines)
+    == audit.restate(without).years.map(year => year.restated.costs.lines)
+}
+
+test "the fee counts in the base year" {
+  var given = fee_example()
+  given.lease.pays_only_increases = true
+  restatement = audit.restate(given)
+  expect restatement.years.map(year => year.stated.store_share) == [0, 0]
+  expect shares(restatement) == [0, 4612.50]
+  expect restatement.net_refund == -4612.50 and restatement.audit_paid_by == :store
+}
+
+test "the fee is rounded down once on each side of the cap" {
+  expenses = [expense("Cleaning", 100.05), expense("Repairs", 100.05), uncapped("Taxes", 100.06)]
+  lease = Lease { admin_fee: AdminFee { percent: 15 } }
+  charge = audit.restate(Audit { lease, years: [statement(2021, expenses)] }).years[0].restated
+  expect (charge.costs.fee, charge.costs.capped, charge.costs.uncapped) == (45.01, 230.11, 115.06)
+  expect charge.store_share == 86.29
+}
+
+fn doubled_by_fee(cents: Int) -> Audit {
+  years = [statement(2021, [expense("Cleaning", Money.units(cents))])]
+  Audit { lease: Lease { admin_fee: AdminFee { percent: 100 } }, years }
+}
+
+test "costs are refused once they can't be counted with their fee" {
+  half = Int.max_value() / 2
+  expect audit.restate(doubled_by_fee(half)).years[0].restated.shared.units == 2 * half
+  expect audit.restate(doubled_by_fee(half + 1)) fails :too_large
+}
+
+test "without a fee, the costs that would bear one aren't added up, so they can't be too large" {
+  most = Money.units(Int.max_value())
+  lease = Lease { base_years: [2021], cap: Cap { kind: :cumulative, percent: 5 } }
+  years = [statement(2021, []), statement(2022, [expense("Roof", most), uncapped("Taxes", 400)])]
+  expect shares(audit.restate(Audit { lease, years })) == [0, 100]
+}
