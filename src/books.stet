@@ -83,7 +83,7 @@ pub fn correct(edit books: List<Book>, finding: Finding) {
     :reclassified(found) => {
       edit entry = book.entry(found.expense)
       if entry.is_reclassified { fail Problem.reclassified_twice(year, found.expense) }
-      entry.reclassify(found.varies_with_occupancy, found.is_capped)
+      entry.reclassify(found.varies_with_occupancy, found.is_capped, found.bears_fee)
     }
     :remeasured(found) => {
       if book.is_remeasured { fail Problem.remeasured_twice(year) }

@@ -6,7 +6,7 @@ import ./books { Book, are_consecutive }
 import ./entries { Line }
 import ./facts { Facts, Item }
 import ./floors { Floor }
-import ./lease { Lease }
+import ./lease { AdminFee, Lease }
 import ./money { Amount, Percent }
 import ./works { Work }
 
@@ -66,7 +66,7 @@ internal spec fn Costs.adds_up(self, year: Year, earlier: [Facts]) -> Bool {
 }
 
 // A major work that was done in an earlier year.
-data Carried { work: Work, done_in: Year, is_capped: Bool }
+data Carried { work: Work, done_in: Year, is_capped: Bool, bears_fee: Bool }
 
 inline fn Carried.installment(self, year: Year) -> Amount {
   @work.installment(u16(year - @done_in))
@@ -165,6 +165,7 @@ spec fn works_of(items: [Item], done_in: Year) -> [Carried] {
     work,
     done_in,
     is_capped: item.expense.is_capped,
+    bears_fee: item.expense.bears_fee,
   }))
 }
 
@@ -182,7 +183,12 @@ fn carry_forward(edit carried: List<Carried>, book: Book) {
       == kept + works_of(book.facts().items[..book.entries.size - _rest.size()], book.year)
 
     for work in entry.works {
-      carried.push(Carried { work, done_in: book.year, is_capped: entry.expense.is_capped })
+      carried.push(Carried {
+        work,
+        done_in: book.year,
+        is_capped: entry.expense.is_capped,
+        bears_fee: entry.expense.bears_fee,
+      })
     }
   }
 }
@@ -192,17 +198,35 @@ fn tally_with_fee(book: Book, carried: [Carried], lease: Lease) -> Costs {
 
   var costs = tally(book, carried, lease.gross_up_to)
   terms = lease.admin_fee else return costs
-  costs.add_fee(fee_bearing(book, lease.gross_up_to, true), terms.percent, true)
-  costs.add_fee(fee_bearing(book, lease.gross_up_to, false), terms.percent, false)
+  capped = fee_bearing(book, carried, lease.gross_up_to, terms, true)
+  uncapped = fee_bearing(book, carried, lease.gross_up_to, terms, false)
+  costs.add_fee(capped, terms.percent, true)
+  costs.add_fee(uncapped, terms.percent, false)
   costs
 }
 
 // The year's costs that bear the fee, on one side of the cap.
-fn fee_bearing(book: Book, gross_up_to: Percent?, is_capped: Bool) -> Amount {
+fn fee_bearing(
+  book: Book,
+  carried: [Carried],
+  gross_up_to: Percent?,
+  terms: AdminFee,
+  is_capped: Bool,
+) -> Amount {
+  proved require every each in carried { each.done_in <= book.year }
+
   var sum: Amount = 0
   for _, entry in book.entries {
     if entry.expense.is_capped == is_capped {
-      sum = money.add(sum, entry.fee_bearing(book.floor, gross_up_to))
+      sum = money.add(sum, entry.fee_bearing(book.floor, gross_up_to, terms.on_major_works))
+    }
+  }
+
+  if not terms.on_major_works { return sum }
+
+  for each in carried {
+    if each.bears_fee and each.is_capped == is_capped {
+      sum = money.add(sum, each.installment(book.year))
     }
   }
 

@@ -1,21 +1,26 @@
 // The administrative fee. The pairs of figures are for 2022 and 2023.
 import json
 import ./audit { Audit, Restatement }
+import ./findings { Finding, Reclassification }
 import ./lease { AdminFee, Cap }
 import ./money { Money }
-import ./samples { expense, refunds, shares, statement, uncapped }
+import ./samples { expense, major_work, refunds, shares, statement, uncapped }
 
 const roof_audit: [u8] = embed "../examples/roof.json"
 
 // The roof example with a fee of 10%, which its taxes don't bear.
-fn fee_example() -> Audit {
+fn fee_example(on_major_works: Bool = false) -> Audit {
   var given = json.decode_strict<Audit>(roof_audit)
-  given.lease.admin_fee = AdminFee { percent: 10 }
+  given.lease.admin_fee = AdminFee { percent: 10, on_major_works }
   for edit year in given.years {
     for edit cost in year.expenses { cost.bears_fee = cost.name != "Taxes" }
   }
 
   given
+}
+
+fn free_of_fee(year: Year, name: Str) -> Finding {
+  :reclassified(Reclassification { year, expense: name, bears_fee: false })
 }
 
 fn fees(restatement: Restatement) -> List<Amount> {
@@ -35,8 +40,38 @@ test "the fee falls when a roof is spread or a cost is excluded" {
   expect restatement.net_refund == 90_487.50 and restatement.audit_paid_by == :landlord
 }
 
+test "with on_major_works, each installment bears the fee, including the first" {
+  restatement = audit.restate(fee_example(on_major_works: true))
+  expect fees(restatement) == [15_500, 19_500]
+  expect restatement.years[1].restated.cap == 179_025
+  expect refunds(restatement) == [78_375, 11_343.75]
+}
+
+test "an installment bears the fee only if its expense does, as corrected, in the work's year" {
+  var given = fee_example(on_major_works: true)
+  given.findings.push(free_of_fee(2022, "Repairs"))
+  restatement = audit.restate(given)
+  expect fees(restatement) == [10_000, 18_000]
+  expect refunds(restatement) == [79_750, 12_787.50]
+
+  var later = fee_example(on_major_works: true)
+  later.findings.push(free_of_fee(2023, "Repairs"))
+  expect fees(audit.restate(later)) == [15_500, 12_500]
+}
+
+test "a work with a life of one year is still a major work" {
+  on_major_works = each(false, true)
+  restatement = audit.restate(Audit {
+    lease: Lease { admin_fee: AdminFee { percent: 10, on_major_works } },
+    years: [statement(2021, [expense("Roof", 1000)]), statement(2022, [])],
+    findings: [major_work(2021, "Roof", 1)],
+  })
+
+  expect fees(restatement) == [if on_major_works { 100 } else { 0 }, 0]
+}
+
 test "the fee is no part of any line" {
-  given = fee_example()
+  given = fee_example(each(false, true))
   without = Audit { ..given, lease: Lease { ..given.lease, admin_fee: none } }
   expect audit.restate(given).years.map(year => year.restated.costs.lines)
     == audit.restate(without).years.map(year => year.restated.costs.lines)

@@ -52,9 +52,15 @@ pub fn Entry.spread(edit self, work: Work) -> Bool {
 }
 
 // A class that's none stays as it is.
-pub fn Entry.reclassify(edit self, varies_with_occupancy: Bool?, is_capped: Bool?) {
+pub fn Entry.reclassify(
+  edit self,
+  varies_with_occupancy: Bool?,
+  is_capped: Bool?,
+  bears_fee: Bool?,
+) {
   if varies_with_occupancy is some(varies) { @expense.varies_with_occupancy = varies }
   if is_capped is some(capped) { @expense.is_capped = capped }
+  if bears_fee is some(bears) { @expense.bears_fee = bears }
   @is_reclassified = true
 }
 
@@ -97,12 +103,14 @@ pub fn Entry.line(self, floor: Floor, gross_up_to: Percent?) -> Line {
 
   Line {
     expense: @expense,
-    recoverable: @upkeep + @works.sum(work => work.installment(0)),
+    recoverable: @recoverable(),
     deferred: @works.sum(work => work.balance_after(0)),
     excluded: @excluded,
     vacancy_adjustment: floor.vacancy_adjustment(@variable_cost(), gross_up_to),
   }
 }
+
+fn Entry.recoverable(self) -> Amount { @upkeep + @works.sum(work => work.installment(0)) }
 
 // A major work costs the same however full the center is, so only upkeep can vary.
 fn Entry.variable_cost(self) -> Amount {
@@ -110,8 +118,14 @@ fn Entry.variable_cost(self) -> Amount {
 }
 
 // The part of the expense that bears the administrative fee in its own year.
-pub fn Entry.fee_bearing(self, floor: Floor, gross_up_to: Percent?) -> Amount {
+pub fn Entry.fee_bearing(
+  self,
+  floor: Floor,
+  gross_up_to: Percent?,
+  on_major_works: Bool,
+) -> Amount {
   if not @expense.bears_fee { return 0 }
 
-  money.add(@upkeep, floor.vacancy_adjustment(@variable_cost(), gross_up_to))
+  spent = if on_major_works { @recoverable() } else { @upkeep }
+  money.add(spent, floor.vacancy_adjustment(@variable_cost(), gross_up_to))
 }

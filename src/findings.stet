@@ -36,6 +36,7 @@ pub data Reclassification {
   expense: Text,
   varies_with_occupancy: Bool? = none,
   is_capped: Bool? = none,
+  bears_fee: Bool? = none,
   note: Text = "",
 }
 

@@ -32,7 +32,10 @@ pub data AuditClause { landlord_pays_above: Percent, measured_over: Period = :an
 pub type Period = any_year | all_years
 
 // The landlord may add this percentage of the costs that bear the fee.
-pub data AdminFee { percent: Percent }
+pub data AdminFee {
+  percent: Percent,
+  on_major_works: Bool = false,  // whether their installments bear it too, as they fall due
+}
 
 // A spreadsheet holds 95% as 0.95. Such a figure is refused and never converted, since the input
 // can't show what was meant.

@@ -34,19 +34,21 @@ data Parts { upkeep: Cents, barred: Cents, works: List<(Cents, Span)> }
 type Makeup = mixed(Parts) | all_barred(Cents) | all_work(Cents, Span)
 
 data Class { varies: Bool, is_capped: Bool, bears_fee: Bool }
-data NewClass { varies: Bool?, is_capped: Bool? }
+data NewClass { varies: Bool?, is_capped: Bool?, bears_fee: Bool? }
 data Item { makeup: Makeup, stated: Class, found: NewClass? }
 
 data Survey { store: Extent, others: Extent, occupied: Rate }
 data NewSurvey { store: Extent?, others: Extent?, occupied: Rate? }
 data Plan { items: List<Item>, stated: Survey, found: NewSurvey?, is_base: Bool, paid: Cents? }
 
+data Fee { rate: Rate, on_major_works: Bool }
+
 data Terms {
   gross_up_to: Rate?,
   cap: (CapKind, Rate)?,
   pays_only_increases: Bool,
   clause: (Period, Rate)?,
-  fee: Rate?,
+  fee: Fee?,
 }
 
 // The same terms, with a point added to each rate that would be taken for a fraction.
@@ -80,7 +82,7 @@ fn Item.class(self) -> Class {
   Class {
     varies: @found?.varies else @stated.varies,
     is_capped: @found?.is_capped else @stated.is_capped,
-    bears_fee: @stated.bears_fee,
+    bears_fee: @found?.bears_fee else @stated.bears_fee,
   }
 }
 
@@ -158,12 +160,13 @@ fn View.spending(self, year: Int, counts: fn(Class) -> Bool) -> Spending {
 }
 
 fn View.fee_bearing(self, year: Int, is_capped: Bool) -> Int {
-  if @terms.fee is none { return 0 }
-  @spending(year, class => class.bears_fee and class.is_capped == is_capped).upkeep
+  terms = @terms.fee else return 0
+  spent = @spending(year, class => class.bears_fee and class.is_capped == is_capped)
+  spent.upkeep + if terms.on_major_works { spent.installments } else { 0 }
 }
 
 fn View.fee(self, year: Int, is_capped: Bool) -> Int {
-  rate = @terms.fee else return 0
+  rate = @terms.fee?.rate else return 0
   Int(i128(@fee_bearing(year, is_capped)) * rate.millionths() / million)
 }
 
@@ -237,7 +240,10 @@ fn Model.lease(self) -> Lease {
       landlord_pays_above: percent(rate),
       measured_over,
     }),
-    admin_fee: @terms.fee.map(rate => AdminFee { percent: percent(rate) }),
+    admin_fee: @terms.fee.map(fee => AdminFee {
+      percent: percent(fee.rate),
+      on_major_works: fee.on_major_works,
+    }),
   }
 }
 
@@ -272,12 +278,13 @@ fn Plan.findings(self, year: Int) -> List<Finding> {
       :all_work(_, life) => found.push(major_work(year, expense, life))
     }
 
-    if item.found is some(NewClass { varies, is_capped }) {
+    if item.found is some(NewClass { varies, is_capped, bears_fee }) {
       found.push(:reclassified(Reclassification {
         year,
         expense,
         varies_with_occupancy: varies,
         is_capped,
+        bears_fee,
       }))
     }
   }
