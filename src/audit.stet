@@ -108,6 +108,8 @@ pub fn restate(audit: Audit) -> Restatement {
   var ledger = ordered.map(statement => Book(statement))
   prove ledger.map(book => book.facts()) == ordered.map(statement => facts.stated(statement))
   stated = charges.charge_years(audit.lease, ledger)
+
+  for edit book in ledger { book.use_lease_rate() }
   for done, finding in audit.findings {
     invariant ledger.size == ordered.size
     invariant books.are_consecutive(ledger)

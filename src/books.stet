@@ -4,6 +4,7 @@ import ./entries { Entry }
 import ./facts { Facts }
 import ./findings { Finding }
 import ./floors { Floor }
+import ./money { Percent }
 import ./problems { Problem }
 import ./refusals
 import ./statements { Statement }
@@ -13,6 +14,7 @@ pub type Book {
   pub readonly year: Year,
   pub readonly floor: Floor,
   pub readonly entries: Map<Text, Entry>,
+  pub readonly fee_percent: Percent?,  // none is the lease's rate
   is_remeasured: Bool = false,
 }
   claim every name, entry in @entries { entry.expense.name == name }
@@ -50,8 +52,11 @@ pub fn Book.new(statement: Statement) -> Book {
   }
 
   floor = Floor(year, statement.store_area, statement.center_area, statement.occupancy)
-  Book { year, floor, entries }
+  Book { year, floor, entries, fee_percent: statement.fee_percent }
 }
+
+// This needs no finding, and applies even if the landlord billed less.
+pub fn Book.use_lease_rate(edit self) { @fee_percent = none }
 
 // A finding that matches nothing is refused, since skipping it would lose a refund. So is
 // a second one that reclassifies an expense or remeasures a year, since their order would matter.

@@ -200,8 +200,9 @@ fn tally_with_fee(book: Book, carried: [Carried], lease: Lease) -> Costs {
   terms = lease.admin_fee else return costs
   capped = fee_bearing(book, carried, lease.gross_up_to, terms, true)
   uncapped = fee_bearing(book, carried, lease.gross_up_to, terms, false)
-  costs.add_fee(capped, terms.percent, true)
-  costs.add_fee(uncapped, terms.percent, false)
+  rate = book.fee_percent else terms.percent
+  costs.add_fee(capped, rate, true)
+  costs.add_fee(uncapped, rate, false)
   costs
 }
 

@@ -1,10 +1,12 @@
 // The administrative fee. The pairs of figures are for 2022 and 2023.
 import json
 import ./audit { Audit, Restatement }
+import ./audit_cost { Payer }
 import ./findings { Finding, Reclassification }
-import ./lease { AdminFee, Cap }
+import ./lease { AdminFee, AuditClause, Cap }
 import ./money { Money }
 import ./samples { expense, major_work, refunds, shares, statement, uncapped }
+import ./statements { Statement }
 
 const roof_audit: [u8] = embed "../examples/roof.json"
 
@@ -84,6 +86,51 @@ test "the fee counts in the base year" {
   expect restatement.years.map(year => year.stated.store_share) == [0, 0]
   expect shares(restatement) == [0, 4612.50]
   expect restatement.net_refund == -4612.50 and restatement.audit_paid_by == :store
+}
+
+test "the stated fee is at the billed rate, and the restated fee at the lease's" {
+  var given = fee_example()
+  given.years[1].fee_percent = 15
+  for edit cost in given.years[1].expenses { cost.bears_fee = true }
+  year = audit.restate(given).years[1]
+  expect (year.stated.costs.fee, year.stated.store_share) == (62_100, 119_025)
+  expect (year.restated.costs.fee, year.restated.costs.uncapped) == (39_000, 231_000)
+  expect year.refund == 16_912.50
+
+  given.findings.push(free_of_fee(2023, "Taxes"))
+  corrected = audit.restate(given).years[1]
+  expect corrected.stated == year.stated
+  expect (corrected.restated.costs.fee, corrected.refund) == (18_000, 22_162.50)
+}
+
+// The refund and the payer for a year of 100,000 that has no findings.
+fn outcome(percent: Percent, fee_percent: Percent) -> (Money, Payer) {
+  restatement = audit.restate(Audit {
+    lease: Lease {
+      admin_fee: AdminFee { percent },
+      audit_clause: AuditClause { landlord_pays_above: 3 },
+    },
+    years: [
+      Statement {
+        year: 2021,
+        store_area: 25,
+        center_area: 100,
+        occupancy: 100,
+        expenses: [expense("Upkeep", 100_000)],
+        fee_percent,
+      },
+    ],
+  })
+
+  (restatement.net_refund, restatement.audit_paid_by)
+}
+
+test outcome {
+  10, 15 => (1250, :landlord)
+  10, 13 => (750, :store)
+  10, 5  => (-1250, :store)
+  10, 0  => (-2500, :store)
+  0, 10  => (2500, :landlord)
 }
 
 test "the fee is rounded down once on each side of the cap" {

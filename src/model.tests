@@ -39,7 +39,15 @@ data Item { makeup: Makeup, stated: Class, found: NewClass? }
 
 data Survey { store: Extent, others: Extent, occupied: Rate }
 data NewSurvey { store: Extent?, others: Extent?, occupied: Rate? }
-data Plan { items: List<Item>, stated: Survey, found: NewSurvey?, is_base: Bool, paid: Cents? }
+
+data Plan {
+  items: List<Item>,
+  stated: Survey,
+  found: NewSurvey?,
+  is_base: Bool,
+  paid: Cents?,
+  billed_fee: Rate?,
+}
 
 data Fee { rate: Rate, on_major_works: Bool }
 
@@ -120,7 +128,13 @@ data Model { terms: Terms, years: List<Plan> }
 data Row { upkeep: Int, works: List<(Cents, Span)>, class: Class }
 
 // The years as the auditor sees them, or as the landlord did, with every cent taken for upkeep.
-data View { terms: Terms, rows: List<List<Row>>, layouts: List<Layout>, bases: List<Bool> }
+data View {
+  terms: Terms,
+  rows: List<List<Row>>,
+  layouts: List<Layout>,
+  bases: List<Bool>,
+  fee_rates: List<Rate?>,
+}
 
 fn Model.view(self, is_audited: Bool) -> View {
   View {
@@ -132,7 +146,17 @@ fn Model.view(self, is_audited: Bool) -> View {
     })),
     layouts: @years.map(year => if is_audited { year.layouts().1 } else { year.layouts().0 }),
     bases: @years.map(year => year.is_base),
+    fee_rates: @years.map(year => if is_audited {
+      @terms.fee?.rate
+    } else {
+      @billed_fee(year) else @terms.fee?.rate
+    }),
   }
+}
+
+// Only a lease that has a fee may have a billed rate.
+fn Model.billed_fee(self, year: Plan) -> Rate? {
+  if @terms.fee is none { none } else { year.billed_fee }
 }
 
 // A year's upkeep with its vacancy adjustments, and the installments that are due in it.
@@ -166,7 +190,7 @@ fn View.fee_bearing(self, year: Int, is_capped: Bool) -> Int {
 }
 
 fn View.fee(self, year: Int, is_capped: Bool) -> Int {
-  rate = @terms.fee?.rate else return 0
+  rate = @fee_rates[year] else return 0
   Int(i128(@fee_bearing(year, is_capped)) * rate.millionths() / million)
 }
 
@@ -247,7 +271,7 @@ fn Model.lease(self) -> Lease {
   }
 }
 
-fn Plan.statement(self, year: Int) -> Statement {
+fn Plan.statement(self, year: Int, billed_fee: Rate?) -> Statement {
   (layout, _) = @layouts()
   Statement {
     year,
@@ -255,6 +279,7 @@ fn Plan.statement(self, year: Int) -> Statement {
     center_area: Measure.units(layout.center),
     occupancy: Points.units(layout.occupancy),
     paid: @paid.map(cents => amount(cents)),
+    fee_percent: billed_fee.map(rate => percent(rate)),
     expenses: List.filled_by(@items.size, at => Expense {
       name: "{at}",
       amount: amount(@items[at].amount()),
@@ -304,7 +329,7 @@ fn Plan.findings(self, year: Int) -> List<Finding> {
 fn Model.audit(self) -> Audit {
   var given = Audit { lease: @lease(), years: [] }
   for at, year in @years {
-    given.years.push(year.statement(2000 + at))
+    given.years.push(year.statement(2000 + at, @billed_fee(year)))
     given.findings.append(year.findings(2000 + at))
   }
 

@@ -28,6 +28,9 @@ pub data Statement {
   // What the store paid for the year. If it's none, that's taken to be what the lease charges on
   // this statement.
   paid: Amount? = none,
+
+  // The rate of the administrative fee that the landlord billed. If it's none, that's the lease's.
+  fee_percent: Percent? = none,
 }
 
 internal spec fn Statement.billed_cents(self) -> Int {
