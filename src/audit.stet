@@ -104,6 +104,7 @@ pub fn restate(audit: Audit) -> Restatement {
   audit.lease.check_percentages()
   ordered = statements.in_order(audit.years)
   audit.lease.check_base_years(ordered[0].year, ordered[ordered.size - 1].year)
+  audit.lease.check_billed_rates(ordered)
 
   var ledger = ordered.map(statement => Book(statement))
   prove ledger.map(book => book.facts()) == ordered.map(statement => facts.stated(statement))

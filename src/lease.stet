@@ -3,6 +3,7 @@ import time { Year }
 import ./money { Percent }
 import ./problems { Problem }
 import ./refusals
+import ./statements { Statement }
 
 pub data Lease {
   // In an emptier year, costs that vary with occupancy count as if the center had been this full.
@@ -49,6 +50,19 @@ internal fn Lease.check_percentages(self) {
   if @cap is some(cap) and 0 < cap.percent < 0.5 { fail Problem.fraction_for_percent(:cap) }
   if @audit_clause is some(clause) and 0 < clause.landlord_pays_above < 0.5 {
     fail Problem.fraction_for_percent(:landlord_pays_above)
+  }
+
+  if @admin_fee is some(fee) and 0 < fee.percent < 0.5 {
+    fail Problem.fraction_for_percent(:admin_fee)
+  }
+}
+
+// A billed rate needs the lease's own, since a forgotten term would demand the whole fee back.
+internal fn Lease.check_billed_rates(self, years: [Statement]) {
+  for statement in years {
+    rate = statement.fee_percent else continue
+    if @admin_fee is none { fail Problem.fee_percent_without_admin_fee(statement.year) }
+    if 0 < rate < 0.5 { fail Problem.fraction_for_fee_percent(statement.year) }
   }
 }
 

@@ -68,3 +68,46 @@ test "of several fractions, the first is named" {
   expect audit.restate(roof(0.95, 5, 0.03)) fails :fraction_for_percent(:gross_up_to)
   expect audit.restate(roof(95, 0.05, 0.03)) fails :fraction_for_percent(:cap)
 }
+
+fn with_fee(take given: Audit, percent: Percent) -> Audit {
+  Audit { ..given, lease: Lease { ..given.lease, admin_fee: AdminFee { percent } } }
+}
+
+test "an admin_fee above 0 and below 0.5 is refused, after the lease's other terms" {
+  fee: Percent = each(0.1, 0.0001, 0.4999)
+  expect audit.restate(with_fee(roof(), fee)) fails :fraction_for_percent(:admin_fee)
+  expect audit.restate(with_fee(roof(0.95), fee)) fails :fraction_for_percent(:gross_up_to)
+  expect audit.restate(with_fee(roof(cap: 0.05), fee)) fails :fraction_for_percent(:cap)
+  expect audit.restate(with_fee(roof(threshold: 0.03), fee)) fails :fraction_for_percent(
+    :landlord_pays_above
+  )
+}
+
+test "so is a fee_percent, even if what the store paid is given" {
+  var given = with_fee(roof(), 10)
+  given.years[1].fee_percent = Percent(each(0.15, 0.0001, 0.4999))
+  expect audit.restate(given) fails :fraction_for_fee_percent(2023)
+
+  given.years[1].paid = 100_000
+  expect audit.restate(given) fails :fraction_for_fee_percent(2023)
+}
+
+test "either rate is taken as written if it's 0, or from 0.5 up" {
+  var given = with_fee(roof(), 0.5)
+  given.years[1].fee_percent = 0
+  expect audit.restate(given).years.map(year => year.stated.costs.fee) == [3200, 0]
+
+  given = with_fee(roof(), 0)
+  given.years[1].fee_percent = 0.5
+  expect audit.restate(given).years.map(year => year.stated.costs.fee) == [0, 2070]
+}
+
+test "any fee_percent is refused if the lease has no admin_fee, and the earliest year is named" {
+  var given = roof()
+  given.years[1].fee_percent = Percent(each(10, 0, 0.15))
+  expect audit.restate(given) fails :fee_percent_without_admin_fee(2023)
+
+  given.years[0].fee_percent = 10
+  given.years.reverse()
+  expect audit.restate(given) fails :fee_percent_without_admin_fee(2022)
+}

@@ -127,6 +127,26 @@ test "a lease percentage that was typed as a fraction is refused, by its name" w
   })
 }
 
+test "a fee that can't be right is refused, by its name and year" with scenarios {
+  as_percent = "looks like a fraction: write a percentage, such as 5 for 5%"
+  no_term = "2023 has a fee_percent, but the lease has no admin_fee: "
+    + "give a percent of 0 if the lease allows no fee"
+  (in_lease, in_2023, reason) = each(
+    (`"admin_fee": {"percent": 0.1},`, "", "the lease's admin_fee {as_percent}"),
+    (`"admin_fee": {"percent": 0.4999},`, "", "the lease's admin_fee {as_percent}"),
+    (`"admin_fee": {"percent": 10},`, `"fee_percent": 0.15,`, "in 2023, fee_percent {as_percent}"),
+    ("", `"fee_percent": 10,`, no_term),
+    ("", `"fee_percent": 0,`, no_term),
+  )
+
+  input = roof_audit
+    .replace(`"base_years"`, in_lease + `"base_years"`)
+    .replace(`"occupancy": 95`, in_2023 + `"occupancy": 95`)
+  with_tool(() => {
+    expect run_command(each("", "--json"), input: input) == refusal(reason)
+  })
+}
+
 test "a file that can't be read exits with 2" with scenarios {
   with_tool(() => {
     expect run_command("x")

@@ -66,6 +66,7 @@ fn Terms.valid(self) -> Terms {
     gross_up_to: @gross_up_to.map(rate => rate.above(10_000)),
     cap: @cap.map(((kind, rate)) => (kind, rate.above(4999))),
     clause: @clause.map(((period, rate)) => (period, rate.above(4999))),
+    fee: @fee.map(fee => Fee { ..fee, rate: fee.rate.above(4999) }),
   }
 }
 
@@ -154,9 +155,9 @@ fn Model.view(self, is_audited: Bool) -> View {
   }
 }
 
-// Only a lease that has a fee may have a billed rate.
+// Only a lease that has a fee may have a billed rate, and that can't look like a fraction either.
 fn Model.billed_fee(self, year: Plan) -> Rate? {
-  if @terms.fee is none { none } else { year.billed_fee }
+  if @terms.fee is none { none } else { year.billed_fee?.above(4999) }
 }
 
 // A year's upkeep with its vacancy adjustments, and the installments that are due in it.
@@ -402,11 +403,34 @@ test "a lease is refused for the first rate that looks like a fraction, if it ha
     :fraction_for_percent(:cap)
   } else if terms.clause != valid.clause {
     :fraction_for_percent(:landlord_pays_above)
+  } else if terms.fee != valid.fee {
+    :fraction_for_percent(:admin_fee)
   } else {
     none
   }
 
   expect refusal(Model { terms, years: [first] + later }.audit()) == reason
+}
+
+test "a billed rate is refused in the first year that it can't be right" (
+  terms: Terms,
+  first: Plan,
+  later: List<Plan>,
+) {
+  plans = [first] + later
+  var given = Model { terms: terms.valid(), years: plans }.audit()
+  var reasons = List<Problem>()
+  for at, plan in plans {
+    rate = plan.billed_fee else continue
+    given.years[at].fee_percent = percent(rate)
+    if terms.fee is none {
+      reasons.push(:fee_percent_without_admin_fee(2000 + at))
+    } else if rate != rate.above(4999) {
+      reasons.push(:fraction_for_fee_percent(2000 + at))
+    }
+  }
+
+  expect refusal(given) == reasons.first()
 }
 
 type Mistake =

@@ -2,10 +2,12 @@
 import time { Year }
 
 // The lease's percentages, by the names that the analyst knows them by.
-pub type Term = gross_up_to | cap | landlord_pays_above
+pub type Term = gross_up_to | cap | landlord_pays_above | admin_fee
 
 pub type Problem =
   | fraction_for_percent(Term)
+  | fraction_for_fee_percent(Year)
+  | fee_percent_without_admin_fee(Year)
   | no_years
   | repeated_year(Year)
   | missing_year(Year)
@@ -25,6 +27,11 @@ pub Problem is Shown {
     match self {
       :fraction_for_percent(term) =>
         "the lease's {term.name} looks like a fraction: write a percentage, such as 5 for 5%"
+      :fraction_for_fee_percent(year) =>
+        "in {year}, fee_percent looks like a fraction: write a percentage, such as 5 for 5%"
+      :fee_percent_without_admin_fee(year) =>
+        "{year} has a fee_percent, but the lease has no admin_fee: "
+          + "give a percent of 0 if the lease allows no fee"
       :no_years => "there are no years to restate"
       :repeated_year(year) => "{year} is given twice"
       :missing_year(year) => "{year} is missing, and later years are built on it"

@@ -1,5 +1,7 @@
 test "a refusal names the year that the analyst has to look at" {
   problem: Problem = each(
+    :fraction_for_fee_percent(2021),
+    :fee_percent_without_admin_fee(2021),
     :repeated_year(2021),
     :missing_year(2021),
     :store_larger_than_center(2021),

@@ -15,7 +15,9 @@ stet add "$library" shop/center_charges
 
 cat > src/caller.stet <<'END'
 import json
-import shop/center_charges { Audit, Cap, Expense, Lease, MajorWork, Statement, Term, restate }
+import shop/center_charges {
+  AdminFee, Audit, Cap, Expense, Lease, MajorWork, Statement, Term, restate,
+}
 
 test "a roof that was billed as a repair" {
   statement = Statement {
@@ -36,6 +38,16 @@ test "a caller can tell which term was typed as a fraction" {
   lease = Lease { base_years: [2022], cap: Cap { kind: :year_over_year, percent: 0.05 } }
   statement = Statement { year: 2022, store_area: 1, center_area: 4, occupancy: 90, expenses: [] }
   expect restate(Audit { lease, years: [statement] }) fails :fraction_for_percent(Term.cap)
+}
+
+test "a caller can tell the fee's problems apart" {
+  year = Statement { year: 2022, store_area: 1, center_area: 4, occupancy: 90, expenses: [] }
+  years = [Statement { ..year, fee_percent: 0.15 }]
+  fraction = Lease { admin_fee: AdminFee { percent: 0.1 } }
+  lease = Lease { admin_fee: AdminFee { percent: 10 } }
+  expect restate(Audit { lease: fraction, years }) fails :fraction_for_percent(Term.admin_fee)
+  expect restate(Audit { lease, years }) fails :fraction_for_fee_percent(2022)
+  expect restate(Audit { years }) fails :fee_percent_without_admin_fee(2022)
 }
 
 // This only compiles if a caller can build any audit, and use any answer or refusal.
