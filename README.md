@@ -2,8 +2,9 @@
 
 A library that restates a supermarket's share of shopping center upkeep after an audit, and a small
 command that drives it. It removes excluded costs, spreads major works over their lives, adjusts
-variable costs for vacancies and reruns the yearly caps. It returns each year's refund, and who
-pays for the audit. NOTES.md has the choices that it makes where leases differ.
+variable costs for vacancies, restates the landlord's administrative fee and reruns the yearly caps.
+It returns each year's refund, and who pays for the audit. NOTES.md has the choices that it makes
+where leases differ.
 
 ## The command
 
@@ -36,18 +37,22 @@ Percentages run from 0 to 100, with up to four. A field with a `?` may be left o
 | `cap?` | A `percent` a year, and a `kind`: `year_over_year` (over what was allowed last year), `cumulative` (over the base year, by the same sum each year) or `compounded` (over last year's cap). |
 | `pays_only_increases?` | If true, the store only shares in costs above the base year's. |
 | `audit_clause?` | The landlord pays for the audit if it overcharged by more than `landlord_pays_above` percent of what was owed. `measured_over?` is `any_year` (the default) or `all_years`. |
+| `admin_fee?` | The landlord may add a `percent` of the costs that bear the fee. With `on_major_works?` (false), their installments bear it too. |
 
-Write a percentage as 5 for 5%, and not as a spreadsheet's 0.05. A lease term that looks like a
-fraction is refused and never converted, even if it would change no figure:
+Write a percentage as 5 for 5%, and not as a spreadsheet's 0.05. A rate that looks like a fraction is
+refused and never converted, even if it would change no figure:
 - a `gross_up_to` above 0 and no more than 1
 - a `cap` whose `percent` is above 0 and below 0.5
 - a `landlord_pays_above` above 0 and below 0.5
+- an `admin_fee` whose `percent` is above 0 and below 0.5
+- a year's `fee_percent` above 0 and below 0.5
 
-Zero is valid for all three. If several are wrong, the reason names the first in that order.
+Zero is valid for all of them. If several are wrong, the reason names the first in that order.
 
 Each of the `years` is the landlord's statement, as it was before the audit. It has `year`,
-`store_area`, `center_area`, `occupancy`, `expenses` and `paid?`, which is what the store paid. An
-expense has `name`, `amount`, `varies_with_occupancy?` (false) and `is_capped?` (true).
+`store_area`, `center_area`, `occupancy`, `expenses`, `paid?`, which is what the store paid, and
+`fee_percent?`, which is the rate of the fee that the landlord billed. An expense has `name`,
+`amount`, `varies_with_occupancy?` (false), `is_capped?` (true) and `bears_fee?` (true).
 
 Each of the `findings` has its kind in `finding`, a `year`, a `note?` for your own use, and:
 
@@ -55,16 +60,48 @@ Each of the `findings` has its kind in `finding`, a `year`, a `note?` for your o
 |-|-|
 | `excluded` | `expense`, and `amount?` if it's only a part |
 | `major_work` | `expense`, `life_years`, and `amount?` if it's only a part |
-| `reclassified` | `expense`, and the right `varies_with_occupancy?` or `is_capped?` |
+| `reclassified` | `expense`, and the right `varies_with_occupancy?`, `is_capped?` or `bears_fee?` |
 | `remeasured` | the right `store_area?`, `center_area?` or `occupancy?` |
+
+## The administrative fee
+
+Give the landlord's fee as the lease's `admin_fee`, and leave it out of the expenses, or it would be
+counted twice. examples/fee.json is the roof with `"admin_fee": {"percent": 10}`, and
+`"bears_fee": false` on its taxes:
+
+    tmp/main examples/fee.json
+
+Spreading the roof now lowers the fee too, and the refund is 90,487.50. From its report
+(examples/fee.txt):
+
+    2022 charge                             Stated    Restated
+    Fee-bearing costs                   440,000.00  140,000.00
+    Fee rate                                   10%         10%
+    Administrative fee, included below   44,000.00   14,000.00
+    Capped costs                        484,000.00  169,000.00
+
+- A year's fee-bearing costs come from the expenses that bear the fee: each one's amount, less
+  exclusions and major works, plus its vacancy adjustment. With `on_major_works`, they also take in
+  each installment that's due on those expenses' works, including the first.
+- The stated fee is the year's `fee_percent`, or else the lease's rate, on the landlord's figures.
+  The restated fee is always the lease's rate on the corrected figures, even if less was billed.
+- The fee on capped costs is a capped cost, and the rest is uncapped. From there on it counts like
+  any other cost, but it's no part of any expense's line.
+- A `fee_percent` is refused if the lease has no `admin_fee`, since a forgotten term would demand
+  the whole fee back. If the lease allows no fee, give a `percent` of 0.
+
+In the JSON and the library, each charge's `costs` has the whole center's `fee_bearing` and `fee`,
+and the rate as `fee_percent`. Its `capped` and `uncapped` include the fee. Without an `admin_fee`,
+the two figures are 0 and there's no rate.
 
 ## The library
 
 Add this folder to your own Stet project with `stet add DIR shop/center_charges`, where `shop` is
 any scope that you like. `restate` takes the same data as the command, and does no input or output.
 It fails with a `Problem` if the audit contradicts itself, or with `:fraction_for_percent(term)`,
-whose `Term` is `:gross_up_to`, `:cap` or `:landlord_pays_above`. center_charges.stet lists the
-types.
+whose `Term` is `:gross_up_to`, `:cap`, `:landlord_pays_above` or `:admin_fee`. A year's
+`fee_percent` can fail with `:fraction_for_fee_percent(year)` or
+`:fee_percent_without_admin_fee(year)`. center_charges.stet lists the types.
 
 ```stet
 import shop/center_charges { Audit, Expense, MajorWork, Statement, restate }

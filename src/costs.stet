@@ -17,6 +17,7 @@ pub data Costs {
 
   // The administrative fee, and the costs that it's a percentage of.
   fee_bearing: Amount = 0,
+  fee_percent: Percent? = none,  // none if the lease has no fee
   fee: Amount = 0,
 
   // Between them, these hold the recoverable parts, the vacancy adjustments, the installments and
@@ -201,6 +202,7 @@ fn tally_with_fee(book: Book, carried: [Carried], lease: Lease) -> Costs {
   capped = fee_bearing(book, carried, lease.gross_up_to, terms, true)
   uncapped = fee_bearing(book, carried, lease.gross_up_to, terms, false)
   rate = book.fee_percent else terms.percent
+  costs.fee_percent = rate
   costs.add_fee(capped, rate, true)
   costs.add_fee(uncapped, rate, false)
   costs

@@ -8,16 +8,12 @@ import ./money { Money }
 import ./samples { expense, major_work, refunds, shares, statement, uncapped }
 import ./statements { Statement }
 
-const roof_audit: [u8] = embed "../examples/roof.json"
+const fee_audit: [u8] = embed "../examples/fee.json"
 
 // The roof example with a fee of 10%, which its taxes don't bear.
 fn fee_example(on_major_works: Bool = false) -> Audit {
-  var given = json.decode_strict<Audit>(roof_audit)
+  var given = json.decode_strict<Audit>(fee_audit)
   given.lease.admin_fee = AdminFee { percent: 10, on_major_works }
-  for edit year in given.years {
-    for edit cost in year.expenses { cost.bears_fee = cost.name != "Taxes" }
-  }
-
   given
 }
 

@@ -3,6 +3,8 @@ import server/scenarios { CommandResult, run_command, start_command }
 
 const roof_audit: [u8] = embed "../examples/roof.json"
 const roof_report: [u8] = embed "../examples/roof.txt"
+const fee_audit: [u8] = embed "../examples/fee.json"
+const fee_report: [u8] = embed "../examples/fee.txt"
 
 const sample = """
   \{"years": [\{"year": 2021, "store_area": 1, "center_area": 4, "occupancy": 90, "paid": 300,
@@ -28,6 +30,44 @@ test "an audit is read from a file or from standard input" with scenarios {
 test "the report on the new roof" with scenarios {
   with_tool(() => {
     expect run_command("", input: roof_audit) == CommandResult { stdout: roof_report.utf8_lossy() }
+  })
+}
+
+test "the report on the roof with a fee" with scenarios {
+  with_tool(() => {
+    expect run_command("", input: fee_audit) == CommandResult { stdout: fee_report.utf8_lossy() }
+  })
+}
+
+test "each column shows its own rate, and a fee of 0 is shown too" with scenarios {
+  finding = `{"finding": "reclassified", "year": 2023, "expense": "Repairs", "bears_fee": false},`
+  input = fee_audit
+    .replace(`"percent": 10`, `"percent": 0, "on_major_works": true`)
+    .replace(`"occupancy": 95`, `"occupancy": 95, "fee_percent": 12.25`)
+    .replace(`"findings": [`, `"findings": [` + finding)
+  with_tool(() => {
+    expected = """
+      Fee-bearing costs                            204,000.00  125,000.00
+      Fee rate                                         12.25%          0%
+      Administrative fee, included below            24,990.00        0.00
+      Earlier works' installments, included below           -   15,000.00
+      Capped costs                                 228,990.00  195,000.00
+      """
+
+    expect run_command("", input: input).stdout.contains("\n{expected}\n")
+  })
+}
+
+test "without an admin_fee, bears_fee is only shown in the JSON, and every fee is 0"
+    with scenarios {
+  input = roof_audit.replace(`"is_capped": false`, `"is_capped": false, "bears_fee": false`)
+  with_tool(() => {
+    expect run_command("", input: input) == CommandResult { stdout: roof_report.utf8_lossy() }
+
+    printed = run_command("--json", input: input).stdout
+    expect printed.count(`"fee": 0.00`) == 4 and printed.count(`"fee_bearing": 0.00`) == 4
+    expect printed.count(`"bears_fee": true`) == 10 and printed.count(`"bears_fee": false`) == 4
+    expect not printed.contains("fee_percent")
   })
 }
 
@@ -77,11 +117,21 @@ test "a year that costs less than its base doesn't show its own costs as the bas
 }
 
 test "the JSON that's printed reads back as the whole restatement" with scenarios {
+  input = each(roof_audit, fee_audit)
   with_tool(() => {
-    printed = run_command("--json", input: roof_audit).stdout
+    printed = run_command("--json", input: input).stdout
     expect json.decode_strict<audit.Restatement>(printed)
-      == audit.restate(json.decode_strict<Audit>(roof_audit))
+      == audit.restate(json.decode_strict<Audit>(input))
   })
+}
+
+test "a restatement that was saved before there were fees still reads" {
+  restatement = audit.restate(json.decode_strict<Audit>(roof_audit))
+  saved = json.encode(restatement)
+    .replace(`,"bears_fee":true`, "")
+    .replace(`,"fee_bearing":0.00,"fee":0.00`, "")
+  expect not saved.contains("fee")
+  expect json.decode_strict<audit.Restatement>(saved) == restatement
 }
 
 test "an expense's name can't add a line to the report, or control the terminal" with scenarios {

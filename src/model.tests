@@ -339,6 +339,7 @@ fn Model.audit(self) -> Audit {
 
 fn expect_matches(charge: Charge, view: View, at: Int) {
   expect charge.costs.fee_bearing.units == view.fee_bearing(at, true) + view.fee_bearing(at, false)
+  expect charge.costs.fee_percent?.units == view.fee_rates[at]?.millionths()
   expect charge.costs.fee.units == view.fee(at, true) + view.fee(at, false)
   expect charge.costs.capped.units == view.pool(at, true)
   expect charge.costs.uncapped.units == view.pool(at, false)

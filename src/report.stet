@@ -48,7 +48,11 @@ fn charge_table(year: RestatedYear) -> Text {
 }
 
 fn working(charge: Charge) -> List<(Text, Text?)> {
+  rate = charge.costs.fee_percent
   [
+    ("Fee-bearing costs", rate.map(_ => figure(charge.costs.fee_bearing))),
+    ("Fee rate", rate.map(percent => "{percent.text().without_trailing_zeros()}%")),
+    ("Administrative fee, included below", rate.map(_ => figure(charge.costs.fee))),
     ("Earlier works' installments, included below", unless_zero(charge.costs.installments)),
     ("Capped costs", figure(charge.costs.capped)),
     ("Cap", charge.cap.map(cap => figure(cap))),
