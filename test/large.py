@@ -1,11 +1,12 @@
 #!/usr/bin/env python3
-# Runs two very large audits through the built program, $PROGRAM, and checks their totals.
+# Runs two very large audits through the built program, $PROGRAM, with and without a fee, and checks
+# their totals.
 import json
 import os
 import subprocess
 
 
-def restate(year_count, expense_count, life_years):
+def restate(year_count, expense_count, life_years, fee_percent):
     """Each expense is 400.00, of which a finding spreads half. The store has a quarter."""
     years = range(year_count)
     names = [f"Expense {number}" for number in range(expense_count)]
@@ -22,15 +23,23 @@ def restate(year_count, expense_count, life_years):
             for year in years for name in names
         ],
     }
+    if fee_percent is not None:
+        audit["lease"]["admin_fee"] = {"percent": fee_percent, "on_major_works": True}
     run = subprocess.run([os.environ["PROGRAM"]], input=json.dumps(audit), text=True,
                          stdout=subprocess.PIPE, check=True)
 
-    # The net refund is the store's share of what's still deferred at the end.
-    years_left = sum(max(life_years - 1 - age, 0) for age in years)
-    refund = expense_count * 50 * years_left / life_years
-    expected = f"The landlord owes the store {refund:,.2f}."
+    def share(cents):
+        fee = cents * (fee_percent or 0) // 100
+        return (cents + fee + 2) // 4
+
+    # Each year has its own upkeep, and an installment from every year whose work is still alive.
+    owed = sum(share(expense_count * (20_000 + 20_000 // life_years * min(year + 1, life_years)))
+               for year in years)
+    refund = year_count * share(expense_count * 40_000) - owed
+    expected = f"The landlord owes the store {refund / 100:,.2f}."
     assert expected in run.stdout, f"expected {expected!r}, but got {run.stdout[-200:]!r}"
 
 
-restate(year_count=50, expense_count=2000, life_years=25)
-restate(year_count=10_000, expense_count=1, life_years=5000)  # every year that's allowed
+for fee in [None, 10]:
+    restate(year_count=50, expense_count=2000, life_years=25, fee_percent=fee)
+    restate(year_count=10_000, expense_count=1, life_years=5000, fee_percent=fee)  # every year
