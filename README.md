@@ -129,12 +129,12 @@ src/harms.stet what must never happen to the store.
 
 Proved, for every audit:
 - `restate` ends, and doesn't crash unless memory runs out.
-- An invalid audit is refused, such as one with a finding that matches nothing, or whose corrected
-  figures contradict each other.
-- No refund or payer comes from a lease term in the ranges above. So a term that was typed as a
-  fraction is always refused, except a cap or a threshold of 50% or more, as 0.5 is a valid term.
-- A valid audit is always restated, unless all its expenses, vacancy adjustments and payments add up
-  to more than 64 bits of cents (about 92 quadrillion), before or after the findings.
+- An invalid audit is refused, such as one with a finding that matches nothing, a `fee_percent` but
+  no `admin_fee`, or corrected figures that contradict each other.
+- No refund or payer comes from a rate in the ranges above. So one that was typed as a fraction is
+  always refused, except a cap, a threshold or a fee of 50% or more, as 0.5 is a valid rate.
+- A valid audit is always restated, unless all its expenses, vacancy adjustments, fees and payments
+  add up to more than 64 bits of cents (about 92 quadrillion), before or after the findings.
 
 Proved, for every restatement that's returned:
 - Each year is there, with a line for each of its expenses. Each finding is applied once, to the
@@ -143,27 +143,33 @@ Proved, for every restatement that's returned:
   to its expense's amount, in cents.
 - Only upkeep that varies with occupancy is adjusted for vacancies, by its own year's corrected
   occupancy.
-- A year's capped and uncapped costs are exactly its recoverable parts, its vacancy adjustments and
-  the installments due on earlier years' works, each on its own side of the cap.
+- A year's capped and uncapped costs are exactly its recoverable parts, its vacancy adjustments,
+  the installments due on earlier years' works and the fee, each on its own side of the cap.
+- A year's fee-bearing costs and its fee are as described above, rounded down once on each side of
+  the cap. Without an `admin_fee`, both are 0.
+- The restated fee is never above the lease's rate. It's never on a cost that's excluded, still
+  deferred or free of the fee, or on the fee itself, and no cent bears it twice.
 - A major work's installments are each within a cent of an equal share, add up to its cost, and
   stop when its life ends.
 - Nobody pays for a roof twice. At the end of each year, all that's been billed so far equals what
   was recoverable or excluded, plus the installments charged and what's still deferred.
 - Each restated cap is the one that the lease gives from the corrected years before it. The capped
-  costs that are shared out are never above it, or above the corrected base year's costs grown at
-  the lease's rate.
+  costs that are shared out, with their fee, are never above it, or above the corrected base year's
+  costs grown at the lease's rate.
 - The store's share is the shared costs times its fraction of that year's corrected floor area, to
-  the nearest cent. It's never more than the year's recoverable parts and installments, and the
-  shares never add up to more than was billed and not excluded.
-- The stated charges are worked out the same way on the landlord's figures, though a stated share
-  can be more than was spent. A year's `paid` is its statement's, or else its stated share.
+  the nearest cent. It's never more than the year's recoverable parts, installments and restated
+  fee. The shares never add up to more than was billed and not excluded, plus the restated fees.
+- The stated charges are worked out the same way on the landlord's figures and billed rate, though a
+  stated share can be more than was spent. A year's `paid` is its statement's, or else its stated
+  share.
 - Each refund is the year's `paid` less its restated share, and the net refund is their sum.
 - On those figures, the landlord pays for the audit exactly when the lease's clause says so.
 
 The proofs stop at `restate`, and these are only tested:
 - Which of the audits above that size are refused as too large.
-- Which reason is given for refusing an invalid audit, which term it names, and its wording.
-- The command: reading the JSON, printing the tables or the JSON, and the exit codes.
+- Which reason is given for refusing an invalid audit, which term or year it names, and its wording.
+- The command: reading the JSON, printing the tables or the JSON, and the exit codes. That includes
+  the report having no fee in it without an `admin_fee`.
 
 The tests also compare generated audits with a slow model that shares no code with the library or
 its claims. Those audits have fractional percentages and areas, findings that leave fields out, and

@@ -111,6 +111,7 @@ pub fn restate(audit: Audit) -> Restatement {
   stated = charges.charge_years(audit.lease, ledger)
 
   for edit book in ledger { book.use_lease_rate() }
+  prove every at, book in ledger { book.facts() == facts.audited(ordered[at], []) }
   for done, finding in audit.findings {
     invariant ledger.size == ordered.size
     invariant books.are_consecutive(ledger)

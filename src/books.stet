@@ -26,6 +26,7 @@ pub spec fn Book.facts(self) -> Facts {
     center_area: @floor.center_area,
     occupancy: @floor.occupancy,
     items: @entries.values().map(entry => entry.item()),
+    fee_percent: @fee_percent,
     is_remeasured: @is_remeasured,
   }
 }

@@ -89,9 +89,9 @@ pub proof fn rises_no_faster(lease: Lease, terms: Cap, previous: Charge, next: C
   }
 }
 
-// The store's share is no more than the landlord may recover from the whole center.
+// The store's share is no more than the landlord may recover from the whole center, with its fee.
 pub spec fn is_within_spending(year: Charge) -> Bool {
-  year.store_share.units <= year.costs.recoverable_cents()
+  year.store_share.units <= year.costs.recoverable_cents() + year.costs.fee.units
 }
 
 // Each year's charge is worked out from that year's facts.
@@ -99,14 +99,14 @@ pub spec fn is_built_on(lease: Lease, charges: [Charge], years: [Facts]) -> Bool
   charges.size == years.size and every at, each in charges {
     each.year == years[at].year
       and each.costs.lists(years[at], lease.gross_up_to)
-      and each.costs.adds_up(each.year, years[..at])
+      and each.costs.adds_up(lease, years[at], years[..at])
       and each.store_share.units == years[at].share_cents(each.shared.units)
   }
 }
 
 // Nothing is kept from an earlier call, so each cap is built on the books as they are now.
 pub fn charge_years(lease: Lease, books: [Book]) -> List<Charge> {
-  spec most = facts.gross_cents(books.map(book => book.facts()), lease.gross_up_to)
+  spec most = facts.gross_cents(books.map(book => book.facts()), lease)
 
   proved require are_consecutive(books)
   claim succeeds or (fails :too_large and most > Int.max_value())

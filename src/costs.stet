@@ -35,9 +35,11 @@ internal spec fn Costs.total_cents(self) -> Int { @capped.units + @uncapped.unit
 
 internal spec fn Costs.excluded_cents(self) -> Int { @lines.sum(line => line.excluded.units) }
 
-// On a floor that holds the store, its share of these costs is no more than what's recoverable.
+// On a floor that holds the store, its share of these costs is no more than what's recoverable,
+// with the fee.
 internal spec fn Costs.is_covered(self, floor: Floor) -> Bool {
-  not floor.holds_store() or floor.covers(@capped.units + @uncapped.units, @recoverable_cents())
+  not floor.holds_store()
+    or floor.covers(@capped.units + @uncapped.units, @recoverable_cents() + @fee.units)
 }
 
 // Each of the year's expenses has its line, in the statement's order.
@@ -55,13 +57,19 @@ internal spec fn Costs.own_cents(self, is_capped: Bool) -> Int {
   })
 }
 
-// The totals hold the lines and the earlier years' works, and nothing else.
-internal spec fn Costs.adds_up(self, year: Year, earlier: [Facts]) -> Bool {
-  capped_due = earlier.sum(done => done.due_cents(year, true))
-  uncapped_due = earlier.sum(done => done.due_cents(year, false))
-  left = earlier.sum(done => done.left_cents(year))
-  @capped.units == @own_cents(true) + capped_due
-    and @uncapped.units == @own_cents(false) + uncapped_due
+// The totals hold the lines, the earlier years' works and the fee, and nothing else.
+internal spec fn Costs.adds_up(self, lease: Lease, year: Facts, earlier: [Facts]) -> Bool {
+  capped_due = earlier.sum(done => done.due_cents(year.year, true))
+  uncapped_due = earlier.sum(done => done.due_cents(year.year, false))
+  left = earlier.sum(done => done.left_cents(year.year))
+  capped_fee = year.fee_cents(lease, earlier, true)
+  uncapped_fee = year.fee_cents(lease, earlier, false)
+  @capped.units == @own_cents(true) + capped_due + capped_fee
+    and @uncapped.units == @own_cents(false) + uncapped_due + uncapped_fee
+    and @fee.units == capped_fee + uncapped_fee
+    and @fee_percent == year.fee_rate(lease)
+    and @fee_bearing.units
+      == year.bearing_cents(lease, earlier, true) + year.bearing_cents(lease, earlier, false)
     and @installments.units == capped_due + uncapped_due
     and @still_deferred.units == @lines.sum(line => line.deferred.units) + left
 }
@@ -85,6 +93,21 @@ spec fn due_cents(carried: [Carried], year: Int, is_capped: Bool) -> Int {
   })
 }
 
+spec fn bearing_due_cents(carried: [Carried], year: Int, is_capped: Bool) -> Int {
+  carried.sum(each => if each.bears_fee and each.is_capped == is_capped {
+    each.work.due_cents(year - each.done_in)
+  } else {
+    0
+  })
+}
+
+// A year's fee-bearing costs on one side of the cap, from the works that are carried into it.
+spec fn bearing_cents(year: Facts, carried: [Carried], lease: Lease, is_capped: Bool) -> Int {
+  terms = lease.admin_fee else return 0
+  year.own_bearing_cents(lease.gross_up_to, terms.on_major_works, is_capped)
+    + if terms.on_major_works { bearing_due_cents(carried, year.year, is_capped) } else { 0 }
+}
+
 spec fn left_cents(carried: [Carried], year: Int) -> Int {
   carried.sum(each => each.work.left_cents(year - each.done_in))
 }
@@ -98,19 +121,22 @@ spec fn owing_cents(carried: [Carried], year: Int) -> Int {
 spec fn stands_for(carried: [Carried], earlier: [Facts], year: Int) -> Bool {
   due_cents(carried, year, true) == earlier.sum(done => done.due_cents(year, true))
     and due_cents(carried, year, false) == earlier.sum(done => done.due_cents(year, false))
+    and bearing_due_cents(carried, year, true)
+      == earlier.sum(done => done.bearing_due_cents(year, true))
+    and bearing_due_cents(carried, year, false)
+      == earlier.sum(done => done.bearing_due_cents(year, false))
     and left_cents(carried, year) == earlier.sum(done => done.left_cents(year))
 }
 
 pub fn tally_years(books: [Book], lease: Lease) -> List<Costs> {
-  spec gross_up_to = lease.gross_up_to
   spec known = books.map(book => book.facts())
-  spec most = facts.gross_cents(known, gross_up_to)
+  spec most = facts.gross_cents(known, lease)
 
   proved require are_consecutive(books)
   claim succeeds or (fails :too_large and most > Int.max_value())
   claim if succeeds { result.sum(year => year.total_cents()) <= most }
   claim if succeeds {
-    every at, year in result { year.adds_up(books[at].year, known[..at]) }
+    every at, year in result { year.adds_up(lease, known[at], known[..at]) }
   }
 
   claim if succeeds {
@@ -118,7 +144,7 @@ pub fn tally_years(books: [Book], lease: Lease) -> List<Costs> {
   }
 
   claim if succeeds {
-    every at, year in result { year.lists(books[at].facts(), gross_up_to) }
+    every at, year in result { year.lists(books[at].facts(), lease.gross_up_to) }
   }
 
   spec first = books.first()?.year else 0
@@ -126,6 +152,7 @@ pub fn tally_years(books: [Book], lease: Lease) -> List<Costs> {
   var years = List<Costs>(), carried = List<Carried>()
   for at, book in books {
     invariant years.size == at
+    invariant every done, year in years { year.adds_up(lease, known[done], known[..done]) }
     invariant every each in carried { each.done_in < books[0].year + at }
     invariant every year: Year {
       if at == 0 or year >= books[0].year + at { stands_for(carried, known[..at], year) }
@@ -135,12 +162,15 @@ pub fn tally_years(books: [Book], lease: Lease) -> List<Costs> {
     invariant deferred == known[..at].sum(done => done.left_cents(first + at - 1))
     invariant deferred >= 0
     invariant years.sum(year => year.total_cents()) + deferred
-      <= facts.gross_cents(known[..at], gross_up_to)
+      <= facts.gross_cents(known[..at], lease)
 
-    proof one_more_year(known, at, gross_up_to)
+    proof one_more_year(known, at, lease)
     prove book.year == first + at and known[at] == book.facts()
     prove deferred == owing_cents(carried, book.year)
+    prove stands_for(carried, known[..at], book.year)
+    proof bears_the_same(known[at], carried, known[..at], lease)
     years.push(tally_with_fee(book, carried, lease))
+    prove years[at].adds_up(lease, known[at], known[..at])
     prove years[at].lines.sum(line => line.deferred.units) == known[at].left_cents(book.year)
     spec deferred = years[at].still_deferred.units
     prove deferred == known[..at + 1].sum(done => done.left_cents(book.year))
@@ -194,13 +224,48 @@ fn carry_forward(edit carried: List<Carried>, book: Book) {
   }
 }
 
+// The totals hold the lines, the works that are carried and these fees.
+spec fn Costs.holds(
+  self,
+  carried: [Carried],
+  year: Int,
+  capped_fee: Int,
+  uncapped_fee: Int,
+) -> Bool {
+  @capped.units == @own_cents(true) + due_cents(carried, year, true) + capped_fee
+    and @uncapped.units == @own_cents(false) + due_cents(carried, year, false) + uncapped_fee
+    and @fee.units == capped_fee + uncapped_fee
+    and @installments.units == due_cents(carried, year, true) + due_cents(carried, year, false)
+    and @still_deferred.units == @lines.sum(line => line.deferred.units) + left_cents(carried, year)
+}
+
 fn tally_with_fee(book: Book, carried: [Carried], lease: Lease) -> Costs {
+  spec year = book.facts()
+  spec capped_cents = bearing_cents(year, carried, lease, true)
+  spec uncapped_cents = bearing_cents(year, carried, lease, false)
+  spec capped_fee = facts.percent_of(capped_cents, year.fee_rate(lease))
+  spec uncapped_fee = facts.percent_of(uncapped_cents, year.fee_rate(lease))
+  spec most = year.gross_cents(lease.gross_up_to)
+    + owing_cents(carried, book.year)
+    + max(capped_fee + uncapped_fee, 0)
+
   proved require every each in carried { each.done_in <= book.year }
+  claim succeeds or (fails :too_large and most > Int.max_value())
+  claim if succeeds { result.total_cents() + result.still_deferred.units <= most }
+  claim if succeeds { result.is_covered(book.floor) }
+  claim if succeeds { result.lists(year, lease.gross_up_to) }
+  claim if succeeds { result.holds(carried, book.year, capped_fee, uncapped_fee) }
+  claim if succeeds {
+    result.fee_bearing.units == capped_cents + uncapped_cents
+      and result.fee_percent == year.fee_rate(lease)
+  }
 
   var costs = tally(book, carried, lease.gross_up_to)
   terms = lease.admin_fee else return costs
-  capped = fee_bearing(book, carried, lease.gross_up_to, terms, true)
-  uncapped = fee_bearing(book, carried, lease.gross_up_to, terms, false)
+  proof bears_no_more_than_costs(costs, year, carried, lease, true)
+  proof bears_no_more_than_costs(costs, year, carried, lease, false)
+  capped = fee_bearing(book, carried, lease, true)
+  uncapped = fee_bearing(book, carried, lease, false)
   rate = book.fee_percent else terms.percent
   costs.fee_percent = rate
   costs.add_fee(capped, rate, true)
@@ -209,25 +274,40 @@ fn tally_with_fee(book: Book, carried: [Carried], lease: Lease) -> Costs {
 }
 
 // The year's costs that bear the fee, on one side of the cap.
-fn fee_bearing(
-  book: Book,
-  carried: [Carried],
-  gross_up_to: Percent?,
-  terms: AdminFee,
-  is_capped: Bool,
-) -> Amount {
-  proved require every each in carried { each.done_in <= book.year }
+fn fee_bearing(book: Book, carried: [Carried], lease: Lease, is_capped: Bool) -> Amount {
+  spec year = book.facts()
+  spec cents = bearing_cents(year, carried, lease, is_capped)
 
+  proved require every each in carried { each.done_in <= book.year }
+  claim succeeds or (fails :too_large and cents > Int.max_value())
+  claim if succeeds { result.units == cents }
+
+  AdminFee { on_major_works, .. } = lease.admin_fee else return 0
   var sum: Amount = 0
+  spec var done = 0
+  prove every item in year.items { item.upkeep_cents() >= 0 }
+  prove bearing_due_cents(carried, book.year, is_capped) >= 0
   for _, entry in book.entries {
+    invariant done == book.entries.size - _rest.size()
+    invariant sum.units
+      == bearing_of_first(year, done, lease.gross_up_to, on_major_works, is_capped)
+
+    proof one_more_bearer(year, done, lease.gross_up_to, on_major_works, is_capped)
+    prove entry.item() == year.items[done]
+    spec done += 1
     if entry.expense.is_capped == is_capped {
-      sum = money.add(sum, entry.fee_bearing(book.floor, gross_up_to, terms.on_major_works))
+      sum = money.add(sum, entry.fee_bearing(book.floor, lease.gross_up_to, on_major_works))
     }
   }
 
-  if not terms.on_major_works { return sum }
+  prove sum.units == year.own_bearing_cents(lease.gross_up_to, on_major_works, is_capped)
+  if not on_major_works { return sum }
 
-  for each in carried {
+  for at, each in carried {
+    invariant sum.units == bearing_cents(year, carried[..at], lease, is_capped)
+
+    prove bearing_due_cents(carried[..at + 1], book.year, is_capped)
+      <= bearing_due_cents(carried, book.year, is_capped)
     if each.bears_fee and each.is_capped == is_capped {
       sum = money.add(sum, each.installment(book.year))
     }
@@ -253,15 +333,10 @@ fn tally(book: Book, carried: [Carried], gross_up_to: Percent?) -> Costs {
   claim if succeeds { result.total_cents() + result.still_deferred.units <= most }
   claim if succeeds { result.is_covered(book.floor) }
   claim if succeeds { result.lists(book.facts(), gross_up_to) }
-  claim if succeeds {
-    result.capped.units == result.own_cents(true) + due_cents(carried, book.year, true)
-      and result.uncapped.units == result.own_cents(false) + due_cents(carried, book.year, false)
-      and result.installments.units
-        == due_cents(carried, book.year, true) + due_cents(carried, book.year, false)
-      and result.still_deferred.units
-        == result.lines.sum(line => line.deferred.units) + left_cents(carried, book.year)
-  }
+  claim if succeeds { result.holds(carried, book.year, 0, 0) }
+  claim if succeeds { result.fee_bearing == 0 and result.fee_percent is none }
 
+  prove owing_cents(carried, book.year) >= 0
   var costs = Costs { lines: [], installments: 0, still_deferred: 0, capped: 0, uncapped: 0 }
   for _, entry in book.entries {
     invariant costs.lines.size == book.entries.size - _rest.size()
@@ -271,6 +346,12 @@ fn tally(book: Book, carried: [Carried], gross_up_to: Percent?) -> Costs {
     proof one_more_item(book.facts(), costs.lines.size, gross_up_to)
     prove entry.item() == book.facts().items[costs.lines.size]
     line = entry.line(book.floor, gross_up_to)
+    prove costs.total_cents()
+        + costs.still_deferred.units
+        + line.recoverable.units
+        + line.vacancy_adjustment.units
+        + line.deferred.units
+      <= most
     costs.add(money.add(line.recoverable, line.vacancy_adjustment), line.expense.is_capped)
     costs.still_deferred = money.add(costs.still_deferred, line.deferred)
     costs.lines.push(line)

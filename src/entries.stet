@@ -79,6 +79,7 @@ pub Line is Json
 
 internal spec fn Line.shows(self, item: Item, occupancy: Percent, gross_up_to: Percent?) -> Bool {
   @expense == item.expense
+    and item.upkeep_cents() >= 0
     and @recoverable.units == item.upkeep_cents() + item.due_cents(0)
     and @deferred.units == item.left_cents(0)
     and @excluded.units == item.excluded_cents
@@ -101,6 +102,7 @@ pub fn Entry.line(self, floor: Floor, gross_up_to: Percent?) -> Line {
     )
   }
 
+  proof works.parts_fit(@works)
   Line {
     expense: @expense,
     recoverable: @recoverable(),
@@ -110,7 +112,10 @@ pub fn Entry.line(self, floor: Floor, gross_up_to: Percent?) -> Line {
   }
 }
 
-fn Entry.recoverable(self) -> Amount { @upkeep + @works.sum(work => work.installment(0)) }
+fn Entry.recoverable(self) -> Amount {
+  proof works.parts_fit(@works)
+  @upkeep + @works.sum(work => work.installment(0))
+}
 
 // A major work costs the same however full the center is, so only upkeep can vary.
 fn Entry.variable_cost(self) -> Amount {
@@ -124,6 +129,11 @@ pub fn Entry.fee_bearing(
   gross_up_to: Percent?,
   on_major_works: Bool,
 ) -> Amount {
+  spec cents = @item().bearing_cents(floor.occupancy, gross_up_to, on_major_works)
+
+  claim succeeds or (fails :too_large and cents > Int.max_value())
+  claim if succeeds { result.units == cents }
+
   if not @expense.bears_fee { return 0 }
 
   spent = if on_major_works { @recoverable() } else { @upkeep }

@@ -2,6 +2,7 @@
 // it judges.
 import time { Year }
 import ./findings { Finding }
+import ./lease { Lease }
 import ./money { Percent }
 import ./statements { Area, Expense, Statement }
 import ./works { Work }
@@ -21,15 +22,17 @@ pub spec data Facts {
   center_area: Area,
   occupancy: Percent,
   items: List<Item>,
+  fee_percent: Percent?,  // none is the lease's rate
   is_remeasured: Bool = false,
 }
 
-// A statement as the findings correct it. With no findings, it's the landlord's figures.
+// A statement as the findings correct it. With no findings, it's the landlord's figures, but with
+// the fee at the lease's rate.
 pub spec fn audited(statement: Statement, found: [Finding]) -> Facts {
-  claim result.year == statement.year
+  claim result.year == statement.year and result.fee_percent is none
   claim result.billed_cents() == statement.billed_cents()
 
-  last = found.last() else return stated(statement)
+  last = found.last() else return Facts { ..stated(statement), fee_percent: none }
   audited(statement, found[..found.size - 1]).after(last)
 }
 
@@ -40,6 +43,7 @@ pub spec fn stated(statement: Statement) -> Facts {
     center_area: statement.center_area,
     occupancy: statement.occupancy,
     items: statement.expenses.map(expense => Item { expense, excluded_cents: 0, works: [] }),
+    fee_percent: statement.fee_percent,
   }
 }
 
@@ -72,9 +76,10 @@ pub spec fn Item.after(self, year: Year, finding: Finding) -> Item {
     :reclassified(found) if found.year == year and found.expense == @expense.name => {
       varies_with_occupancy = found.varies_with_occupancy else @expense.varies_with_occupancy
       is_capped = found.is_capped else @expense.is_capped
+      bears_fee = found.bears_fee else @expense.bears_fee
       Item {
         ..self,
-        expense: Expense { ..@expense, varies_with_occupancy, is_capped },
+        expense: Expense { ..@expense, varies_with_occupancy, is_capped, bears_fee },
         is_reclassified: true,
       }
     }
@@ -121,6 +126,64 @@ pub spec fn Facts.left_cents(self, later: Int) -> Int {
   @items.sum(item => item.left_cents(later - @year))
 }
 
+// What an expense brings to the fee-bearing costs of its own year.
+pub spec fn Item.bearing_cents(
+  self,
+  occupancy: Percent,
+  target: Percent?,
+  on_major_works: Bool,
+) -> Int {
+  if not @expense.bears_fee { return 0 }
+  @upkeep_cents()
+    + @vacancy_cents(occupancy, target)
+    + if on_major_works { @due_cents(0) } else { 0 }
+}
+
+// The same for all of a year's expenses, on one side of the cap.
+pub spec fn Facts.own_bearing_cents(
+  self,
+  target: Percent?,
+  on_major_works: Bool,
+  is_capped: Bool,
+) -> Int {
+  @items.sum(item => if item.expense.is_capped == is_capped {
+    item.bearing_cents(@occupancy, target, on_major_works)
+  } else {
+    0
+  })
+}
+
+// The part of `due_cents` that comes from expenses which bear the fee.
+pub spec fn Facts.bearing_due_cents(self, later: Int, is_capped: Bool) -> Int {
+  @items.sum(item => if item.expense.bears_fee and item.expense.is_capped == is_capped {
+    item.due_cents(later - @year)
+  } else {
+    0
+  })
+}
+
+// A year's fee-bearing costs, on one side of the cap.
+pub spec fn Facts.bearing_cents(self, lease: Lease, earlier: [Facts], is_capped: Bool) -> Int {
+  terms = lease.admin_fee else return 0
+  due = earlier.sum(done => done.bearing_due_cents(@year, is_capped))
+  @own_bearing_cents(lease.gross_up_to, terms.on_major_works, is_capped)
+    + if terms.on_major_works { due } else { 0 }
+}
+
+pub spec fn Facts.fee_rate(self, lease: Lease) -> Percent? {
+  terms = lease.admin_fee else return none
+  @fee_percent else terms.percent
+}
+
+// The fee on those costs, rounded down.
+pub spec fn Facts.fee_cents(self, lease: Lease, earlier: [Facts], is_capped: Bool) -> Int {
+  percent_of(@bearing_cents(lease, earlier, is_capped), @fee_rate(lease))
+}
+
+pub spec fn percent_of(cents: Int, rate: Percent?) -> Int {
+  if rate is some(percent) { cents * percent.units / 1_000_000 } else { 0 }
+}
+
 pub spec fn Facts.billed_cents(self) -> Int { @items.sum(item => item.expense.amount.units) }
 
 // What was billed, with its adjustments for vacancies.
@@ -136,8 +199,12 @@ pub spec fn Item.gross_cents(self, occupancy: Percent, target: Percent?) -> Int 
   @expense.amount.units + max(@vacancy_cents(occupancy, target), 0)
 }
 
-pub spec fn gross_cents(years: [Facts], target: Percent?) -> Int {
-  years.sum(year => year.gross_cents(target))
+// All that was billed in these years, with the adjustments and the fees.
+pub spec fn gross_cents(years: [Facts], lease: Lease) -> Int {
+  last = years.last() else return 0
+  earlier = years[..years.size - 1]
+  fee = last.fee_cents(lease, earlier, true) + last.fee_cents(lease, earlier, false)
+  gross_cents(earlier, lease) + last.gross_cents(lease.gross_up_to) + max(fee, 0)
 }
 
 // A year's installments come off what was left the year before.

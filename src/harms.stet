@@ -24,30 +24,34 @@ pub proof fn nobody_pays_twice(audit: Audit, answer: Restatement) {
     counts_each_cent_once(audit, audit.by_year(), restated, count)
   }
 
-  // Over all the years, the store never owes more than was billed and not excluded.
+  // Over all the years, the store never owes more than was billed and not excluded, and the fees.
   claim restated.sum(year => year.store_share.units + year.costs.excluded_cents())
-      <= audit.years.sum(year => year.billed_cents()) by {
+      <= audit.years.sum(year => year.billed_cents())
+        + restated.sum(year => year.costs.fee.units) by {
     permutation_sum(audit.by_year(), audit.years, year => year.billed_cents())
     shares_are_accounted_for(restated)
   }
 }
 
 // No demand is worked out from a spreadsheet's fraction, whatever percentage the lease really has.
-// A cap or a threshold of 50% or more is left out, since its fraction is a term that a lease may
-// have.
+// A cap, a threshold or a fee of 50% or more is left out, since its fraction is a term that a lease
+// may have.
 pub proof fn fractions_are_never_restated(audit: Audit, answer: Restatement, meant: Percent) {
   require restate(audit) returns given and given == answer
 
   claim not is_fraction_for(audit.lease.gross_up_to, meant)
   claim meant >= 50 or not is_fraction_for(audit.lease.cap?.percent, meant)
   claim meant >= 50 or not is_fraction_for(audit.lease.audit_clause?.landlord_pays_above, meant)
+  claim meant >= 50 or not is_fraction_for(audit.lease.admin_fee?.percent, meant)
+  claim meant >= 50 or every year in audit.years { not is_fraction_for(year.fee_percent, meant) }
 }
 
 spec fn is_fraction_for(typed: Percent?, meant: Percent) -> Bool {
   typed is some(figure) and figure != meant and figure.units * 100 == meant.units
 }
 
-// All that's added to what a year really cost comes from expenses that vary with occupancy.
+// Apart from the fee, all that's added to what a year really cost comes from expenses that vary
+// with occupancy.
 pub proof fn fixed_costs_are_never_grossed_up(audit: Audit, answer: Restatement) {
   require restate(audit) returns given and given == answer
 
@@ -59,7 +63,90 @@ pub proof fn fixed_costs_are_never_grossed_up(audit: Audit, answer: Restatement)
 spec fn adds_only_to_variable_costs(costs: Costs) -> Bool {
   variable = costs.lines.filter(line => line.expense.varies_with_occupancy)
   costs.capped.units + costs.uncapped.units
-    == costs.recoverable_cents() + variable.sum(line => line.vacancy_adjustment.units)
+    == costs.recoverable_cents()
+      + costs.fee.units
+      + variable.sum(line => line.vacancy_adjustment.units)
+}
+
+// The most that the store's fee may ever be, in millionths of a cost.
+spec fn lease_rate(audit: Audit) -> Int { audit.lease.admin_fee?.percent.units else 0 }
+
+// What was billed for the expenses that bear the fee and wasn't excluded, with their adjustments.
+spec fn allowed_cents(costs: Costs) -> Int {
+  costs.lines.sum(line => if line.expense.bears_fee {
+    line.expense.amount.units - line.excluded.units + line.vacancy_adjustment.units
+  } else {
+    0
+  })
+}
+
+// The part of that which is left for later years.
+spec fn put_off_cents(costs: Costs) -> Int {
+  costs.lines.sum(line => if line.expense.bears_fee { line.deferred.units } else { 0 })
+}
+
+// Whatever the landlord billed, the store's fee is never above the lease's rate, and is never on a
+// cost that's excluded, deferred or free of the fee. No line holds the fee, so it's never on
+// itself.
+pub proof fn fees_are_only_on_allowed_costs(audit: Audit, answer: Restatement) {
+  spec restated = answer.years.map(year => year.restated)
+  spec years = audit.by_year().map(statement => facts.audited(statement, audit.findings))
+
+  require restate(audit) returns given and given == answer
+
+  claim every at, year in restated {
+    year.costs.fee.units * 1_000_000 <= lease_rate(audit) * year.costs.fee_bearing.units
+  } by {
+    fee_is_within_rate(audit, year.costs, years[at], years[..at])
+  }
+
+  claim every at, year in restated {
+    year.costs.fee_bearing.units
+      <= allowed_cents(year.costs) - put_off_cents(year.costs) + year.costs.installments.units
+  } by {
+    bears_only_allowed_costs(audit.lease, year.costs, years[at], years[..at])
+  }
+
+  // So far, no cent has borne the fee twice, and no installment of a work that's free of it has.
+  claim every count in 0..=restated.size {
+    restated[..count].sum(year => year.costs.fee_bearing.units)
+      <= restated[..count].sum(year => allowed_cents(year.costs))
+  } by {
+    bears_each_cent_once(audit.lease, restated, years, count)
+  }
+}
+
+// The fee on capped costs can't get around the cap. All that's shared out above the cap is uncapped
+// lines, installments, and the lease's rate on those.
+pub proof fn fees_stay_under_the_cap(audit: Audit, answer: Restatement) {
+  spec restated = answer.years.map(year => year.restated)
+  spec years = audit.by_year().map(statement => facts.audited(statement, audit.findings))
+
+  require restate(audit) returns given and given == answer
+
+  claim every at, year in restated {
+    if year.cap is some(cap) {
+      year.within_cap <= cap
+        and (year.shared.units - cap.units) * 1_000_000
+          <= (year.costs.own_cents(false) + year.costs.installments.units)
+            * (1_000_000 + lease_rate(audit))
+    }
+  } by {
+    uncapped_is_within_rate(audit, year.costs, years[at], years[..at])
+  }
+}
+
+pub proof fn no_fee_without_a_term(audit: Audit, answer: Restatement) {
+  require restate(audit) returns given and given == answer
+  require audit.lease.admin_fee is none
+
+  claim every year in answer.years {
+    has_no_fee(year.stated.costs) and has_no_fee(year.restated.costs)
+  }
+}
+
+spec fn has_no_fee(costs: Costs) -> Bool {
+  costs.fee == 0 and costs.fee_bearing == 0 and costs.fee_percent is none
 }
 
 // An inflated base year can't keep a later year high. `age` years on, the capped costs that are

@@ -59,6 +59,8 @@ internal fn Lease.check_percentages(self) {
 
 // A billed rate needs the lease's own, since a forgotten term would demand the whole fee back.
 internal fn Lease.check_billed_rates(self, years: [Statement]) {
+  claim succeeds == refusals.has_valid_rates(self, years)
+
   for statement in years {
     rate = statement.fee_percent else continue
     if @admin_fee is none { fail Problem.fee_percent_without_admin_fee(statement.year) }

@@ -7,6 +7,7 @@ import ./statements { Statement }
 // The statements are in order of year.
 pub spec fn is_valid(lease: Lease, years: [Statement], found: [Finding]) -> Bool {
   has_no_fraction(lease)
+    and has_valid_rates(lease, years)
     and can_apply(lease, years, found)
     and every statement in years { holds_store(facts.audited(statement, found)) }
 }
@@ -20,10 +21,11 @@ pub spec fn can_apply(lease: Lease, years: [Statement], found: [Finding]) -> Boo
     }
 }
 
-// All the expenses, their adjustments and the payments add up to no more than 64 bits of cents.
+// All the expenses, their adjustments, the fees and the payments add up to no more than 64 bits of
+// cents.
 pub spec fn is_countable(lease: Lease, years: [Statement], found: [Finding]) -> Bool {
-  stated = facts.gross_cents(years.map(year => facts.stated(year)), lease.gross_up_to)
-  audited = facts.gross_cents(years.map(year => facts.audited(year, found)), lease.gross_up_to)
+  stated = facts.gross_cents(years.map(year => facts.stated(year)), lease)
+  audited = facts.gross_cents(years.map(year => facts.audited(year, found)), lease)
   max(stated, audited) + years.sum(year => year.paid?.units else 0) <= Int.max_value()
 }
 
@@ -35,9 +37,19 @@ pub spec fn has_no_gap(years: [Statement]) -> Bool {
 pub spec fn has_no_fraction(lease: Lease) -> Bool {
   (if lease.gross_up_to is some(target) { target == 0 or target > 1 })
     and (if lease.cap is some(cap) { cap.percent == 0 or cap.percent >= 0.5 })
+    and (if lease.admin_fee is some(fee) { fee.percent == 0 or fee.percent >= 0.5 })
     and if lease.audit_clause is some(clause) {
       clause.landlord_pays_above == 0 or clause.landlord_pays_above >= 0.5
     }
+}
+
+// So is each rate that the landlord billed, and the lease has a rate to compare it with.
+pub spec fn has_valid_rates(lease: Lease, years: [Statement]) -> Bool {
+  every statement in years {
+    if statement.fee_percent is some(rate) {
+      lease.admin_fee is not none and (rate == 0 or rate >= 0.5)
+    }
+  }
 }
 
 pub spec fn has_base_years(lease: Lease, first: Int, last: Int) -> Bool {

@@ -63,3 +63,18 @@ pub proof fn stays_paid_off(work: Work, age: Int, later: Int) {
 
   claim work.due_cents(later) == 0 and work.left_cents(later) == 0
 }
+
+// So adding up first installments, or what's left after them, never passes the works' cost.
+pub proof fn parts_fit(works: [Work]) {
+  claim every count in 0..=works.size {
+    0 <= works[..count].sum(work => work.installment(0).units) <= works.sum(work => work.cost.units)
+  }
+
+  claim every count in 0..=works.size {
+    0
+      <= works[..count].sum(work => work.balance_after(0).units)
+      <= works.sum(work => work.cost.units)
+  }
+
+  if works.size > 0 { parts_fit(works[..works.size - 1]) }
+}

@@ -15,9 +15,23 @@ proof fn still_stands_for(carried: [Carried], earlier: [Facts], done: Facts, lat
   takes_on_every_work(done.items, done.year, later, false)
 }
 
+proof fn bears_the_same(year: Facts, carried: [Carried], earlier: [Facts], lease: Lease) {
+  require stands_for(carried, earlier, year.year)
+  claim bearing_cents(year, carried, lease, true) == year.bearing_cents(lease, earlier, true)
+  claim bearing_cents(year, carried, lease, false) == year.bearing_cents(lease, earlier, false)
+}
+
 proof fn takes_on_every_work(items: [Item], done_in: Year, later: Int, is_capped: Bool) {
   claim due_cents(works_of(items, done_in), later, is_capped) == items.sum(item => {
     if item.expense.is_capped == is_capped { item.due_cents(later - done_in) } else { 0 }
+  })
+
+  claim bearing_due_cents(works_of(items, done_in), later, is_capped) == items.sum(item => {
+    if item.expense.bears_fee and item.expense.is_capped == is_capped {
+      item.due_cents(later - done_in)
+    } else {
+      0
+    }
   })
 
   claim left_cents(works_of(items, done_in), later)
@@ -33,6 +47,10 @@ proof fn paid_off_adds_nothing(carried: [Carried], year: Int, later: Int) {
   require year < later and every each in carried { each.done_in <= year }
   claim due_cents(unpaid(carried, year), later, true) == due_cents(carried, later, true)
   claim due_cents(unpaid(carried, year), later, false) == due_cents(carried, later, false)
+  claim bearing_due_cents(unpaid(carried, year), later, true)
+    == bearing_due_cents(carried, later, true)
+  claim bearing_due_cents(unpaid(carried, year), later, false)
+    == bearing_due_cents(carried, later, false)
   claim left_cents(unpaid(carried, year), later) == left_cents(carried, later)
 
   prove every each in carried {
@@ -46,7 +64,7 @@ proof fn paid_off_adds_nothing(carried: [Carried], year: Int, later: Int) {
   }
 }
 
-// Why no total on the way is more than all the expenses and their adjustments.
+// Why no total on the way is more than all the expenses, their adjustments and the fees.
 
 spec fn gross_of_first(year: Facts, count: Int, target: Percent?) -> Int {
   require 0 <= count <= year.items.size
@@ -77,18 +95,84 @@ proof fn one_more_work(carried: [Carried], at: Int, year: Int) {
   if at + 1 < carried.size { one_more_work(carried, at + 1, year) }
 }
 
-proof fn one_more_year(years: [Facts], at: Int, target: Percent?) {
+spec fn bearing_of_first(
+  year: Facts,
+  count: Int,
+  target: Percent?,
+  on_major_works: Bool,
+  is_capped: Bool,
+) -> Int {
+  require 0 <= count <= year.items.size
+
+  Facts { ..year, items: year.items[..count] }.own_bearing_cents(target, on_major_works, is_capped)
+}
+
+proof fn one_more_bearer(
+  year: Facts,
+  at: Int,
+  target: Percent?,
+  on_major_works: Bool,
+  is_capped: Bool,
+) {
+  spec item = year.items[at]
+  spec so_far = bearing_of_first(year, at + 1, target, on_major_works, is_capped)
+
+  require 0 <= at < year.items.size and every each in year.items { each.upkeep_cents() >= 0 }
+
+  claim so_far
+    == bearing_of_first(year, at, target, on_major_works, is_capped)
+      + if item.expense.is_capped == is_capped {
+        item.bearing_cents(year.occupancy, target, on_major_works)
+      } else {
+        0
+      }
+
+  claim so_far <= year.own_bearing_cents(target, on_major_works, is_capped)
+
+  prove every each in year.items {
+    each.bearing_cents(year.occupancy, target, on_major_works) >= 0
+  }
+}
+
+proof fn bears_no_more_than_costs(
+  costs: Costs,
+  year: Facts,
+  carried: [Carried],
+  lease: Lease,
+  is_capped: Bool,
+) {
+  require costs.lists(year, lease.gross_up_to)
+    and every each in carried { each.done_in <= year.year }
+  claim 0
+    <= bearing_cents(year, carried, lease, is_capped)
+    <= costs.own_cents(is_capped) + due_cents(carried, year.year, is_capped)
+}
+
+proof fn gross_only_grows(years: [Facts], count: Int, lease: Lease) {
+  require 0 <= count <= years.size
+  claim facts.gross_cents(years[..count], lease) <= facts.gross_cents(years, lease)
+
+  if count < years.size { gross_only_grows(years[..years.size - 1], count, lease) }
+}
+
+proof fn one_more_year(years: [Facts], at: Int, lease: Lease) {
   spec year = years[at].year
+  spec fee =
+    years[at].fee_cents(lease, years[..at], true) + years[at].fee_cents(lease, years[..at], false)
 
   require 0 <= at < years.size
 
-  claim facts.gross_cents(years[..at], target) + years[at].gross_cents(target)
-    <= facts.gross_cents(years, target)
+  claim facts.gross_cents(years[..at], lease)
+      + years[at].gross_cents(lease.gross_up_to)
+      + max(fee, 0)
+    == facts.gross_cents(years[..at + 1], lease)
+  claim facts.gross_cents(years[..at + 1], lease) <= facts.gross_cents(years, lease)
   claim years[..at].sum(done => done.left_cents(year - 1))
     == years[..at].sum(done => done.due_cents(year, true))
       + years[..at].sum(done => done.due_cents(year, false))
       + years[..at].sum(done => done.left_cents(year))
 
+  gross_only_grows(years, at + 1, lease)
   prove every done in years[..at] {
     done.left_cents(year - 1)
       == done.due_cents(year, true) + done.due_cents(year, false) + done.left_cents(year)
