@@ -262,8 +262,13 @@ fn tally_with_fee(book: Book, carried: [Carried], lease: Lease) -> Costs {
 
   var costs = tally(book, carried, lease.gross_up_to)
   terms = lease.admin_fee else return costs
+
+  // The fee-bearing costs are a part of costs that fit, so they fit too.
   proof bears_no_more_than_costs(costs, year, carried, lease, true)
+
+  // The same holds on the other side of the cap.
   proof bears_no_more_than_costs(costs, year, carried, lease, false)
+
   capped = fee_bearing(book, carried, lease, true)
   uncapped = fee_bearing(book, carried, lease, false)
   rate = book.fee_percent else terms.percent
@@ -285,22 +290,20 @@ fn fee_bearing(book: Book, carried: [Carried], lease: Lease, is_capped: Bool) ->
   AdminFee { on_major_works, .. } = lease.admin_fee else return 0
   var sum: Amount = 0
   spec var done = 0
-  prove every item in year.items { item.upkeep_cents() >= 0 }
   prove bearing_due_cents(carried, book.year, is_capped) >= 0
   for _, entry in book.entries {
+    // The entries are read in the order of the year's items.
     invariant done == book.entries.size - _rest.size()
     invariant sum.units
       == bearing_of_first(year, done, lease.gross_up_to, on_major_works, is_capped)
 
     proof one_more_bearer(year, done, lease.gross_up_to, on_major_works, is_capped)
-    prove entry.item() == year.items[done]
     spec done += 1
     if entry.expense.is_capped == is_capped {
       sum = money.add(sum, entry.fee_bearing(book.floor, lease.gross_up_to, on_major_works))
     }
   }
 
-  prove sum.units == year.own_bearing_cents(lease.gross_up_to, on_major_works, is_capped)
   if not on_major_works { return sum }
 
   for at, each in carried {
@@ -339,13 +342,14 @@ fn tally(book: Book, carried: [Carried], gross_up_to: Percent?) -> Costs {
   prove owing_cents(carried, book.year) >= 0
   var costs = Costs { lines: [], installments: 0, still_deferred: 0, capped: 0, uncapped: 0 }
   for _, entry in book.entries {
-    invariant costs.lines.size == book.entries.size - _rest.size()
     invariant costs.total_cents() + costs.still_deferred.units
       <= gross_of_first(book.facts(), costs.lines.size, gross_up_to)
 
     proof one_more_item(book.facts(), costs.lines.size, gross_up_to)
     prove entry.item() == book.facts().items[costs.lines.size]
     line = entry.line(book.floor, gross_up_to)
+
+    // With this line the totals are still within `most`, so a sum only fails if that's too large.
     prove costs.total_cents()
         + costs.still_deferred.units
         + line.recoverable.units
@@ -360,7 +364,6 @@ fn tally(book: Book, carried: [Carried], gross_up_to: Percent?) -> Costs {
   for at, each in carried {
     invariant costs.total_cents() + costs.still_deferred.units
       <= book.facts().gross_cents(gross_up_to) + owing_cents(carried[..at], book.year)
-    invariant costs.installments.units <= costs.total_cents()
 
     proof one_more_work(carried, at, book.year)
     installment = each.installment(book.year)

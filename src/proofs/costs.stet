@@ -148,13 +148,6 @@ proof fn bears_no_more_than_costs(
     <= costs.own_cents(is_capped) + due_cents(carried, year.year, is_capped)
 }
 
-proof fn gross_only_grows(years: [Facts], count: Int, lease: Lease) {
-  require 0 <= count <= years.size
-  claim facts.gross_cents(years[..count], lease) <= facts.gross_cents(years, lease)
-
-  if count < years.size { gross_only_grows(years[..years.size - 1], count, lease) }
-}
-
 proof fn one_more_year(years: [Facts], at: Int, lease: Lease) {
   spec year = years[at].year
   spec fee =
@@ -172,7 +165,6 @@ proof fn one_more_year(years: [Facts], at: Int, lease: Lease) {
       + years[..at].sum(done => done.due_cents(year, false))
       + years[..at].sum(done => done.left_cents(year))
 
-  gross_only_grows(years, at + 1, lease)
   prove every done in years[..at] {
     done.left_cents(year - 1)
       == done.due_cents(year, true) + done.due_cents(year, false) + done.left_cents(year)

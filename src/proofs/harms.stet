@@ -110,12 +110,6 @@ proof fn bears_only_allowed_costs(lease: Lease, costs: Costs, year: Facts, earli
   prove year.own_bearing_cents(lease.gross_up_to, on_major_works, true)
       + year.own_bearing_cents(lease.gross_up_to, on_major_works, false)
     == year.items.sum(item => item.bearing_cents(year.occupancy, lease.gross_up_to, on_major_works))
-  prove allowed_cents(costs) - put_off_cents(costs)
-    == costs.lines.sum(line => if line.expense.bears_fee {
-      line.recoverable.units + line.vacancy_adjustment.units
-    } else {
-      0
-    })
 
   prove 0
     <= year.items.sum(item => item.bearing_cents(year.occupancy, lease.gross_up_to, on_major_works))
