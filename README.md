@@ -39,8 +39,8 @@ Percentages run from 0 to 100, with up to four. A field with a `?` may be left o
 | `audit_clause?` | The landlord pays for the audit if it overcharged by more than `landlord_pays_above` percent of what was owed. `measured_over?` is `any_year` (the default) or `all_years`. |
 | `admin_fee?` | The landlord may add a `percent` of the costs that bear the fee. With `on_major_works?` (false), their installments bear it too. |
 
-Write a percentage as 5 for 5%, and not as a spreadsheet's 0.05. A rate that looks like a fraction is
-refused and never converted, even if it would change no figure:
+Write a percentage as 5 for 5%, and not as a spreadsheet's 0.05. A rate that looks like a fraction
+is refused and never converted, even if it would change no figure:
 - a `gross_up_to` above 0 and no more than 1
 - a `cap` whose `percent` is above 0 and below 0.5
 - a `landlord_pays_above` above 0 and below 0.5
