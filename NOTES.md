@@ -1,7 +1,13 @@
 # Notes
 
 ## Open questions
-None.
+- **Should open years bear the installments of a major work that was paid for in a closed year?**
+  They do, since a closed year is still restated and an open year's refund is what was paid, less
+  what was owed. But the closed year refunds nothing, so in cash the store pays that part of the
+  work again. In examples/roof.json with no cap and 2022 closed, the store has paid 75,000.00 for
+  the roof, and still owes 3,750.00 of it for 2023. Rule 2 is taken to be about the restated
+  charges, as rule 9 has to be once a closed year keeps its fee on an excluded cost. If it's meant
+  of cash too, those installments would have to be waived, or such an audit refused.
 
 ## Rules that must always hold
 1. Each expense's recoverable, deferred and excluded parts add up to its amount, to the cent.
@@ -12,9 +18,9 @@ None.
    cap that was built on it.
 5. The store is never charged more for a year than the landlord could recover for the whole center,
    counting the restated fee.
-6. A year's refund is what the store paid, less what it should have paid.
-7. The landlord pays for the audit when the overcharge is above the lease's threshold, and only
-   then.
+6. An open year's refund is what the store paid, less what it should have paid.
+7. The landlord pays for the audit when the open years' overcharge is above the lease's threshold,
+   and only then.
 8. No refund or payer is ever worked out from a rate that looks like a fraction: a `gross_up_to`
    above 0 and no more than 1, or a cap, a `landlord_pays_above`, an `admin_fee` or a `fee_percent`
    above 0 and below 0.5. The audit is refused, and the figure is never converted.
@@ -23,14 +29,21 @@ None.
 10. A fee never takes the capped costs that are shared out above the cap.
 11. Without an `admin_fee` there's no fee, in the figures or in the report, and `bears_fee` changes
     no figure.
+12. A closed year has no refund in either direction, and doesn't count toward the audit clause's
+    threshold.
+13. A corrected year that's closed still resets every later cap that was built on it.
+14. An audit with no closed year has the same figures and report as one with no `first_open_year`.
 
 ## Other rules
 - Years may come in any order, but each once and with no gap.
-- Every year that's given is a whole year and is settled, including a base year.
+- Every year that's given is a whole year, and is settled unless it's closed, including a base year.
+- A `first_open_year` outside 0 to 9999 is refused as the JSON is read, like any other year, and
+  that reason gives the limit in place of the year.
 - What the store paid may be given for a year. Otherwise it's what the lease charges on the
   landlord's figures, before any finding.
 - A refund can be negative, since spreading a roof adds installments to later years, and a lower
-  base year makes later increases larger. It's shown, and set off against the other years' refunds.
+  base year makes later increases larger. It's shown, and set off against the other open years'
+  refunds.
 - An expense's name is matched exactly, and is unique in its year.
 - No expense is negative. A credit is netted against its expense, or entered as an exclusion.
 - Once the findings are applied, occupancy can't be below the store's own percentage of the center.
@@ -67,5 +80,5 @@ None.
 - Under `any_year`, a work that was billed too early is an overcharge, even if later installments
   bring the net refund to 0. `all_years` nets them.
 - Totals beyond 64 bits of cents, about 92 quadrillion, may be refused, even if the refund would
-  fit. Those are a year's costs with its fee, its deferred works, and all the years' payments or
+  fit. Those are a year's costs with its fee, its deferred works, and all the open years' payments or
   shares.
