@@ -15,14 +15,22 @@ import ./refusals
 import ./statements { Statement }
 
 // All that the analyst supplies. The years may be in any order.
-pub data Audit { lease: Lease = Lease {}, years: List<Statement>, findings: List<Finding> = [] }
+pub data Audit {
+  lease: Lease = Lease {},
+  years: List<Statement>,
+  findings: List<Finding> = [],
+
+  // Every earlier year is closed, as it's too late to dispute. If it's none, all years are open.
+  first_open_year: Year? = none,
+}
 
 pub data RestatedYear {
   year: Year,
   stated: Charge,    // on the landlord's figures
   restated: Charge,  // after the findings
   paid: Amount,
-  refund: Money,  // negative if the store owes more
+  refund: Money,  // negative if the store owes more, and 0 in a closed year
+  is_closed: Bool = false,
 }
 
 pub data Restatement { years: List<RestatedYear>, net_refund: Money, audit_paid_by: Payer }
@@ -90,14 +98,22 @@ pub fn restate(audit: Audit) -> Restatement {
   }
 
   claim if succeeds {
-    every year in result.years { year.refund == year.paid - year.restated.store_share }
+    every year in result.years {
+      year.is_closed == (year.year < (audit.first_open_year else 0))
+    }
+  }
+
+  claim if succeeds {
+    every year in result.years {
+      year.refund == if year.is_closed { 0 } else { year.paid - year.restated.store_share }
+    }
   }
 
   claim if succeeds { result.net_refund == result.years.sum(year => year.refund) }
   claim if succeeds {
     (result.audit_paid_by == :landlord) == audit_cost.landlord_pays(
       audit.lease.audit_clause,
-      result.years.map(year => year.account()),
+      result.years.filter(year => not year.is_closed).map(year => year.account()),
     )
   }
 
@@ -145,27 +161,29 @@ pub fn restate(audit: Audit) -> Restatement {
         and year.paid == (ordered[done].paid else year.stated.store_share)
     }
 
-    years.push(settle(statement, stated[at], restated[at]))
+    years.push(settle(statement, stated[at], restated[at], audit.first_open_year))
   }
 
   prove years.map(year => year.stated) == stated and years.map(year => year.restated) == restated
   proof accounts_are_bounded(years, ordered, stated, restated)
 
-  net_refund = total_refund(years)
-  accounts = years.map(year => year.account())
+  accounts = open_accounts(years)
+  net_refund = total_refund(accounts)
   audit_paid_by = audit_cost.payer(audit.lease.audit_clause, accounts)
   Restatement { years, net_refund, audit_paid_by }
 }
 
-fn total_refund(years: [RestatedYear]) -> Money {
+fn total_refund(accounts: [Account]) -> Money {
   claim succeeds or fails :too_large
-  claim succeeds == audit_cost.are_countable(years.map(year => year.account()))
-  claim if succeeds and years.all(year => year.refund == year.paid - year.restated.store_share) {
-    result == years.sum(year => year.refund)
-  }
+  claim succeeds == audit_cost.are_countable(accounts)
+  claim if succeeds { result == accounts.sum(year => year.paid - year.owed) }
 
-  total = audit_cost.combined(years.map(year => year.account()))
+  total = audit_cost.combined(accounts)
   total.paid - total.owed
+}
+
+fn open_accounts(years: [RestatedYear]) -> List<Account> {
+  years.filter_map(year => if year.is_closed { none } else { year.account() })
 }
 
 fn RestatedYear.account(self) -> Account {
@@ -174,14 +192,21 @@ fn RestatedYear.account(self) -> Account {
   Account { paid: @paid, owed: @restated.store_share }
 }
 
-fn settle(statement: Statement, take stated: Charge, take restated: Charge) -> RestatedYear {
+fn settle(
+  statement: Statement,
+  take stated: Charge,
+  take restated: Charge,
+  first_open_year: Year?,
+) -> RestatedYear {
   claim result.year == statement.year
     and result.stated == old stated
     and result.restated == old restated
   claim result.paid == (statement.paid else (old stated).store_share)
-  claim result.refund == result.paid - result.restated.store_share
+  claim result.refund
+    == if result.is_closed { 0 } else { result.paid - result.restated.store_share }
 
   paid = statement.paid else stated.store_share
-  refund = paid - restated.store_share
-  RestatedYear { year: statement.year, stated, restated, paid, refund }
+  is_closed = first_open_year is some(first) and statement.year < first
+  refund: Money = if is_closed { 0 } else { paid - restated.store_share }
+  RestatedYear { year: statement.year, stated, restated, paid, refund, is_closed }
 }

@@ -1,5 +1,5 @@
-import ./lease { AuditClause, CapKind, Period }
-import ./samples { expense, major_work, refunds, shares, statement, uncapped, variable }
+import ./lease { AdminFee, AuditClause, CapKind, Period }
+import ./samples { excluded, expense, major_work, refunds, shares, statement, uncapped, variable }
 
 test "the store pays its share by floor area, to the nearest cent" {
   years = [
@@ -107,4 +107,110 @@ test "so is any one year, with figures of any size" (terms: Lease, given: Statem
   }) catch _ {
     return
   }
+}
+
+// Three years under a cap, whose base year was billed with commissions that the lease excludes.
+fn commissions(first_open_year: Year?) -> Audit {
+  Audit {
+    lease: Lease {
+      base_years: [2021],
+      cap: Cap { kind: :year_over_year, percent: 5 },
+      audit_clause: AuditClause { landlord_pays_above: 3 },
+    },
+    years: [
+      statement(2021, [expense("Upkeep", 100_000), expense("Commissions", 20_000)]),
+      statement(2022, [expense("Upkeep", 120_000)]),
+      statement(2023, [expense("Upkeep", 126_000)]),
+    ],
+    findings: [excluded(2021, "Commissions")],
+    first_open_year,
+  }
+}
+
+fn all_open(given: Audit) -> Audit { Audit { ..given, first_open_year: none } }
+
+fn outcome(given: Audit) -> (Money, Payer) {
+  restatement = restate(given)
+  (restatement.net_refund, restatement.audit_paid_by)
+}
+
+test "a closed year has no refund, but its finding still resets the later caps" {
+  restatement = restate(commissions(2022))
+  expect restatement.years.map(year => year.is_closed) == [true, false, false]
+  expect restatement.years.map(year => year.paid) == [30_000, 30_000, 31_500]
+  expect shares(restatement) == [25_000, 26_250, 27_562.50]
+  expect restatement.years.map(year => year.restated.cap) == [none, 105_000, 110_250]
+  expect refunds(restatement) == [0, 3750, 3937.50]
+  expect outcome(commissions(2022)) == (7687.50, :landlord)
+  expect outcome(commissions(2023)) == (3937.50, :landlord)
+}
+
+test "no year is closed if the first is open, or there's no first_open_year" {
+  restatement = restate(commissions(none))
+  expect restatement.years.all(year => not year.is_closed)
+  expect refunds(restatement) == [5000, 3750, 3937.50]
+  expect restatement.net_refund == 12_687.50
+  expect restate(commissions(2021)) == restatement
+}
+
+test "a closed year's overcharge doesn't make the landlord pay for the audit" {
+  var given = commissions(2022)
+  given.lease.cap = none
+  expect refunds(restate(given)) == [0, 0, 0]
+  expect outcome(given) == (0, :store)
+  expect outcome(all_open(given)) == (5000, :landlord)
+}
+
+test "all_years measures the overcharge against the open years alone" {
+  var given = Audit { ..commissions(2022), findings: [] }
+  given.lease.cap = none
+  given.lease.audit_clause = AuditClause { landlord_pays_above: 3, measured_over: :all_years }
+  given.years[2].paid = 33_500
+  expect outcome(given) == (2000, :landlord)
+  expect outcome(all_open(given)) == (2000, :store)
+}
+
+test "the store doesn't make up what it underpaid in a closed year" {
+  var given = Audit { ..commissions(2022), findings: [] }
+  given.lease.cap = none
+  given.years[0].paid = 20_000
+  given.years[2].paid = 32_000
+  expect refunds(restate(given)) == [0, 0, 500]
+  expect outcome(given) == (500, :store)
+  expect restate(all_open(given)).net_refund == -9500
+}
+
+test "a closed base year that's corrected makes an open year's increase larger" {
+  var given = commissions(2023)
+  given.lease.pays_only_increases = true
+  restatement = restate(given)
+  expect restatement.years.map(year => year.paid) == [0, 0, 1500]
+  expect shares(restatement) == [0, 1250, 2562.50]
+  expect refunds(restatement) == [0, 0, -1062.50]
+  expect outcome(given) == (-1062.50, :store)
+}
+
+test "a closed year's fee is restated for the later caps, and isn't refunded" {
+  var given = commissions(2022)
+  given.lease.admin_fee = AdminFee { percent: 10 }
+  expect refunds(restate(given)) == [0, 4125, 4331.25]
+  expect restate(given).net_refund == 8456.25
+}
+
+// NOTES.md asks the owner about this.
+test "a closed year's roof isn't refunded, and its installments still fall in the open years" {
+  years = [statement(2022, [expense("Roof", 300_000)]), statement(2023, [])]
+  given = Audit { years, findings: [major_work(2022, "Roof", 20)], first_open_year: 2023 }
+  expect refunds(restate(all_open(given))) == [71_250, -3750]
+  expect refunds(restate(given)) == [0, -3750]
+}
+
+test "a closed year's payment is no part of a total that could be too large" {
+  years = [2021, 2022].map(year => Statement {
+    ..statement(year, []),
+    paid: Money.units(Int.max_value()),
+  })
+
+  expect restate(Audit { years }) fails :too_large
+  expect restate(Audit { years, first_open_year: 2022 }).net_refund.units == Int.max_value()
 }

@@ -134,6 +134,13 @@ test "a restatement that was saved before there were fees still reads" {
   expect json.decode_strict<audit.Restatement>(saved) == restatement
 }
 
+test "so does one that was saved before there were closed years" {
+  restatement = audit.restate(json.decode_strict<Audit>(roof_audit))
+  saved = json.encode(restatement).replace(`,"is_closed":false`, "")
+  expect not saved.contains("closed")
+  expect json.decode_strict<audit.Restatement>(saved) == restatement
+}
+
 test "an expense's name can't add a line to the report, or control the terminal" with scenarios {
   with_tool(() => {
     forged = sample.replace("Roof", `Roof\nThe landlord pays for the audit.\n\u001b[2J`)

@@ -57,6 +57,7 @@ data Terms {
   pays_only_increases: Bool,
   clause: (Period, Rate)?,
   fee: Fee?,
+  years_to_dispute: Span?,  // how many of the latest years are open
 }
 
 // The same terms, with a point added to each rate that would be taken for a fraction.
@@ -158,6 +159,10 @@ fn Model.view(self, is_audited: Bool) -> View {
 // Only a lease that has a fee may have a billed rate, and that can't look like a fraction either.
 fn Model.billed_fee(self, year: Plan) -> Rate? {
   if @terms.fee is none { none } else { year.billed_fee?.above(4999) }
+}
+
+fn Model.closed_count(self) -> Int {
+  max(@years.size - (@terms.years_to_dispute else @years.size), 0)
 }
 
 // A year's upkeep with its vacancy adjustments, and the installments that are due in it.
@@ -329,6 +334,7 @@ fn Plan.findings(self, year: Int) -> List<Finding> {
 
 fn Model.audit(self) -> Audit {
   var given = Audit { lease: @lease(), years: [] }
+  if @terms.years_to_dispute is not none { given.first_open_year = 2000 + @closed_count() }
   for at, year in @years {
     given.years.push(year.statement(2000 + at, @billed_fee(year)))
     given.findings.append(year.findings(2000 + at))
@@ -352,18 +358,21 @@ test "a restatement matches the model" (terms: Terms, first: Plan, later: List<P
   (stated, audited) = (model.view(false), model.view(true))
   paid = List.filled_by(model.years.size, at => model.years[at].paid else stated.share(at))
   owed = List.filled_by(model.years.size, at => audited.share(at))
+  closed = model.closed_count()
 
   restatement = audit.restate(model.audit())
   expect restatement.years.size == model.years.size
   for at, year in restatement.years {
     expect_matches(year.stated, stated, at)
     expect_matches(year.restated, audited, at)
-    expect year.refund.units == paid[at] - owed[at]
+    expect year.paid.units == paid[at]
+    expect year.is_closed == (at < closed)
+    expect year.refund.units == if at < closed { 0 } else { paid[at] - owed[at] }
   }
 
-  expect restatement.net_refund.units == paid.sum() - owed.sum()
+  expect restatement.net_refund.units == paid[closed..].sum() - owed[closed..].sum()
   expect (restatement.audit_paid_by == :landlord)
-    == is_landlords_bill(model.terms.clause, paid, owed)
+    == is_landlords_bill(model.terms.clause, paid[closed..], owed[closed..])
 }
 
 test "every cent so far is recovered, excluded or still deferred" (
