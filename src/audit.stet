@@ -11,6 +11,7 @@ import ./facts { Facts }
 import ./findings { Finding }
 import ./lease { Lease }
 import ./money { Amount, Money }
+import ./problems { Problem }
 import ./refusals
 import ./statements { Statement }
 
@@ -44,7 +45,7 @@ spec fn Audit.by_year(self) -> [Statement] { @years.sorted_by(statement => state
 pub fn restate(audit: Audit) -> Restatement {
   claim never panics
   claim terminates
-  claim if refusals.is_valid(audit.lease, audit.by_year(), audit.findings) {
+  claim if refusals.is_valid(audit.lease, audit.by_year(), audit.findings, audit.first_open_year) {
     succeeds
       or (fails :too_large
         and not refusals.is_countable(audit.lease, audit.by_year(), audit.findings))
@@ -119,8 +120,12 @@ pub fn restate(audit: Audit) -> Restatement {
 
   audit.lease.check_percentages()
   ordered = statements.in_order(audit.years)
-  audit.lease.check_base_years(ordered[0].year, ordered[ordered.size - 1].year)
+  (first, last) = (ordered[0].year, ordered[ordered.size - 1].year)
+  audit.lease.check_base_years(first, last)
   audit.lease.check_billed_rates(ordered)
+  if audit.first_open_year is some(year) and not (first <= year <= last) {
+    fail Problem.unknown_first_open_year(year)
+  }
 
   var ledger = ordered.map(statement => Book(statement))
   prove ledger.map(book => book.facts()) == ordered.map(statement => facts.stated(statement))
@@ -146,7 +151,7 @@ pub fn restate(audit: Audit) -> Restatement {
 
   prove audit.findings[..audit.findings.size] == audit.findings
   books.check_occupancy(ledger)
-  prove refusals.is_valid(audit.lease, audit.by_year(), audit.findings)
+  prove refusals.is_valid(audit.lease, audit.by_year(), audit.findings, audit.first_open_year)
   prove ledger.map(book => book.facts())
     == ordered.map(statement => facts.audited(statement, audit.findings))
   restated = charges.charge_years(audit.lease, ledger)

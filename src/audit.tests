@@ -197,6 +197,17 @@ test "a closed year's fee is restated for the later caps, and isn't refunded" {
   expect restate(given).net_refund == 8456.25
 }
 
+test "a first_open_year that isn't among the years is refused" {
+  year = each(0, 2020, 2024, 9999)
+  expect restate(commissions(year)) fails :unknown_first_open_year(year)
+}
+
+test "a closed year's findings are still checked" {
+  var given = commissions(2022)
+  given.findings.push(excluded(2021, "Parking"))
+  expect restate(given) fails :unknown_expense(2021, "Parking")
+}
+
 // NOTES.md asks the owner about this.
 test "a closed year's roof isn't refunded, and its installments still fall in the open years" {
   years = [statement(2022, [expense("Roof", 300_000)]), statement(2023, [])]

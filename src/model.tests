@@ -449,6 +449,8 @@ type Mistake =
   | expense_twice
   | store_too_large
   | center_too_empty
+  | opens_too_early
+  | opens_too_late
   | no_such_year
   | no_such_expense
   | too_much_excluded
@@ -489,6 +491,14 @@ fn Mistake.make(self, edit given: Audit, at: Int) -> Problem {
       }
 
       :occupancy_below_store(year)
+    }
+    :opens_too_early => {
+      given.first_open_year = 1999 - at
+      :unknown_first_open_year(1999 - at)
+    }
+    :opens_too_late => {
+      given.first_open_year = next + at
+      :unknown_first_open_year(next + at)
     }
     :no_such_year => {
       given.findings.push(excluded(next + at, "Roof"))

@@ -15,6 +15,7 @@ pub type Problem =
   | store_larger_than_center(Year)
   | occupancy_below_store(Year)
   | first_year_not_base(Year)
+  | unknown_first_open_year(Year)
   | unknown_year(Year)
   | unknown_expense(year: Year, expense: Text)
   | findings_exceed_expense(year: Year, expense: Text)
@@ -41,6 +42,7 @@ pub Problem is Shown {
         "in {year}, occupancy is below the percentage of the center that the store itself takes up"
       :first_year_not_base(year) =>
         "the years have to start with a base year, and {year} isn't in the lease's base_years"
+      :unknown_first_open_year(year) => "first_open_year is {year}, which isn't among the years"
       :unknown_year(year) => "{year} is referred to, but isn't among the years"
       :unknown_expense(year, expense) => "{year} has no expense named \"{expense}\""
       :findings_exceed_expense(year, expense) =>

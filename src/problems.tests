@@ -7,6 +7,7 @@ test "a refusal names the year that the analyst has to look at" {
     :store_larger_than_center(2021),
     :occupancy_below_store(2021),
     :first_year_not_base(2021),
+    :unknown_first_open_year(2021),
     :unknown_year(2021),
     :remeasured_twice(2021),
   )

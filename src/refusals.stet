@@ -1,13 +1,22 @@
 // Which audits make sense, for claims to use. Nothing here runs.
+import time { Year }
 import ./facts { Facts }
 import ./findings { Finding }
 import ./lease { Lease }
 import ./statements { Statement }
 
 // The statements are in order of year.
-pub spec fn is_valid(lease: Lease, years: [Statement], found: [Finding]) -> Bool {
+pub spec fn is_valid(
+  lease: Lease,
+  years: [Statement],
+  found: [Finding],
+  first_open_year: Year?,
+) -> Bool {
   has_no_fraction(lease)
     and has_valid_rates(lease, years)
+    and (if first_open_year is some(year) {
+      any statement in years { statement.year == year }
+    })
     and can_apply(lease, years, found)
     and every statement in years { holds_store(facts.audited(statement, found)) }
 }

@@ -50,6 +50,14 @@ test "a caller can tell the fee's problems apart" {
   expect restate(Audit { years }) fails :fee_percent_without_admin_fee(2022)
 }
 
+test "a caller can close a year, and can tell when first_open_year is wrong" {
+  year = Statement { year: 2022, store_area: 1, center_area: 4, occupancy: 90, expenses: [] }
+  years = [Statement { ..year, year: 2021, paid: 300 }, year]
+  restatement = restate(Audit { years, first_open_year: 2022 })
+  expect restatement.years[0].is_closed and restatement.net_refund == 0
+  expect restate(Audit { years, first_open_year: 2023 }) fails :unknown_first_open_year(2023)
+}
+
 // This only compiles if a caller can build any audit, and use any answer or refusal.
 test "every audit gets an answer that a caller can save, or a reason to show" (given: Audit) {
   expect json.decode_strict<Audit>(json.encode(given)) == given
