@@ -27,8 +27,8 @@ option or a file that it can't read, and 3 if output was lost.
 
 ## An audit
 
-An audit has a `lease`, `years` and `findings`. Money and areas have up to two decimal places.
-Percentages run from 0 to 100, with up to four. A field with a `?` may be left out.
+An audit has a `lease`, `years`, `findings` and a `first_open_year?`. Money and areas have up to two
+decimal places. Percentages run from 0 to 100, with up to four. A field with a `?` may be left out.
 
 | `lease` | |
 |-|-|
@@ -94,6 +94,35 @@ In the JSON and the library, each charge's `costs` has the whole center's `fee_b
 and the rate as `fee_percent`. Its `capped` and `uncapped` include the fee. Without an `admin_fee`,
 the two figures are 0 and there's no rate.
 
+## Closed years
+
+Most leases give the store only two or three years to dispute a statement, but a cap needs every
+year from its base year on. Enter them all, and give the first that can still be disputed as
+`first_open_year`. Every earlier year is closed. If it's left out, all years are open, and one that
+isn't among the years is refused.
+
+    tmp/main examples/closed.json
+
+That example has `"first_open_year": 2022`, and a finding that excludes commissions from 2021, the
+base year. It's too late to claim them, but they no longer raise the later caps. The report
+(examples/closed.txt) still has 2021's working, and ends:
+
+    Year       Paid       Owed    Refund
+    2021  30,000.00  25,000.00    closed
+    2022  30,000.00  26,250.00  3,750.00
+    2023  31,500.00  27,562.50  3,937.50
+
+    The landlord owes the store 7,687.50.
+    The landlord pays for the audit.
+
+- A closed year stays as it was paid. Its refund is 0, whether the store paid too much or too
+  little. In the JSON and the library, each year has `is_closed`.
+- The net refund and who pays for the audit come from the open years alone, under both `any_year`
+  and `all_years`.
+- A closed year is still checked and restated, so a finding on it can also cost the store. A lower
+  base year makes later increases larger. A major work's installments still fall in the open years,
+  even if the store paid for the whole work in the closed year, and so pays that part again.
+
 ## The library
 
 Add this folder to your own Stet project with `stet add DIR shop/center_charges`, where `shop` is
@@ -101,7 +130,8 @@ any scope that you like. `restate` takes the same data as the command, and does 
 It fails with a `Problem` if the audit contradicts itself, or with `:fraction_for_percent(term)`,
 whose `Term` is `:gross_up_to`, `:cap`, `:landlord_pays_above` or `:admin_fee`. A year's
 `fee_percent` can fail with `:fraction_for_fee_percent(year)` or
-`:fee_percent_without_admin_fee(year)`. center_charges.stet lists the types.
+`:fee_percent_without_admin_fee(year)`, and a `first_open_year` with
+`:unknown_first_open_year(year)`. center_charges.stet lists the types.
 
 ```stet
 import shop/center_charges { Audit, Expense, MajorWork, Statement, restate }

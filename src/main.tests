@@ -5,6 +5,8 @@ const roof_audit: [u8] = embed "../examples/roof.json"
 const roof_report: [u8] = embed "../examples/roof.txt"
 const fee_audit: [u8] = embed "../examples/fee.json"
 const fee_report: [u8] = embed "../examples/fee.txt"
+const closed_audit: [u8] = embed "../examples/closed.json"
+const closed_report: [u8] = embed "../examples/closed.txt"
 
 const sample = """
   \{"years": [\{"year": 2021, "store_area": 1, "center_area": 4, "occupancy": 90, "paid": 300,
@@ -36,6 +38,41 @@ test "the report on the new roof" with scenarios {
 test "the report on the roof with a fee" with scenarios {
   with_tool(() => {
     expect run_command("", input: fee_audit) == CommandResult { stdout: fee_report.utf8_lossy() }
+  })
+}
+
+test "the report shows a closed year's working, and no refund for it" with scenarios {
+  with_tool(() => {
+    expect run_command("", input: closed_audit)
+      == CommandResult { stdout: closed_report.utf8_lossy() }
+
+    printed = run_command("--json", input: closed_audit).stdout
+    expect printed.count(`"is_closed": true`) == 1 and printed.count(`"is_closed": false`) == 2
+  })
+}
+
+test "with no closed year, only that row and the net refund are different" with scenarios {
+  input = closed_audit.replace(`"first_open_year": 2022,`, each("", `"first_open_year": 2021,`))
+  expected = closed_report.replace("  closed", "5,000.00").replace("7,687.50", "12,687.50")
+  with_tool(() => {
+    expect run_command("", input: input) == CommandResult { stdout: expected.utf8_lossy() }
+  })
+}
+
+test "an open year with no refund isn't shown as closed" with scenarios {
+  input = closed_audit.replace(`"cap": {"kind": "year_over_year", "percent": 5},`, "")
+  with_tool(() => {
+    expected = """
+      Year       Paid       Owed  Refund
+      2021  30,000.00  25,000.00  closed
+      2022  30,000.00  30,000.00    0.00
+      2023  31,500.00  31,500.00    0.00
+
+      Neither side owes the other.
+      The store pays for the audit.
+      """
+
+    expect run_command("", input: input).stdout.ends_with("\n\n{expected}\n")
   })
 }
 
@@ -117,7 +154,7 @@ test "a year that costs less than its base doesn't show its own costs as the bas
 }
 
 test "the JSON that's printed reads back as the whole restatement" with scenarios {
-  input = each(roof_audit, fee_audit)
+  input = each(roof_audit, fee_audit, closed_audit)
   with_tool(() => {
     printed = run_command("--json", input: input).stdout
     expect json.decode_strict<audit.Restatement>(printed)
@@ -201,6 +238,20 @@ test "a fee that can't be right is refused, by its name and year" with scenarios
     .replace(`"occupancy": 95`, in_2023 + `"occupancy": 95`)
   with_tool(() => {
     expect run_command(each("", "--json"), input: input) == refusal(reason)
+  })
+}
+
+test "a wrong first_open_year is refused, and so is a mistake in a closed year" with scenarios {
+  not_among = "which isn't among the years"
+  (right, typed, reason) = each(
+    (`"first_open_year": 2022`, `"first_open_year": 2020`, "first_open_year is 2020, {not_among}"),
+    (`"first_open_year": 2022`, `"first_open_year": 2024`, "first_open_year is 2024, {not_among}"),
+    (`"expense": "Commissions"`, `"expense": "Parking"`, "2021 has no expense named \"Parking\""),
+  )
+
+  with_tool(() => {
+    expect run_command(each("", "--json"), input: closed_audit.replace(right, typed))
+      == refusal(reason)
   })
 }
 

@@ -69,7 +69,8 @@ fn refund_table(restatement: Restatement) -> Text {
   var rows: List<List<Text>> = [["Year", "Paid", "Owed", "Refund"]]
   for year in restatement.years {
     owed = year.restated.store_share
-    rows.push(["{year.year}", figure(year.paid), figure(owed), figure(year.refund)])
+    refund = if year.is_closed { "closed" } else { figure(year.refund) }
+    rows.push(["{year.year}", figure(year.paid), figure(owed), refund])
   }
 
   columns(rows)
