@@ -1,12 +1,12 @@
 #!/usr/bin/env python3
-# Runs two very large audits through the built program, $PROGRAM, with and without a fee, and checks
-# their totals.
+# Runs two very large audits through the built program, $PROGRAM, with and without a fee and closed
+# years, and checks their totals.
 import json
 import os
 import subprocess
 
 
-def restate(year_count, expense_count, life_years, fee_percent):
+def restate(year_count, expense_count, life_years, fee_percent, first_open_year):
     """Each expense is 400.00, of which a finding spreads half. The store has a quarter."""
     years = range(year_count)
     names = [f"Expense {number}" for number in range(expense_count)]
@@ -25,6 +25,8 @@ def restate(year_count, expense_count, life_years, fee_percent):
     }
     if fee_percent is not None:
         audit["lease"]["admin_fee"] = {"percent": fee_percent, "on_major_works": True}
+    if first_open_year is not None:
+        audit["first_open_year"] = first_open_year
     run = subprocess.run([os.environ["PROGRAM"]], input=json.dumps(audit), text=True,
                          stdout=subprocess.PIPE, check=True)
 
@@ -32,14 +34,17 @@ def restate(year_count, expense_count, life_years, fee_percent):
         fee = cents * (fee_percent or 0) // 100
         return (cents + fee + 2) // 4
 
+    open_years = years[first_open_year:]
+
     # Each year has its own upkeep, and an installment from every year whose work is still alive.
     owed = sum(share(expense_count * (20_000 + 20_000 // life_years * min(year + 1, life_years)))
-               for year in years)
-    refund = year_count * share(expense_count * 40_000) - owed
+               for year in open_years)
+    refund = len(open_years) * share(expense_count * 40_000) - owed
     expected = f"The landlord owes the store {refund / 100:,.2f}."
     assert expected in run.stdout, f"expected {expected!r}, but got {run.stdout[-200:]!r}"
 
 
-for fee in [None, 10]:
-    restate(year_count=50, expense_count=2000, life_years=25, fee_percent=fee)
-    restate(year_count=10_000, expense_count=1, life_years=5000, fee_percent=fee)  # every year
+for fee, first_open in [(None, None), (10, None), (10, 20)]:
+    terms = {"fee_percent": fee, "first_open_year": first_open}
+    restate(year_count=50, expense_count=2000, life_years=25, **terms)
+    restate(year_count=10_000, expense_count=1, life_years=5000, **terms)  # every year
