@@ -160,7 +160,8 @@ src/harms.stet what must never happen to the store.
 Proved, for every audit:
 - `restate` ends, and doesn't crash unless memory runs out.
 - An invalid audit is refused, such as one with a finding that matches nothing, a `fee_percent` but
-  no `admin_fee`, or corrected figures that contradict each other.
+  no `admin_fee`, a `first_open_year` that isn't among the years, or corrected figures that
+  contradict each other.
 - No refund or payer comes from a rate in the ranges above. So one that was typed as a fraction is
   always refused, except a cap, a threshold or a fee of 50% or more, as 0.5 is a valid rate.
 - A valid audit is always restated, unless all its expenses, vacancy adjustments, fees and payments
@@ -182,7 +183,8 @@ Proved, for every restatement that's returned:
 - A major work's installments are each within a cent of an equal share, add up to its cost, and
   stop when its life ends.
 - Nobody pays for a roof twice. At the end of each year, all that's been billed so far equals what
-  was recoverable or excluded, plus the installments charged and what's still deferred.
+  was recoverable or excluded, plus the installments charged and what's still deferred. That's of
+  the restated charges, and doesn't count what the store overpaid in a closed year.
 - Each restated cap is the one that the lease gives from the corrected years before it. The capped
   costs that are shared out, with their fee, are never above it, or above the corrected base year's
   costs grown at the lease's rate.
@@ -192,14 +194,18 @@ Proved, for every restatement that's returned:
 - The stated charges are worked out the same way on the landlord's figures and billed rate, though a
   stated share can be more than was spent. A year's `paid` is its statement's, or else its stated
   share.
-- Each refund is the year's `paid` less its restated share, and the net refund is their sum.
-- On those figures, the landlord pays for the audit exactly when the lease's clause says so.
+- A year is closed exactly when it's before `first_open_year`. All of the above holds of closed
+  years too, so their findings reset the later caps.
+- A closed year's refund is 0, and an open year's is its `paid` less its restated share. The net
+  refund is their sum, and leaves the store having paid just what it owed for the open years.
+- On the open years' figures alone, the landlord pays for the audit exactly when the lease's clause
+  says so. It never pays if it overcharged in none of them.
 
 The proofs stop at `restate`, and these are only tested:
 - Which of the audits above that size are refused as too large.
 - Which reason is given for refusing an invalid audit, which term or year it names, and its wording.
 - The command: reading the JSON, printing the tables or the JSON, and the exit codes. That includes
-  the report having no fee in it without an `admin_fee`.
+  the report having no fee in it without an `admin_fee`, and showing which years are closed.
 
 The tests also compare generated audits with a slow model that shares no code with the library or
 its claims. Those audits have fractional percentages and areas, findings that leave fields out, and

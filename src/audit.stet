@@ -127,6 +127,9 @@ pub fn restate(audit: Audit) -> Restatement {
     fail Problem.unknown_first_open_year(year)
   }
 
+  // The years have no gap, so one that's between the first and the last is among them.
+  prove if audit.first_open_year is some(year) { ordered[year - first].year == year }
+
   var ledger = ordered.map(statement => Book(statement))
   prove ledger.map(book => book.facts()) == ordered.map(statement => facts.stated(statement))
   stated = charges.charge_years(audit.lease, ledger)
@@ -171,6 +174,7 @@ pub fn restate(audit: Audit) -> Restatement {
 
   prove years.map(year => year.stated) == stated and years.map(year => year.restated) == restated
   proof accounts_are_bounded(years, ordered, stated, restated)
+  proof open_accounts_add_up(years)
 
   accounts = open_accounts(years)
   net_refund = total_refund(accounts)
@@ -188,6 +192,8 @@ fn total_refund(accounts: [Account]) -> Money {
 }
 
 fn open_accounts(years: [RestatedYear]) -> List<Account> {
+  claim result == years.filter(year => not year.is_closed).map(year => year.account())
+
   years.filter_map(year => if year.is_closed { none } else { year.account() })
 }
 
@@ -207,6 +213,7 @@ fn settle(
     and result.stated == old stated
     and result.restated == old restated
   claim result.paid == (statement.paid else (old stated).store_share)
+  claim result.is_closed == (statement.year < (first_open_year else 0))
   claim result.refund
     == if result.is_closed { 0 } else { result.paid - result.restated.store_share }
 

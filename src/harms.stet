@@ -2,7 +2,7 @@
 // those rules, and would share their mistakes, so these are worded without them.
 part of audit
 
-import ./lease { Cap }
+import ./lease { AuditClause, Cap }
 import ./money { Percent }
 
 // What some years recovered or excluded, and what was still deferred when the last of them ended.
@@ -147,6 +147,30 @@ pub proof fn no_fee_without_a_term(audit: Audit, answer: Restatement) {
 
 spec fn has_no_fee(costs: Costs) -> Bool {
   costs.fee == 0 and costs.fee_bearing == 0 and costs.fee_percent is none
+}
+
+// Nothing is demanded of either side for a year that can't be disputed, and no year that can be is
+// given up.
+pub proof fn only_open_years_are_claimed(audit: Audit, answer: Restatement, first_open: Year) {
+  spec open = answer.years.filter(year => year.year >= first_open)
+
+  require restate(audit) returns given and given == answer
+  require audit.first_open_year == first_open
+
+  // Once the net refund is settled, the store has paid just what it owed for the open years.
+  claim open.sum(year => year.paid.units) - answer.net_refund.units
+    == open.sum(year => year.restated.store_share.units)
+
+  // However much it overcharged earlier, a landlord who was right since then doesn't pay.
+  claim if open.all(year => year.paid <= year.restated.store_share) {
+    answer.audit_paid_by == :store
+  } by {
+    prove open == answer.years.filter(year => not year.is_closed)
+    no_overcharge_no_bill(audit.lease.audit_clause, open)
+  }
+
+  // A mistyped year never closes the whole audit.
+  claim any year in answer.years { year.year == first_open and not year.is_closed }
 }
 
 // An inflated base year can't keep a later year high. `age` years on, the capped costs that are

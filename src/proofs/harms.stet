@@ -231,3 +231,14 @@ proof fn caps_grow_from_base(lease: Lease, terms: Cap, years: [Charge], from: In
 }
 
 spec fn ceiling_cents(year: Charge) -> Int { year.cap?.units else Int.max_value() }
+
+proof fn no_overcharge_no_bill(clause: AuditClause?, years: [RestatedYear]) {
+  spec accounts = years.map(year => year.account())
+
+  require years.all(year => year.paid <= year.restated.store_share)
+
+  claim not audit_cost.landlord_pays(clause, accounts)
+
+  prove accounts.all(year => year.paid <= year.owed)
+  prove accounts.sum(year => year.paid.units) <= accounts.sum(year => year.owed.units)
+}
