@@ -169,6 +169,7 @@ proof fn one_more_year(years: [Facts], at: Int, lease: Lease) {
     done.left_cents(year - 1)
       == done.due_cents(year, true) + done.due_cents(year, false) + done.left_cents(year)
   } by {
+    // A year's installments come off what was left the year before.
     facts.installments_pay_off(done, year)
   }
 }
