@@ -80,5 +80,5 @@
 - Under `any_year`, a work that was billed too early is an overcharge, even if later installments
   bring the net refund to 0. `all_years` nets them.
 - Totals beyond 64 bits of cents, about 92 quadrillion, may be refused, even if the refund would
-  fit. Those are a year's costs with its fee, its deferred works, and all the open years' payments or
-  shares.
+  fit. Those are a year's costs with its fee, its deferred works, and all the open years' payments
+  or shares.
