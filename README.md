@@ -162,42 +162,53 @@ Proved, for every audit:
 - An invalid audit is refused, such as one with a finding that matches nothing, a `fee_percent` but
   no `admin_fee`, a `first_open_year` that isn't among the years, or corrected figures that
   contradict each other.
-- No refund or payer comes from a rate in the ranges above. So one that was typed as a fraction is
-  always refused, except a cap, a threshold or a fee of 50% or more, as 0.5 is a valid rate.
+- A rate that looks like a fraction, as listed under "An audit", is always refused. That misses a
+  cap, a threshold or a fee of 50% or more, as 0.5 is a valid rate. The list doesn't cover
+  `occupancy`: 0.85 is read as 0.85%, and is only refused if the store takes up more than that.
 - A valid audit is always restated, unless all its expenses, vacancy adjustments, fees and payments
   add up to more than 64 bits of cents (about 92 quadrillion), before or after the findings.
 
-Proved, for every restatement that's returned:
-- Each year is there, with a line for each of its expenses. Each finding is applied once, to the
-  year and expense that it names, and a class or a measure that it leaves out stays as stated.
+Proved, of what the store should have paid in each year, whether it's open or closed:
+- Each year is there, with a line for each of its expenses.
+- Each finding changes only the year and expense that it names, and what it leaves out stays as
+  stated. An exclusion or a major work counts once for each time that it's entered.
 - Each line's recoverable, deferred and excluded parts are what the findings make them, and add up
   to its expense's amount, in cents.
 - Only upkeep that varies with occupancy is adjusted for vacancies, by its own year's corrected
   occupancy.
-- A year's capped and uncapped costs are exactly its recoverable parts, its vacancy adjustments,
-  the installments due on earlier years' works and the fee, each on its own side of the cap.
-- A year's fee-bearing costs and its fee are as described above, rounded down once on each side of
-  the cap. Without an `admin_fee`, both are 0.
-- The restated fee is never above the lease's rate. It's never on a cost that's excluded, still
-  deferred or free of the fee, or on the fee itself, and no cent bears it twice.
 - A major work's installments are each within a cent of an equal share, add up to its cost, and
   stop when its life ends.
-- Nobody pays for a roof twice. At the end of each year, all that's been billed so far equals what
-  was recoverable or excluded, plus the installments charged and what's still deferred. That's of
-  the restated charges, and doesn't count what the store overpaid in a closed year.
-- Each restated cap is the one that the lease gives from the corrected years before it. The capped
-  costs that are shared out, with their fee, are never above it, or above the corrected base year's
-  costs grown at the lease's rate.
+- No cost is counted twice. At the end of each year, every cent of the expenses so far was
+  recoverable in its own year, has fallen due as an installment, is excluded or is still deferred.
+- The fee is worked out as described above, and rounded down once on capped costs and once on
+  uncapped ones. Without an `admin_fee`, it's 0.
+- The fee is never above the lease's rate. It's never on a cost that's excluded, still deferred or
+  free of the fee, or on the fee itself, and no cent bears it twice.
+- A year's costs are exactly its recoverable parts, its vacancy adjustments, the installments due on
+  earlier years' works and the fee. Each is counted as capped or uncapped, as its expense is.
+- Each cap is the one that the lease gives from the corrected years before it, even closed ones. The
+  capped costs that are shared out, with their fee, are never above it. Nor are they above the
+  corrected base year's, grown at the lease's rate.
+- The shared costs are the capped costs up to the cap, plus the uncapped ones. With
+  `pays_only_increases`, the base year's costs come off them, down to 0.
 - The store's share is the shared costs times its fraction of that year's corrected floor area, to
-  the nearest cent. It's never more than the year's recoverable parts, installments and restated
-  fee. The shares never add up to more than was billed and not excluded, plus the restated fees.
-- The stated charges are worked out the same way on the landlord's figures and billed rate, though a
-  stated share can be more than was spent. A year's `paid` is its statement's, or else its stated
-  share.
-- A year is closed exactly when it's before `first_open_year`. All of the above holds of closed
-  years too, so their findings reset the later caps.
-- A closed year's refund is 0, and an open year's is its `paid` less its restated share. The net
-  refund is their sum, and leaves the store having paid just what it owed for the open years.
+  the nearest cent.
+- Even with vacancy adjustments, that share is never more than the landlord may recover from the
+  whole center that year, with the fee. Over all the years, it's never more than the center's
+  expenses that weren't excluded, with the fees.
+
+Those rules don't limit what the store ends up paying for a closed year, since nothing is refunded.
+The landlord keeps what it overcharged then, such as an excluded cost or too high a fee. And the
+store can pay for a roof twice, with its fee: in full in the closed year, and again by installments
+in the open ones.
+
+Proved, of the refunds and who pays for the audit:
+- A year's `paid` is the one that you gave. If you gave none, it's the store's share by the same
+  steps, on the landlord's figures and fee rate. If those figures are impossible, that can be more
+  than the whole center spent.
+- A year is closed exactly when it's before `first_open_year`.
+- A closed year's refund is 0, and an open year's is its `paid` less what the store should have
+  paid. The net refund is their sum.
 - On the open years' figures alone, the landlord pays for the audit exactly when the lease's clause
   says so. It never pays if it overcharged in none of them.
 
@@ -211,4 +222,5 @@ The tests also compare generated audits with a slow model that shares no code wi
 its claims. Those audits have fractional percentages and areas, findings that leave fields out, and
 landlord's figures that can't be true. test/library.sh calls the library from another project.
 
-Ranges, and sums that are too large for 64 bits of cents, are checked at run time.
+A figure that's out of range, such as a negative amount, never reaches `restate`. The command
+refuses it. In your own code, putting it in an audit panics, so check it first.
