@@ -51,3 +51,47 @@ The worst is first. "The roof" is examples/roof.json, where the landlord owes 81
 
 I also saw two results that the owner has already settled: a base year with no capped costs makes
 later caps 0, and under `any_year` the landlord can pay for an audit that leaves the store owing.
+
+## 2027-01-08, at 973a17a: no bug found
+
+### What I tried
+- 2,000 random audits with a known answer: I spoiled true books, added the findings that undo the
+  damage, and got back exactly the overpayments that I'd planted. Shifting the years to 0 or 9999,
+  scaling the areas, dropping later years and closing earlier ones changed nothing that they
+  shouldn't. Without `pays_only_increases`, no exclusion or lower cap raised a share.
+- 2,000 audits each against builds from before the fee and before closed years. Without those terms
+  the reports are the same, as the tickets ask.
+- 3,000 spellings of a number, bare and in quotes, against exact arithmetic. None was misread. Also
+  findings whose kind is last, escaped, repeated or imitated in a note, names that look alike, a
+  million nested lists, odd options, and closed standard input and output.
+- The library from another project: editing an audit between calls, feeding an answer back in, an
+  audit cut at every byte, and a saved answer whose line doesn't add up, which is refused.
+- Times, changing one thing. They grow with the years times the works still being paid off. 99 years
+  with 99,000 works take 0.4 seconds. 10,000 years with 100,000 works that last as long take 26, but
+  no lease is like that.
+
+### For the owner to decide
+These are in addition to the list above. Each follows the written rules, but could hurt a user, and
+gives no warning. The worst is first.
+
+1. **With no `paid`, a landlord who ignored the cap is never caught.** The store is taken to have
+   paid the capped bill. Take examples/closed.json without its Commissions or its finding. Neither
+   side owes the other, and the store pays for the audit. If the landlord billed a plain quarter, a
+   `paid` of 30,000 and 31,500 shows that it owes 7,687.50, and pays for the audit. Should the
+   report mark a payment that was assumed, or should a year above its cap need a `paid`?
+2. **Reporting a roof that the cap had already held back costs the store.** This needs no mistake,
+   and no closed year. Take a quarter share of Upkeep of 100,000 a year from 2020 to 2023, a 5%
+   `year_over_year` cap from 2020, and a 300,000 roof in 2021. Nothing is owed. With a finding that
+   spreads it over 20 years, there's no refund for 2021, and the store owes 6,312.50, since the
+   installments fit under later caps. Should the report say when the findings leave it worse off?
+3. **A part year is taken for a whole one,** as NOTES.md says, though many leases start and end in
+   one. Take the roof with no findings, and a `paid` of 51,750 for half of 2023. The store owes
+   another 51,750.00. In 1, with those payments, half a base year (Upkeep of 50,000) turns 7,687.50
+   into 34,593.75. Should a year be able to say how much of it the lease covered?
+4. **An exclusion whose `amount` is null excludes the whole expense.** A blank cell is often
+   exported that way. In the roof, with only such a finding on 2023's Taxes, the landlord owes
+   52,500.00 and pays for the audit. Should null be refused there?
+5. **A `remeasured` or `reclassified` finding that corrects nothing is accepted.** Add one to the
+   roof that remeasures 2023, with a center of 250,000 given only in its `note`. The landlord still
+   owes 81,562.50, where a `center_area` gives 100,200.00. Should it be refused, like a finding that
+   matches nothing?
