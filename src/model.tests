@@ -7,7 +7,7 @@ import ./findings { Finding, Reclassification, Remeasurement }
 import ./lease { AdminFee, AuditClause, Cap, CapKind, Lease, Period }
 import ./money { Amount, Money, Percent, Points }
 import ./problems { Problem }
-import ./samples { excluded, major_work }
+import ./samples { excluded, major_work, shares }
 import ./statements { Expense, Measure, Statement }
 
 type Cents = Int where 0 <= it <= 10_000_000
@@ -136,6 +136,7 @@ data View {
   layouts: List<Layout>,
   bases: List<Bool>,
   fee_rates: List<Rate?>,
+  spared_from: Int = 0,  // No year from this one on bears an installment of an earlier year's work.
 }
 
 fn Model.view(self, is_audited: Bool) -> View {
@@ -178,6 +179,8 @@ fn View.spending(self, year: Int, counts: fn(Class) -> Bool) -> Spending {
       if done_in == year {
         upkeep += if row.class.varies { row.upkeep * target / occupancy } else { row.upkeep }
       }
+
+      if done_in < @spared_from <= year { continue }
 
       nth = year - done_in + 1
       for (cost, life) in row.works {
@@ -234,6 +237,16 @@ fn View.share(self, year: Int) -> Int {
 
   layout = @layouts[year]
   (2 * shared * layout.store + layout.center) / (2 * layout.center)
+}
+
+fn View.extra(self, year: Int, closed: Int) -> Int {
+  max(@share(year) - View { ..self, spared_from: closed }.share(year), 0)
+}
+
+// All that's been credited before this year.
+fn View.credited(self, year: Int, closed: Int, paid: [Int]) -> Int {
+  ahead = List.filled_by(closed, at => paid[at] - @share(at)).sum()
+  min(List.filled_by(year, at => @extra(at, closed)).sum(), max(ahead, 0))
 }
 
 fn is_landlords_bill(clause: (Period, Rate)?, paid: [Int], owed: [Int]) -> Bool {
@@ -357,8 +370,10 @@ test "a restatement matches the model" (terms: Terms, first: Plan, later: List<P
   model = Model { terms: terms.valid(), years: [first] + later }
   (stated, audited) = (model.view(false), model.view(true))
   paid = List.filled_by(model.years.size, at => model.years[at].paid else stated.share(at))
-  owed = List.filled_by(model.years.size, at => audited.share(at))
   closed = model.closed_count()
+  credited = List.filled_by(model.years.size + 1, at => audited.credited(at, closed, paid))
+  credits = List.filled_by(model.years.size, at => credited[at + 1] - credited[at])
+  owed = List.filled_by(model.years.size, at => audited.share(at) - credits[at])
 
   restatement = audit.restate(model.audit())
   expect restatement.years.size == model.years.size
@@ -389,6 +404,29 @@ test "every cent so far is recovered, excluded or still deferred" (
     settled += costs.lines.sum(line => line.recoverable.units + line.excluded.units)
     expect settled + costs.still_deferred.units == spent
   }
+}
+
+// The first open year is a base year here, so the open years can be audited as if the store had
+// only just moved in, and had no earlier work to pay for.
+test "in cash, a store pays no more than it owed in all, or than a newcomer for the open years" (
+  terms: Terms,
+  first: Plan,
+  closed: List<Plan>,
+  renewal: Plan,
+  later: List<Plan>,
+) {
+  years = [first] + closed + [Plan { ..renewal, is_base: true }] + later
+  first_open = 2001 + closed.size
+  given = Audit { ..Model { terms: terms.valid(), years }.audit(), first_open_year: first_open }
+  var newcomer = copy given
+  newcomer.lease.base_years.retain(year => year >= first_open)
+  newcomer.years.retain(statement => statement.year >= first_open)
+  newcomer.findings.retain(finding => finding.year() >= first_open)
+
+  answer = audit.restate(given)
+  cash = answer.years.map(year => year.paid - year.refund)
+  expect cash.sum() <= shares(answer).sum()
+    or cash[1 + closed.size..].sum() <= shares(audit.restate(newcomer)).sum()
 }
 
 test "the order of the years and findings doesn't matter" (
