@@ -1,31 +1,26 @@
 # Notes
 
 ## Open questions
-- **Should open years bear the installments of a major work that was paid for in a closed year?**
-  They do, since a closed year is still restated and an open year's refund is what was paid, less
-  what was owed. But the closed year refunds nothing, so in cash the store pays that part of the
-  work again. In examples/roof.json with no cap and 2022 closed, the store has paid 75,000.00 for
-  the roof, and still owes 3,750.00 of it for 2023. Rule 2 is taken to be about the restated
-  charges, as rule 9 has to be once a closed year keeps its fee on an excluded cost. If it's meant
-  of cash too, those installments would have to be waived, or such an audit refused.
+None.
 
 ## Rules that must always hold
 1. Each expense's recoverable, deferred and excluded parts add up to its amount, to the cent.
 2. Nobody pays for a roof twice: a major work's installments add up to its cost, and stop when its
-   life ends.
+   life ends. That holds in cash too: open years bear the installments of a closed year's work only
+   once all that the store overpaid in closed years has been credited.
 3. Only costs that vary with occupancy are adjusted for vacancies.
 4. Capped costs never rise faster than the lease allows, and a corrected year resets every later
    cap that was built on it.
 5. The store is never charged more for a year than the landlord could recover for the whole center,
    counting the restated fee.
-6. An open year's refund is what the store paid, less what it should have paid.
+6. An open year's refund is what the store paid, less what it should have paid, plus its credit.
 7. The landlord pays for the audit when the open years' overcharge is above the lease's threshold,
-   and only then.
+   and only then. The overcharge is their refund, measured against what was owed less the credit.
 8. No refund or payer is ever worked out from a rate that looks like a fraction: a `gross_up_to`
    above 0 and no more than 1, or a cap, a `landlord_pays_above`, an `admin_fee` or a `fee_percent`
    above 0 and below 0.5. The audit is refused, and the figure is never converted.
-9. The store never pays a fee on a cost that's excluded, still deferred or free of the fee, or on
-   the fee itself, and never at more than the lease's rate.
+9. The restated charges never have a fee on a cost that's excluded, still deferred or free of the
+   fee, or on the fee itself, and never at more than the lease's rate.
 10. A fee never takes the capped costs that are shared out above the cap.
 11. Without an `admin_fee` there's no fee, in the figures or in the report, and `bears_fee` changes
     no figure.
@@ -33,6 +28,8 @@
     threshold.
 13. A corrected year that's closed still resets every later cap that was built on it.
 14. An audit with no closed year has the same figures and report as one with no `first_open_year`.
+15. The credits never add up to more than the store overpaid in closed years, and without a major
+    work in a closed year they're all 0.
 
 ## Other rules
 - Years may come in any order, but each once and with no gap.
@@ -45,7 +42,8 @@
   base year makes later increases larger. It's shown, and set off against the other open years'
   refunds.
 - An expense's name is matched exactly, and is unique in its year.
-- No expense is negative. A credit is netted against its expense, or entered as an exclusion.
+- No expense is negative. A credit on a statement is netted against its expense, or entered as an
+  exclusion.
 - Once the findings are applied, occupancy can't be below the store's own percentage of the center.
 - A stated store that's larger than its center is refused, and so is a stated occupancy of 1 or less
   that can't hold the store. Both are taken for typing mistakes, even with a finding or a `paid`.
@@ -75,10 +73,10 @@
 - A cheap year lowers a year-over-year cap until the next base year, even to 0.
 - A cap that's too large for 64 bits of cents can't be reached, and is left out.
 - Where the store pays only for increases, the cap is applied first. A year that costs less than
-  its base year is free, and earns no credit.
+  its base year is free, and nothing is paid back for the difference.
 - The store pays for the audit if the lease has no clause, or the overcharge equals the threshold.
 - Under `any_year`, a work that was billed too early is an overcharge, even if later installments
   bring the net refund to 0. `all_years` nets them.
 - Totals beyond 64 bits of cents, about 92 quadrillion, may be refused, even if the refund would
   fit. Those are a year's costs with its fee, its deferred works, and all the open years' payments
-  or shares.
+  or shares less credits.

@@ -7,6 +7,7 @@ import time { Year }
 import ./audit_cost { Account, Payer }
 import ./books { Book }
 import ./charges { Charge }
+import ./credits
 import ./facts { Facts }
 import ./findings { Finding }
 import ./lease { Lease }
@@ -30,7 +31,8 @@ pub data RestatedYear {
   stated: Charge,    // on the landlord's figures
   restated: Charge,  // after the findings
   paid: Amount,
-  refund: Money,  // negative if the store owes more, and 0 in a closed year
+  credit: Amount = 0,  // from what was overpaid in closed years, for their works' installments
+  refund: Money,       // negative if the store owes more, and 0 in a closed year
   is_closed: Bool = false,
 }
 
@@ -106,7 +108,8 @@ pub fn restate(audit: Audit) -> Restatement {
 
   claim if succeeds {
     every year in result.years {
-      year.refund == if year.is_closed { 0 } else { year.paid - year.restated.store_share }
+      year.refund
+        == if year.is_closed { 0 } else { year.paid - year.restated.store_share + year.credit }
     }
   }
 
@@ -159,6 +162,10 @@ pub fn restate(audit: Audit) -> Restatement {
     == ordered.map(statement => facts.audited(statement, audit.findings))
   restated = charges.charge_years(audit.lease, ledger)
 
+  closed = (audit.first_open_year else first) - first
+  paid = List.filled_by(ordered.size, at => ordered[at].paid else stated[at].store_share)
+  credited = credits.allot(audit.lease, ledger, restated, paid, closed)
+
   var years = List<RestatedYear>()
   for at, statement in ordered {
     invariant years.size == at
@@ -169,7 +176,7 @@ pub fn restate(audit: Audit) -> Restatement {
         and year.paid == (ordered[done].paid else year.stated.store_share)
     }
 
-    years.push(settle(statement, stated[at], restated[at], audit.first_open_year))
+    years.push(settle(statement, stated[at], restated[at], paid[at], credited[at], at < closed))
   }
 
   prove years.map(year => year.stated) == stated and years.map(year => year.restated) == restated
@@ -198,27 +205,25 @@ fn open_accounts(years: [RestatedYear]) -> List<Account> {
 }
 
 fn RestatedYear.account(self) -> Account {
-  claim result.paid == @paid and result.owed == @restated.store_share
+  claim result.paid == @paid and result.owed == @restated.store_share - @credit
 
-  Account { paid: @paid, owed: @restated.store_share }
+  Account { paid: @paid, owed: @restated.store_share - @credit }
 }
 
 fn settle(
   statement: Statement,
   take stated: Charge,
   take restated: Charge,
-  first_open_year: Year?,
+  paid: Amount,
+  credit: Amount,
+  is_closed: Bool,
 ) -> RestatedYear {
   claim result.year == statement.year
     and result.stated == old stated
     and result.restated == old restated
-  claim result.paid == (statement.paid else (old stated).store_share)
-  claim result.is_closed == (statement.year < (first_open_year else 0))
-  claim result.refund
-    == if result.is_closed { 0 } else { result.paid - result.restated.store_share }
+  claim result.paid == paid and result.credit == credit and result.is_closed == is_closed
+  claim result.refund == if is_closed { 0 } else { paid - result.restated.store_share + credit }
 
-  paid = statement.paid else stated.store_share
-  is_closed = first_open_year is some(first) and statement.year < first
-  refund: Money = if is_closed { 0 } else { paid - restated.store_share }
-  RestatedYear { year: statement.year, stated, restated, paid, refund, is_closed }
+  refund: Money = if is_closed { 0 } else { paid - restated.store_share + credit }
+  RestatedYear { year: statement.year, stated, restated, paid, credit, refund, is_closed }
 }

@@ -208,12 +208,12 @@ test "a closed year's findings are still checked" {
   expect restate(given) fails :unknown_expense(2021, "Parking")
 }
 
-// NOTES.md asks the owner about this.
-test "a closed year's roof isn't refunded, and its installments still fall in the open years" {
+test "a closed year's roof isn't refunded, and its installments in the open years are credited" {
   years = [statement(2022, [expense("Roof", 300_000)]), statement(2023, [])]
   given = Audit { years, findings: [major_work(2022, "Roof", 20)], first_open_year: 2023 }
   expect refunds(restate(all_open(given))) == [71_250, -3750]
-  expect refunds(restate(given)) == [0, -3750]
+  expect shares(restate(given)) == [3750, 3750]
+  expect refunds(restate(given)) == [0, 0]
 }
 
 test "a closed year's payment is no part of a total that could be too large" {

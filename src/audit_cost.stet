@@ -4,7 +4,7 @@ import ./money { Amount, Percent }
 
 pub type Payer = landlord | store
 
-// What the store paid for a year, and what it should have paid.
+// What the store paid for a year, and what it should have paid once any credit is taken off.
 pub data Account { paid: Amount, owed: Amount }
 
 spec fn exceeds(paid_cents: Int, owed_cents: Int, threshold: Percent) -> Bool {

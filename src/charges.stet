@@ -104,8 +104,9 @@ pub spec fn is_built_on(lease: Lease, charges: [Charge], years: [Facts]) -> Bool
   }
 }
 
-// Nothing is kept from an earlier call, so each cap is built on the books as they are now.
-pub fn charge_years(lease: Lease, books: [Book]) -> List<Charge> {
+// Nothing is kept from an earlier call, so each cap is built on the books as they are now. Any
+// `earlier` years pass on their base and their cap, but none of their works.
+pub fn charge_years(lease: Lease, books: [Book], earlier: [Charge] = []) -> List<Charge> {
   spec most = facts.gross_cents(books.map(book => book.facts()), lease)
 
   proved require are_consecutive(books)
@@ -131,14 +132,14 @@ pub fn charge_years(lease: Lease, books: [Book]) -> List<Charge> {
       <= tallied[..at].sum(year => year.total_cents())
 
     book = books[at]
-    if at == 0 or lease.base_years.has(book.year) {
+    if (charges.last() else earlier.last()) is some(previous)
+        and not lease.base_years.has(book.year) {
+      cap = next_cap(lease.cap, previous, book.year)
+      charges.push(charge(lease, book, year_costs, previous.base, cap))
+    } else {
       total = money.add(year_costs.capped, year_costs.uncapped)
       base = Base { year: book.year, capped: year_costs.capped, total }
       charges.push(charge(lease, book, year_costs, base, none))
-    } else {
-      previous = charges[at - 1]
-      cap = next_cap(lease.cap, previous, book.year)
-      charges.push(charge(lease, book, year_costs, previous.base, cap))
     }
   }
 

@@ -1,7 +1,11 @@
 // The credit for a roof that was paid for in a closed year. Lists are for 2021, 2022 and 2023.
+import json
 import ./audit { Audit }
-import ./lease { AuditClause, Lease }
-import ./samples { expense, major_work, refunds, shares, statement }
+import ./audit_cost { Payer }
+import ./lease { AdminFee, AuditClause, Cap, Period }
+import ./samples { excluded, expense, major_work, refunds, shares, statement }
+
+const roof_audit: [u8] = embed "../examples/roof.json"
 
 // The store paid its 75,000 for the roof in 2021, which is too late to dispute.
 fn closed_roof() -> Audit {
@@ -17,10 +21,110 @@ fn closed_roof() -> Audit {
   }
 }
 
+fn credits(given: Audit) -> List<Amount> { audit.restate(given).years.map(year => year.credit) }
+
+fn outcome(given: Audit) -> (Money, Payer) {
+  restatement = audit.restate(given)
+  (restatement.net_refund, restatement.audit_paid_by)
+}
+
 test "a roof that was paid for in a closed year isn't paid for again" {
   restatement = audit.restate(closed_roof())
   expect restatement.years.map(year => year.paid) == [100_000, 30_000, 31_500]
   expect shares(restatement) == [28_750, 33_750, 35_250]
+  expect credits(closed_roof()) == [0, 3750, 3750]
   expect refunds(restatement) == [0, 0, 0]
   expect restatement.net_refund == 0 and restatement.audit_paid_by == :store
+}
+
+test "with no closed year, the roof is refunded and there's no credit" {
+  given = Audit { ..closed_roof(), first_open_year: each(none, 2021) }
+  expect credits(given) == [0, 0, 0]
+  expect outcome(given) == (63_750, :landlord)
+}
+
+test "the fee on an installment is credited too" {
+  var given = closed_roof()
+  given.lease.admin_fee = AdminFee { percent: 10, on_major_works: true }
+  expect credits(given) == [0, 4125, 4125]
+  expect refunds(audit.restate(given)) == [0, 0, 0]
+}
+
+test "under a cap, the credit is what the installments add to the share and to later caps" {
+  var given = closed_roof()
+  given.lease.cap = Cap { kind: :year_over_year, percent: 5 }
+  expect credits(given) == [0, 187.50, 196.88]
+  expect refunds(audit.restate(given)) == [0, 0, 0]
+
+  given.years[1].expenses[0].amount = 100_000
+  expect credits(given) == [0, 3750, 3937.50]
+  expect refunds(audit.restate(given)) == [0, 0, 0]
+}
+
+test "a store that paid nothing for the roof has no credit" {
+  var given = closed_roof()
+  given.lease.pays_only_increases = true
+  expect credits(given) == [0, 0, 0]
+  expect outcome(given) == (-11_500, :store)
+}
+
+test "nor has one whose cap is reached with or without the installment" {
+  given = Audit { ..json.decode_strict<Audit>(roof_audit), first_open_year: 2023 }
+  expect credits(given) == [0, 0]
+  expect outcome(given) == (10_312.50, :landlord)
+}
+
+test "an installment that lowers a share, by raising an open base year, isn't charged back" {
+  var given = closed_roof()
+  given.lease = Lease { base_years: [2021, 2022], pays_only_increases: true }
+  given.years[0].paid = 75_000
+  given.years[2].expenses[0].amount = 280_000
+  given.findings = [major_work(2021, "Roof", 2)]
+  expect shares(audit.restate(given)) == [0, 0, 2500]  // 2023 would be 40,000 without it
+  expect credits(given) == [0, 0, 0]
+}
+
+test "the credits stop when what the store overpaid in all the closed years runs out" {
+  var given = closed_roof()
+  given.years[0].paid = 33_750
+  expect credits(given) == [0, 3750, 1250]
+  expect outcome(given) == (-2500, :store)
+
+  given.first_open_year = 2023
+  expect credits(given) == [0, 0, 1250]
+  expect outcome(given) == (-2500, :store)
+}
+
+test "a store that isn't ahead has no credit" {
+  var given = closed_roof()
+  given.years[0].paid = each(28_750, 20_000)
+  expect credits(given) == [0, 0, 0]
+  expect outcome(given) == (-7500, :store)
+}
+
+test "an installment doesn't hide an open year's overcharge from the audit clause" {
+  var given = closed_roof()
+  given.years[2].expenses.push(expense("Commissions", 24_000))
+  given.findings.push(excluded(2023, "Commissions"))
+  expect outcome(given) == (6000, :landlord)
+}
+
+test "the audit clause measures a refund against what was owed, less the credit" {
+  (measured_over, paid, refund, payer) = each(
+    (Period.any_year, Amount(32_500), Money(1000), Payer.landlord),
+    (:any_year, 32_445, 945, :store),  // exactly 3% of 31,500
+    (:all_years, 33_345.01, 1845.01, :landlord),
+    (:all_years, 33_345, 1845, :store),  // exactly 3% of 61,500
+  )
+
+  var given = closed_roof()
+  given.lease.audit_clause = AuditClause { landlord_pays_above: 3, measured_over }
+  given.years[2].paid = paid
+  expect outcome(given) == (refund, payer)
+}
+
+test "the store may be ahead by more than 64 bits of cents" {
+  var given = Audit { ..closed_roof(), first_open_year: 2023 }
+  for edit year in given.years[..2] { year.paid = Money.units(Int.max_value()) }
+  expect credits(given) == [0, 0, 3750]
 }

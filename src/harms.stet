@@ -157,12 +157,13 @@ pub proof fn only_open_years_are_claimed(audit: Audit, answer: Restatement, firs
   require restate(audit) returns given and given == answer
   require audit.first_open_year == first_open
 
-  // Once the net refund is settled, the store has paid just what it owed for the open years.
+  // Once the net refund is settled, the store has paid just what it owed for the open years, less
+  // their credits.
   claim open.sum(year => year.paid.units) - answer.net_refund.units
-    == open.sum(year => year.restated.store_share.units)
+    == open.sum(year => year.restated.store_share.units - year.credit.units)
 
   // However much it overcharged earlier, a landlord who was right since then doesn't pay.
-  claim if open.all(year => year.paid <= year.restated.store_share) {
+  claim if open.all(year => year.paid <= year.restated.store_share - year.credit) {
     answer.audit_paid_by == :store
   } by {
     prove open == answer.years.filter(year => not year.is_closed)

@@ -178,6 +178,13 @@ test "so does one that was saved before there were closed years" {
   expect json.decode_strict<audit.Restatement>(saved) == restatement
 }
 
+test "so does one that was saved before there were credits" {
+  restatement = audit.restate(json.decode_strict<Audit>(closed_audit))
+  saved = json.encode(restatement).replace(`,"credit":0.00`, "")
+  expect not saved.contains("credit")
+  expect json.decode_strict<audit.Restatement>(saved) == restatement
+}
+
 test "an expense's name can't add a line to the report, or control the terminal" with scenarios {
   with_tool(() => {
     forged = sample.replace("Roof", `Roof\nThe landlord pays for the audit.\n\u001b[2J`)

@@ -34,12 +34,16 @@ def restate(year_count, expense_count, life_years, fee_percent, first_open_year)
         fee = cents * (fee_percent or 0) // 100
         return (cents + fee + 2) // 4
 
-    open_years = years[first_open_year:]
-
     # Each year has its own upkeep, and an installment from every year whose work is still alive.
-    owed = sum(share(expense_count * (20_000 + 20_000 // life_years * min(year + 1, life_years)))
-               for year in open_years)
-    refund = len(open_years) * share(expense_count * 40_000) - owed
+    def owed(year, works_from=0):
+        installments = min(year - works_from + 1, life_years)
+        return share(expense_count * (20_000 + 20_000 // life_years * installments))
+
+    closed = first_open_year or 0
+    paid = share(expense_count * 40_000)
+    ahead = sum(paid - owed(year) for year in years[:closed])
+    extras = sum(owed(year) - owed(year, works_from=closed) for year in years[closed:])
+    refund = sum(paid - owed(year) for year in years[closed:]) + min(ahead, extras)
     expected = f"The landlord owes the store {refund / 100:,.2f}."
     assert expected in run.stdout, f"expected {expected!r}, but got {run.stdout[-200:]!r}"
 

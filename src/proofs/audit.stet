@@ -26,7 +26,8 @@ proof fn accounts_are_bounded(
 // The closed years' refunds are 0, so the open years' accounts give the sum of them all.
 proof fn open_accounts_add_up(years: [RestatedYear]) {
   require every year in years {
-    year.refund == if year.is_closed { 0 } else { year.paid - year.restated.store_share }
+    year.refund
+      == if year.is_closed { 0 } else { year.paid - year.restated.store_share + year.credit }
   }
 
   claim open_accounts(years).sum(year => year.paid - year.owed) == years.sum(year => year.refund)

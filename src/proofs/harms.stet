@@ -236,7 +236,7 @@ spec fn ceiling_cents(year: Charge) -> Int { year.cap?.units else Int.max_value(
 proof fn no_overcharge_no_bill(clause: AuditClause?, years: [RestatedYear]) {
   spec accounts = years.map(year => year.account())
 
-  require years.all(year => year.paid <= year.restated.store_share)
+  require years.all(year => year.paid <= year.restated.store_share - year.credit)
 
   claim not audit_cost.landlord_pays(clause, accounts)
 }
