@@ -120,8 +120,31 @@ base year. It's too late to claim them, but they no longer raise the later caps.
 - The net refund and who pays for the audit come from the open years alone, under both `any_year`
   and `all_years`.
 - A closed year is still checked and restated, so a finding on it can also cost the store. A lower
-  base year makes later increases larger. A major work's installments still fall in the open years,
-  even if the store paid for the whole work in the closed year, and so pays that part again.
+  base year makes later increases larger, and a major work's installments still fall in the open
+  years.
+
+### The credit
+
+A store that paid for a whole roof in a closed year gets no refund for it, so it's credited for the
+installments, and doesn't pay twice. In examples/credit.json, it paid 75,000.00 for one in 2021:
+
+    Year        Paid       Owed    Credit  Refund
+    2021  100,000.00  28,750.00      0.00  closed
+    2022   30,000.00  33,750.00  3,750.00    0.00
+    2023   31,500.00  35,250.00  3,750.00    0.00
+
+- The store is ahead by all that it paid in the closed years, less all that it owed for them, or by
+  0 if that's negative. So the credit draws on any overpayment in closed years, whatever its cause.
+- An open year's extra is its restated share, less what that would be if no open year bore an
+  installment of a closed year's work, with fees, caps and base years following suit. A negative
+  extra counts as 0.
+- From the earliest open year on, each is credited its extra, until what the store is ahead runs
+  out. Any rest is never refunded.
+- An open year's refund is what was paid, less what was owed, plus its credit. The audit clause
+  measures that against what was owed, less the credit.
+
+The credit changes no charge, stated or restated. The report only has the column if there's a
+credit. In the JSON and the library, each year has a `credit`, which is 0 in a closed year.
 
 ## The library
 

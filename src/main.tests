@@ -7,6 +7,8 @@ const fee_audit: [u8] = embed "../examples/fee.json"
 const fee_report: [u8] = embed "../examples/fee.txt"
 const closed_audit: [u8] = embed "../examples/closed.json"
 const closed_report: [u8] = embed "../examples/closed.txt"
+const credit_audit: [u8] = embed "../examples/credit.json"
+const credit_report: [u8] = embed "../examples/credit.txt"
 
 const sample = """
   \{"years": [\{"year": 2021, "store_area": 1, "center_area": 4, "occupancy": 90, "paid": 300,
@@ -73,6 +75,24 @@ test "an open year with no refund isn't shown as closed" with scenarios {
       """
 
     expect run_command("", input: input).stdout.ends_with("\n\n{expected}\n")
+  })
+}
+
+test "a credit has a column before the refund" with scenarios {
+  with_tool(() => {
+    expect run_command("", input: credit_audit)
+      == CommandResult { stdout: credit_report.utf8_lossy() }
+
+    printed = run_command("--json", input: credit_audit).stdout
+    expect printed.count(`"credit": 0.00`) == 1 and printed.count(`"credit": 3750.00`) == 2
+  })
+}
+
+test "the same roof in an open year has no such column" with scenarios {
+  with_tool(() => {
+    printed = run_command("", input: credit_audit.replace(`"first_open_year": 2022,`, "")).stdout
+    expect printed.contains("\nYear        Paid       Owed     Refund\n")
+    expect printed.contains("\nThe landlord owes the store 63,750.00.\n")
   })
 }
 
@@ -154,7 +174,7 @@ test "a year that costs less than its base doesn't show its own costs as the bas
 }
 
 test "the JSON that's printed reads back as the whole restatement" with scenarios {
-  input = each(roof_audit, fee_audit, closed_audit)
+  input = each(roof_audit, fee_audit, closed_audit, credit_audit)
   with_tool(() => {
     printed = run_command("--json", input: input).stdout
     expect json.decode_strict<audit.Restatement>(printed)

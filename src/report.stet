@@ -66,11 +66,15 @@ fn working(charge: Charge) -> List<(Text, Text?)> {
 }
 
 fn refund_table(restatement: Restatement) -> Text {
-  var rows: List<List<Text>> = [["Year", "Paid", "Owed", "Refund"]]
+  var rows: List<List<Text>> = [["Year", "Paid", "Owed", "Credit", "Refund"]]
   for year in restatement.years {
     owed = year.restated.store_share
     refund = if year.is_closed { "closed" } else { figure(year.refund) }
-    rows.push(["{year.year}", figure(year.paid), figure(owed), refund])
+    rows.push(["{year.year}", figure(year.paid), figure(owed), figure(year.credit), refund])
+  }
+
+  if restatement.years.all(year => year.credit == 0) {
+    for edit row in rows { _ = row.remove(3) }
   }
 
   columns(rows)
