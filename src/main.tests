@@ -1,5 +1,6 @@
 // These tests run the real main on a simulated machine.
 import server/scenarios { CommandResult, run_command, start_command }
+import ./money { Amount }
 
 const roof_audit: [u8] = embed "../examples/roof.json"
 const roof_report: [u8] = embed "../examples/roof.txt"
@@ -93,6 +94,39 @@ test "the same roof in an open year has no such column" with scenarios {
     printed = run_command("", input: credit_audit.replace(`"first_open_year": 2022,`, "")).stdout
     expect printed.contains("\nYear        Paid       Owed     Refund\n")
     expect printed.contains("\nThe landlord owes the store 63,750.00.\n")
+  })
+}
+
+// The closed years' example with no commissions and no finding, and with these payments.
+fn upkeep_only(paid: [Amount?]) -> Text {
+  var given = json.decode_strict<Audit>(closed_audit)
+  given.findings.clear()
+  given.years[0].expenses.truncate(1)
+  for at, edit statement in given.years { statement.paid = paid[at] }
+  json.encode(given)
+}
+
+test "the report's last line lists the years whose payment is assumed" with scenarios {
+  with_tool(() => {
+    expect run_command("", input: upkeep_only([none, none, none])).stdout.lines().last_items(3) == [
+      "Neither side owes the other.",
+      "The store pays for the audit.",
+      "Paid is assumed, not given, for 2021, 2022, 2023.",
+    ]
+
+    expect run_command("", input: upkeep_only([none, 30_000, none])).stdout.lines().last_items(3)
+      == [
+        "The landlord owes the store 3,750.00.",
+        "The landlord pays for the audit.",
+        "Paid is assumed, not given, for 2021, 2023.",
+      ]
+  })
+}
+
+test "there's no such line if every payment is given" with scenarios {
+  with_tool(() => {
+    expect run_command("", input: upkeep_only([25_000, 30_000, 31_500])).stdout
+      .ends_with("\n\nThe landlord owes the store 7,687.50.\nThe landlord pays for the audit.\n")
   })
 }
 
