@@ -7,6 +7,7 @@ import ./findings { Finding, Reclassification, Remeasurement }
 import ./lease { AdminFee, AuditClause, Cap, CapKind, Lease, Period }
 import ./money { Amount, Money, Percent, Points }
 import ./problems { Problem }
+import ./report
 import ./samples { excluded, major_work, shares }
 import ./statements { Expense, Measure, Statement }
 
@@ -428,6 +429,18 @@ test "in cash, a store pays no more than it owed in all, or than a newcomer for 
   cash = answer.years.map(year => year.paid - year.refund)
   expect cash.sum() <= shares(answer).sum()
     or cash[1 + closed.size..].sum() <= shares(audit.restate(newcomer)).sum()
+}
+
+test "a report says of every payment that wasn't given, and of no other, that it's assumed" (
+  terms: Terms,
+  first: Plan,
+  later: List<Plan>,
+) {
+  given = Model { terms: terms.valid(), years: [first] + later }.audit()
+  unpaid = given.years.filter(year => year.paid is none).map(year => "{year.year}").join(", ")
+  printed = report.text(audit.restate(Audit { ..given, years: given.years.reversed() }))
+  note = if unpaid.is_empty() { "" } else { "Paid is assumed, not given, for {unpaid}.\n" }
+  expect printed.ends_with(" pays for the audit.\n{note}")
 }
 
 test "the order of the years and findings doesn't matter" (
