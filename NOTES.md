@@ -37,7 +37,9 @@ None.
 - A `first_open_year` outside 0 to 9999 is refused as the JSON is read, like any other year, and
   that reason gives the limit in place of the year.
 - What the store paid may be given for a year. Otherwise it's what the lease charges on the
-  landlord's figures, before any finding.
+  landlord's figures, before any finding, and is marked as assumed.
+- A saved answer that has no `is_paid_assumed` reads as false, though its payment may have been
+  assumed. Restate the audit to find out.
 - A refund can be negative, since spreading a roof adds installments to later years, and a lower
   base year makes later increases larger. It's shown, and set off against the other open years'
   refunds.

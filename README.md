@@ -21,6 +21,7 @@ the next year's cap, so both years get a refund. The report (examples/roof.txt) 
 
     The landlord owes the store 81,562.50.
     The landlord pays for the audit.
+    Paid is assumed, not given, for 2022, 2023.
 
 With no file, it reads standard input. It exits with 1 for a mistake in the audit, 2 for a wrong
 option or a file that it can't read, and 3 if output was lost.
@@ -53,6 +54,12 @@ Each of the `years` is the landlord's statement, as it was before the audit. It 
 `store_area`, `center_area`, `occupancy`, `expenses`, `paid?`, which is what the store paid, and
 `fee_percent?`, which is the rate of the fee that the landlord billed. An expense has `name`,
 `amount`, `varies_with_occupancy?` (false), `is_capped?` (true) and `bears_fee?` (true).
+
+Give `paid` whenever you know it. Without it, the store is assumed to have paid what the lease
+charges on that statement, which hides any bill that didn't follow the lease. A landlord who ignored
+the cap then seems to owe nothing, and in a closed year, the credit may rest on money that was never
+paid. The report's last line lists such years. In the JSON and the library, they have
+`is_paid_assumed`.
 
 Each of the `findings` has its kind in `finding`, a `year`, a `note?` for your own use, and:
 
@@ -114,6 +121,7 @@ base year. It's too late to claim them, but they no longer raise the later caps.
 
     The landlord owes the store 7,687.50.
     The landlord pays for the audit.
+    Paid is assumed, not given, for 2021, 2022, 2023.
 
 - A closed year stays as it was paid. Its refund is 0, whether the store paid too much or too
   little. In the JSON and the library, each year has `is_closed`.

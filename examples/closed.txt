@@ -34,3 +34,4 @@ Year       Paid       Owed    Refund
 
 The landlord owes the store 7,687.50.
 The landlord pays for the audit.
+Paid is assumed, not given, for 2021, 2022, 2023.

@@ -35,3 +35,4 @@ Year        Paid       Owed    Credit  Refund
 
 Neither side owes the other.
 The store pays for the audit.
+Paid is assumed, not given, for 2021, 2022, 2023.

@@ -32,3 +32,4 @@ Year        Paid       Owed     Refund
 
 The landlord owes the store 81,562.50.
 The landlord pays for the audit.
+Paid is assumed, not given, for 2022, 2023.

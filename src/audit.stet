@@ -31,8 +31,9 @@ pub data RestatedYear {
   stated: Charge,    // on the landlord's figures
   restated: Charge,  // after the findings
   paid: Amount,
+  is_paid_assumed: Bool = false,  // the year had no `paid`, so that's its stated share
   credit: Amount = 0,  // from what was overpaid in closed years, for their works' installments
-  refund: Money,       // negative if the store owes more, and 0 in a closed year
+  refund: Money,  // negative if the store owes more, and 0 in a closed year
   is_closed: Bool = false,
 }
 
@@ -97,6 +98,7 @@ pub fn restate(audit: Audit) -> Restatement {
   claim if succeeds {
     every at, year in result.years {
       year.paid == (audit.by_year()[at].paid else year.stated.store_share)
+        and year.is_paid_assumed == (audit.by_year()[at].paid is none)
     }
   }
 
@@ -222,8 +224,19 @@ fn settle(
     and result.stated == old stated
     and result.restated == old restated
   claim result.paid == paid and result.credit == credit and result.is_closed == is_closed
+  claim result.is_paid_assumed == (statement.paid is none)
   claim result.refund == if is_closed { 0 } else { paid - result.restated.store_share + credit }
 
   refund: Money = if is_closed { 0 } else { paid - restated.store_share + credit }
-  RestatedYear { year: statement.year, stated, restated, paid, credit, refund, is_closed }
+  is_paid_assumed = statement.paid is none
+  RestatedYear {
+    year: statement.year,
+    stated,
+    restated,
+    paid,
+    is_paid_assumed,
+    credit,
+    refund,
+    is_closed,
+  }
 }

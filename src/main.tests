@@ -73,6 +73,7 @@ test "an open year with no refund isn't shown as closed" with scenarios {
 
       Neither side owes the other.
       The store pays for the audit.
+      Paid is assumed, not given, for 2021, 2022, 2023.
       """
 
     expect run_command("", input: input).stdout.ends_with("\n\n{expected}\n")
@@ -130,6 +131,17 @@ test "there's no such line if every payment is given" with scenarios {
   })
 }
 
+test "the JSON marks each assumed payment, and a null isn't a payment" with scenarios {
+  input = closed_audit
+    .replace(`"year": 2022,`, `"year": 2022, "paid": 30000,`)
+    .replace(`"year": 2023,`, `"year": 2023, "paid": null,`)
+  with_tool(() => {
+    printed = json.parse(run_command("--json", input: input).stdout)
+    expect printed.at("years").list(f: year => year.at("is_paid_assumed").bool())
+      == [true, false, true]
+  })
+}
+
 test "each column shows its own rate, and a fee of 0 is shown too" with scenarios {
   finding = `{"finding": "reclassified", "year": 2023, "expense": "Repairs", "bears_fee": false},`
   input = fee_audit
@@ -178,8 +190,13 @@ const other_terms = """
 
 test "the terms and findings that the roof doesn't use are read too" with scenarios {
   with_tool(() => {
-    expect run_command("", input: other_terms).stdout
-      .ends_with("The landlord owes the store 95.00.\nThe landlord pays for the audit.\n")
+    expected = """
+      The landlord owes the store 95.00.
+      The landlord pays for the audit.
+      Paid is assumed, not given, for 2021, 2022.
+      """
+
+    expect run_command("", input: other_terms).stdout.ends_with("{expected}\n")
   })
 }
 
@@ -232,10 +249,10 @@ test "so does one that was saved before there were closed years" {
   expect json.decode_strict<audit.Restatement>(saved) == restatement
 }
 
-test "so does one that was saved before there were credits" {
-  restatement = audit.restate(json.decode_strict<Audit>(closed_audit))
-  saved = json.encode(restatement).replace(`,"credit":0.00`, "")
-  expect not saved.contains("credit")
+test "so does one that was saved before there were credits, or marks on assumed payments" {
+  restatement = audit.restate(json.decode_strict<Audit>(upkeep_only([25_000, 30_000, 31_500])))
+  saved = json.encode(restatement).replace(`,"is_paid_assumed":false,"credit":0.00`, "")
+  expect not saved.contains("credit") and not saved.contains("assumed")
   expect json.decode_strict<audit.Restatement>(saved) == restatement
 }
 

@@ -382,6 +382,7 @@ test "a restatement matches the model" (terms: Terms, first: Plan, later: List<P
     expect_matches(year.stated, stated, at)
     expect_matches(year.restated, audited, at)
     expect year.paid.units == paid[at]
+    expect year.is_paid_assumed == (model.years[at].paid is none)
     expect year.credit.units == credits[at]
     expect year.is_closed == (at < closed)
     expect year.refund.units == if at < closed { 0 } else { paid[at] - owed[at] }

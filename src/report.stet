@@ -12,7 +12,7 @@ pub fn text(restatement: Restatement) -> Text {
   }
 
   sections.push(refund_table(restatement))
-  sections.push(conclusion(restatement))
+  sections.push(conclusion(restatement) + assumed_payments(restatement))
   sections.join("\n")
 }
 
@@ -91,6 +91,12 @@ fn conclusion(restatement: Restatement) -> Text {
   }
 
   "{balance}\nThe {restatement.audit_paid_by.name} pays for the audit.\n"
+}
+
+fn assumed_payments(restatement: Restatement) -> Text {
+  years =
+    restatement.years.filter_map(year => if year.is_paid_assumed { "{year.year}" } else { none })
+  if years.is_empty() { "" } else { "Paid is assumed, not given, for {years.join(", ")}.\n" }
 }
 
 fn columns(rows: [List<Text>]) -> Text {
