@@ -333,6 +333,22 @@ test "a wrong first_open_year is refused, and so is a mistake in a closed year" 
   })
 }
 
+fn roof_with(finding: Str) -> List<u8> {
+  roof_audit.replace(`"findings": [`, `"findings": [` + finding + ",")
+}
+
+test "taxes that are moved under the cap in only one year are refused" with scenarios {
+  year = each("2022", "2023")
+  finding =
+    `{"finding": "reclassified", "year": ` + year + `, "expense": "Taxes", "is_capped": true}`
+  with_tool(() => {
+    expect run_command(each("", "--json"), input: roof_with(finding)) == refusal(
+      `after the findings, is_capped for "Taxes" differs between 2023 and its base year, 2022: `
+        + "give it the same class in both"
+    )
+  })
+}
+
 test "a file that can't be read exits with 2" with scenarios {
   with_tool(() => {
     expect run_command("x")
