@@ -444,6 +444,25 @@ test "a report says of every payment that wasn't given, and of no other, that it
   expect printed.ends_with(" pays for the audit.\n{note}")
 }
 
+test "no finding leaves an expense on the other side of a cap from its base year's" (
+  terms: Terms,
+  first: Plan,
+  later: List<Plan>,
+) {
+  model = Model { terms: terms.valid(), years: [first] + later }
+  answer = audit.restate(model.audit()) catch _ { return }
+  if terms.cap is none { return }
+
+  for year in answer.years {
+    base = answer.years[year.restated.base.year - 2000]
+    for at in 0..min(year.restated.costs.lines.size, base.restated.costs.lines.size) {
+      now = [year, base].map(one => one.restated.costs.lines[at].expense.is_capped)
+      before = [year, base].map(one => one.stated.costs.lines[at].expense.is_capped)
+      expect now[0] == now[1] or now == before
+    }
+  }
+}
+
 test "the order of the years and findings doesn't matter" (
   terms: Terms,
   first: Plan,
