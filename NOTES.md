@@ -30,6 +30,7 @@ None.
 14. An audit with no closed year has the same figures and report as one with no `first_open_year`.
 15. The credits never add up to more than the store overpaid in closed years, and without a major
     work in a closed year they're all 0.
+16. A finding never leaves an expense on the other side of a cap from its base year's.
 
 ## Other rules
 - Years may come in any order, but each once and with no gap.
@@ -52,6 +53,9 @@ None.
   The landlord's other impossible figures are accepted where a finding corrects them.
 - A finding that matches no year or expense is refused, and so is a field that isn't known.
 - Exclusions and major works can't add up to more than their expense.
+- An expense's side of the cap is compared with its base year's even if it's wholly excluded, or
+  the finding only repeats the stated `is_capped`. Of several that differ, the earliest year's
+  first is named.
 - An expense may be reclassified once, and a year remeasured once.
 - A major work bears no interest. Its first installment falls in the year of the work, and an
   installment is capped if its expense is.

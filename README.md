@@ -70,6 +70,13 @@ Each of the `findings` has its kind in `finding`, a `year`, a `note?` for your o
 | `reclassified` | `expense`, and the right `varies_with_occupancy?`, `is_capped?` or `bears_fee?` |
 | `remeasured` | the right `store_area?`, `center_area?` or `occupancy?` |
 
+If the lease has a `cap`, a finding can't leave an expense on the other side of it from its base
+year's, since the cap would compare unlike costs. The audit is refused if, after all findings, their
+`is_capped` differs, and a finding gave it for either, even in a closed year. So reclassify the
+expense in the base year and in each year that's built on it. A difference in the landlord's
+statements alone is accepted. Only expenses with the same name are compared, so one that's renamed
+or new isn't checked.
+
 ## The administrative fee
 
 Give the landlord's fee as the lease's `admin_fee`, and leave it out of the expenses, or it would be

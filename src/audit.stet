@@ -159,6 +159,7 @@ pub fn restate(audit: Audit) -> Restatement {
 
   prove audit.findings[..audit.findings.size] == audit.findings
   books.check_occupancy(ledger)
+  books.check_cap_classes(ledger, audit.lease)
   prove refusals.is_valid(audit.lease, audit.by_year(), audit.findings, audit.first_open_year)
   prove ledger.map(book => book.facts())
     == ordered.map(statement => facts.audited(statement, audit.findings))

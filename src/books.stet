@@ -4,6 +4,7 @@ import ./entries { Entry }
 import ./facts { Facts }
 import ./findings { Finding }
 import ./floors { Floor }
+import ./lease { Lease }
 import ./money { Percent }
 import ./problems { Problem }
 import ./refusals
@@ -110,6 +111,27 @@ pub fn check_occupancy(books: [Book]) {
 
   for book in books {
     if not book.floor.holds_store() { fail Problem.occupancy_below_store(book.year) }
+  }
+}
+
+// An expense that a finding moves in only one of the two years would be held to a cap that was
+// built without it, or would leave room under one that was built with it.
+pub fn check_cap_classes(books: [Book], lease: Lease) {
+  if lease.cap is none { return }
+
+  var base = 0
+  for at, book in books {
+    if lease.base_years.has(book.year) { base = at } else { book.check_against(books[base]) }
+  }
+}
+
+fn Book.check_against(self, base: Book) {
+  for name, entry in @entries {
+    original = base.entries.get(name) else continue
+    if entry.expense.is_capped != original.expense.is_capped
+        and (entry.has_cap_finding or original.has_cap_finding) {
+      fail Problem.cap_class_differs(@year, name, base.year)
+    }
   }
 }
 

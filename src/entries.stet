@@ -13,6 +13,7 @@ pub type Entry {
   pub readonly excluded: Amount = 0,
   pub readonly works: List<Work> = [],
   pub readonly is_reclassified: Bool = false,
+  pub readonly has_cap_finding: Bool = false,  // whether a finding gave its `is_capped`
 }
   claim @upkeep + @excluded + @works.sum(work => work.cost) == @expense.amount
 
@@ -22,6 +23,7 @@ pub spec fn Entry.item(self) -> Item {
     excluded_cents: @excluded.units,
     works: @works,
     is_reclassified: @is_reclassified,
+    has_cap_finding: @has_cap_finding,
   }
 }
 
@@ -59,7 +61,11 @@ pub fn Entry.reclassify(
   bears_fee: Bool?,
 ) {
   if varies_with_occupancy is some(varies) { @expense.varies_with_occupancy = varies }
-  if is_capped is some(capped) { @expense.is_capped = capped }
+  if is_capped is some(capped) {
+    @expense.is_capped = capped
+    @has_cap_finding = true
+  }
+
   if bears_fee is some(bears) { @expense.bears_fee = bears }
   @is_reclassified = true
 }

@@ -13,6 +13,7 @@ pub spec data Item {
   excluded_cents: Int,
   works: List<Work>,
   is_reclassified: Bool = false,
+  has_cap_finding: Bool = false,
 }
 
 // All that's known of a year, from its statement and the findings.
@@ -81,6 +82,7 @@ pub spec fn Item.after(self, year: Year, finding: Finding) -> Item {
         ..self,
         expense: Expense { ..@expense, varies_with_occupancy, is_capped, bears_fee },
         is_reclassified: true,
+        has_cap_finding: @has_cap_finding or found.is_capped is not none,
       }
     }
     else => self

@@ -1,7 +1,11 @@
+import json
 import ./audit { Audit, Restatement }
 import ./lease { Cap, Lease }
+import ./money { Money }
 import ./samples { excluded, expense, refunds, statement, uncapped, variable }
 import ./statements { Statement }
+
+const roof_audit: [u8] = embed "../examples/roof.json"
 
 fn restate_with(found: [Finding]) -> Restatement {
   expenses = [expense("Cleaning", 1000), expense("Leasing commissions", 400)]
@@ -69,4 +73,53 @@ test "findings whose order would matter are refused" {
 
   measure = Finding.remeasured(Remeasurement { year: 2021, occupancy: 90 })
   expect restate_with([measure, measure]) fails :remeasured_twice(2021)
+}
+
+// The README's first example, where the landlord owes 81,562.50, with more findings.
+fn roof(found: [Finding]) -> Audit {
+  var given = json.decode_strict<Audit>(roof_audit)
+  given.findings.extend(found)
+  given
+}
+
+fn net_refund(given: Audit) -> Money { audit.restate(given).net_refund }
+
+fn set_capped(year: Year, name: Str, is_capped: Bool) -> Finding {
+  :reclassified(Reclassification { year, expense: name, is_capped })
+}
+
+test "an expense is moved across the cap in its year and its base year, or in neither" {
+  both = [set_capped(2022, "Taxes", true), set_capped(2023, "Taxes", true)]
+  expect net_refund(roof(both)) == 81_562.50
+  expect net_refund(roof([both[each(0, 1)]])) fails :cap_class_differs(2023, "Taxes", 2022)
+}
+
+test "it may be moved in one year if there's no cap, or that's a base year" {
+  var given = roof([set_capped(2023, "Taxes", true)])
+  if each(true, false) { given.lease.cap = none } else { given.lease.base_years = [2022, 2023] }
+  expect net_refund(given) == 73_500
+}
+
+fn uncapped_repairs(found: [Finding]) -> Audit {
+  var given = roof(found)
+  given.years[1].expenses[1].is_capped = false
+  given
+}
+
+test "a difference in the landlord's statements alone is accepted, and can be corrected" {
+  fee_only = Reclassification { year: 2023, expense: "Repairs", bears_fee: false }
+  expect net_refund(uncapped_repairs([])) == 73_500
+  expect net_refund(uncapped_repairs([:reclassified(fee_only)])) == 73_500
+  expect net_refund(uncapped_repairs([set_capped(2023, "Repairs", true)])) == 81_562.50
+}
+
+test "a finding that confirms such a difference is refused" {
+  found = each(set_capped(2022, "Repairs", true), set_capped(2023, "Repairs", false))
+  expect net_refund(uncapped_repairs([found])) fails :cap_class_differs(2023, "Repairs", 2022)
+}
+
+test "only expenses with the same name are compared" {
+  var given = roof([set_capped(2023, "Property taxes", true)])
+  given.years[1].expenses[3].name = "Property taxes"
+  expect net_refund(given) == 134_062.50
 }

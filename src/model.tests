@@ -128,6 +128,42 @@ fn Plan.layouts(self) -> (Layout, Layout) {
 
 data Model { terms: Terms, years: List<Plan> }
 
+// Adds the findings that bring each expense back to its base year's side of the cap.
+fn Model.new(terms: Terms, years: [Plan]) -> Model {
+  var model = Model { terms, years: copy years }
+  for (year, at, base) in model.crossings() {
+    edit item = model.years[year].items[at]
+    is_capped = years[base].items[at].class().is_capped
+    item.found = NewClass {
+      varies: item.found?.varies,
+      is_capped,
+      bears_fee: item.found?.bears_fee,
+    }
+  }
+
+  model
+}
+
+// The positions of each year and expense that a finding leaves on the other side of the cap from
+// its base year's, and of that base year. An expense's name is its position.
+fn Model.crossings(self) -> List<(Int, Int, Int)> {
+  if @terms.cap is none { return [] }
+
+  var found = List<(Int, Int, Int)>()
+  for year, plan in @years {
+    base = @years[..year + 1].find_last_where(one => one.is_base) else 0
+    for at, item in plan.items {
+      other = @years[base].items.get(at) else continue
+      is_given = item.found?.is_capped is not none or other.found?.is_capped is not none
+      if is_given and item.class().is_capped != other.class().is_capped {
+        found.push((year, at, base))
+      }
+    }
+  }
+
+  found
+}
+
 data Row { upkeep: Int, works: List<(Cents, Span)>, class: Class }
 
 // The years as the auditor sees them, or as the landlord did, with every cent taken for upkeep.
@@ -368,7 +404,7 @@ fn expect_matches(charge: Charge, view: View, at: Int) {
 }
 
 test "a restatement matches the model" (terms: Terms, first: Plan, later: List<Plan>) {
-  model = Model { terms: terms.valid(), years: [first] + later }
+  model = Model(terms.valid(), [first] + later)
   (stated, audited) = (model.view(false), model.view(true))
   paid = List.filled_by(model.years.size, at => model.years[at].paid else stated.share(at))
   closed = model.closed_count()
@@ -398,7 +434,7 @@ test "every cent so far is recovered, excluded or still deferred" (
   first: Plan,
   later: List<Plan>,
 ) {
-  model = Model { terms: terms.valid(), years: [first] + later }
+  model = Model(terms.valid(), [first] + later)
   var spent = 0, settled = 0
   for at, year in audit.restate(model.audit()).years {
     costs = year.restated.costs
@@ -420,7 +456,7 @@ test "in cash, a store pays no more than it owed in all, or than a newcomer for 
 ) {
   years = [first] + closed + [Plan { ..renewal, is_base: true }] + later
   first_open = 2001 + closed.size
-  given = Audit { ..Model { terms: terms.valid(), years }.audit(), first_open_year: first_open }
+  given = Audit { ..Model(terms.valid(), years).audit(), first_open_year: first_open }
   var newcomer = copy given
   newcomer.lease.base_years.retain(year => year >= first_open)
   newcomer.years.retain(statement => statement.year >= first_open)
@@ -437,7 +473,7 @@ test "a report says of every payment that wasn't given, and of no other, that it
   first: Plan,
   later: List<Plan>,
 ) {
-  given = Model { terms: terms.valid(), years: [first] + later }.audit()
+  given = Model(terms.valid(), [first] + later).audit()
   unpaid = given.years.filter(year => year.paid is none).map(year => "{year.year}").join(", ")
   printed = report.text(audit.restate(Audit { ..given, years: given.years.reversed() }))
   note = if unpaid.is_empty() { "" } else { "Paid is assumed, not given, for {unpaid}.\n" }
@@ -463,12 +499,23 @@ test "no finding leaves an expense on the other side of a cap from its base year
   }
 }
 
+test "such an audit is refused for the first of those expenses, and no other audit is" (
+  terms: Terms,
+  first: Plan,
+  later: List<Plan>,
+) {
+  model = Model { terms: terms.valid(), years: [first] + later }
+  expect refusal(model.audit()) == model.crossings()
+    .first()
+    .map(((year, at, base)) => { Problem.cap_class_differs(2000 + year, "{at}", 2000 + base) })
+}
+
 test "the order of the years and findings doesn't matter" (
   terms: Terms,
   first: Plan,
   later: List<Plan>,
 ) {
-  given = Model { terms: terms.valid(), years: [first] + later }.audit()
+  given = Model(terms.valid(), [first] + later).audit()
   backward = Audit { ..given, years: given.years.reversed(), findings: given.findings.reversed() }
   expect audit.restate(backward) == audit.restate(given)
 }
@@ -491,7 +538,7 @@ test "a lease is refused for the first rate that looks like a fraction, if it ha
     none
   }
 
-  expect refusal(Model { terms, years: [first] + later }.audit()) == reason
+  expect refusal(Model(terms, [first] + later).audit()) == reason
 }
 
 test "a billed rate is refused in the first year that it can't be right" (
@@ -500,7 +547,7 @@ test "a billed rate is refused in the first year that it can't be right" (
   later: List<Plan>,
 ) {
   plans = [first] + later
-  var given = Model { terms: terms.valid(), years: plans }.audit()
+  var given = Model(terms.valid(), plans).audit()
   var reasons = List<Problem>()
   for at, plan in plans {
     rate = plan.billed_fee else continue
@@ -609,7 +656,7 @@ test "one mistake in any year is refused for that reason, and names that year" (
   var years = earlier + [wrong]
   if later is some(plan) { years.push(plan) }
 
-  var given = Model { terms: terms.valid(), years }.audit()
+  var given = Model(terms.valid(), years).audit()
   reason = mistake.make(edit given, earlier.size)
   expect refusal(given) == reason
 }

@@ -21,6 +21,7 @@ pub type Problem =
   | findings_exceed_expense(year: Year, expense: Text)
   | reclassified_twice(year: Year, expense: Text)
   | remeasured_twice(Year)
+  | cap_class_differs(year: Year, expense: Text, base_year: Year)
   | too_large
 
 pub Problem is Shown {
@@ -50,6 +51,9 @@ pub Problem is Shown {
       :reclassified_twice(year, expense) =>
         "\"{expense}\" in {year} is reclassified twice: put both changes in one finding"
       :remeasured_twice(year) => "{year} is remeasured twice: put both changes in one finding"
+      :cap_class_differs(year, expense, base_year) =>
+        "after the findings, is_capped for \"{expense}\" differs between {year} and its base year, "
+          + "{base_year}: give it the same class in both"
       :too_large => "a figure is too large to count in 64 bits of cents"
     }
   }

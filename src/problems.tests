@@ -21,6 +21,7 @@ test "one that's about an expense names that too" {
     :unknown_expense(2021, "Roof"),
     :findings_exceed_expense(2021, "Roof"),
     :reclassified_twice(2021, "Roof"),
+    :cap_class_differs(2021, "Roof", 2020),
   )
 
   expect "{problem}".contains("2021") and "{problem}".contains(`"Roof"`)

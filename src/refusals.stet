@@ -18,7 +18,36 @@ pub spec fn is_valid(
       any statement in years { statement.year == year }
     })
     and can_apply(lease, years, found)
-    and every statement in years { holds_store(facts.audited(statement, found)) }
+    and (every statement in years { holds_store(facts.audited(statement, found)) })
+    and keeps_cap_classes(lease, years.map(statement => facts.audited(statement, found)))
+}
+
+// Under a cap, each year agrees with its base year.
+pub spec fn keeps_cap_classes(lease: Lease, years: [Facts]) -> Bool {
+  lease.cap is none or every at, year in years {
+    every base in 0..at {
+      if is_base_of(lease, years, base, at) { agrees(year, years[base]) }
+    }
+  }
+}
+
+// Whether the year at `base` is the latest base year, up to the one at `at`.
+pub spec fn is_base_of(lease: Lease, years: [Facts], base: Int, at: Int) -> Bool {
+  0 <= base <= at < years.size
+    and lease.base_years.has(years[base].year)
+    and every later in base + 1..at + 1 { not lease.base_years.has(years[later].year) }
+}
+
+// Expenses with the same name are on the same side of the cap, if a finding says where either is.
+pub spec fn agrees(year: Facts, base: Facts) -> Bool {
+  every item in year.items {
+    every original in base.items {
+      if item.expense.name == original.expense.name
+          and (item.has_cap_finding or original.has_cap_finding) {
+        item.expense.is_capped == original.expense.is_capped
+      }
+    }
+  }
 }
 
 pub spec fn can_apply(lease: Lease, years: [Statement], found: [Finding]) -> Bool {
