@@ -349,6 +349,30 @@ test "taxes that are moved under the cap in only one year are refused" with scen
   })
 }
 
+// The roof, whose only finding excludes 2023's taxes, with these members too.
+fn taxes_excluded(members: Str) -> List<u8> {
+  (start, _) = roof_audit.cut_bytes(`"findings"`)
+  concat([
+    start,
+    `"findings": [{"finding": "excluded", "year": 2023, "expense": "Taxes"`,
+    members,
+    "}]}",
+  ])
+}
+
+test "a blank amount in a finding is refused, and only a missing one is the whole expense"
+    with scenarios {
+  input = each(taxes_excluded(`, "amount": null`), roof_audit.replace("300000", "null"))
+  with_tool(() => {
+    result = run_command(each("", "--json"), input: input)
+    expect result.exit_code == 1 and result.stdout.is_empty()
+    expect result.stderr.starts_with(`restate: "findings[0].amount": `)
+
+    expect run_command("", input: taxes_excluded("")).stdout
+      .contains("\nThe landlord owes the store 52,500.00.\n")
+  })
+}
+
 test "a file that can't be read exits with 2" with scenarios {
   with_tool(() => {
     expect run_command("x")
