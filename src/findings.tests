@@ -75,6 +75,25 @@ test "findings whose order would matter are refused" {
   expect restate_with([measure, measure]) fails :remeasured_twice(2021)
 }
 
+// How much of its expense a finding takes out of the year's upkeep. None is all of it.
+fn taken_out(finding: Finding) -> Amount? {
+  match finding {
+    :excluded(found) => found.amount
+    :major_work(found) => found.amount
+    :reclassified(_) | :remeasured(_) => 0
+  }
+}
+
+test "a blank in any cell of any finding is refused, or takes out no other sum" (finding: Finding) {
+  written = json.parse(json.encode(finding))
+  for member in written.root().entries() {
+    var blanked = written.tree()
+    _ = blanked.put(member.name, :null)
+    read = json.decode_strict<Finding>(blanked.json()) catch _ { continue }
+    expect taken_out(read) == taken_out(finding)
+  }
+}
+
 // The README's first example, where the landlord owes 81,562.50, with more findings.
 fn roof(found: [Finding]) -> Audit {
   var given = json.decode_strict<Audit>(roof_audit)
