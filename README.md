@@ -70,6 +70,9 @@ Each of the `findings` has its kind in `finding`, a `year`, a `note?` for your o
 | `reclassified` | `expense`, and the right `varies_with_occupancy?`, `is_capped?` or `bears_fee?` |
 | `remeasured` | the right `store_area?`, `center_area?` or `occupancy?` |
 
+An `amount` that's left out means the whole expense. One that's `null`, as an empty cell is often
+exported, is refused.
+
 If the lease has a `cap`, a finding can't leave an expense on the other side of it from its base
 year's, since the cap would compare unlike costs. The audit is refused if, after all findings, their
 `is_capped` differs, and a finding gave it for either, even in a closed year. So reclassify the

@@ -30,6 +30,10 @@ pub data MajorWork {
   note: Text = "",
 }
 
+// An empty cell is often exported as null, and mustn't be taken for the whole expense.
+pub Exclusion is Json { null_is_none = false }
+pub MajorWork is Json { null_is_none = false }
+
 // The landlord put this expense in the wrong class. What's none stays as it was stated.
 pub data Reclassification {
   year: Year,

@@ -1,6 +1,8 @@
 // These tests run the real main on a simulated machine.
 import server/scenarios { CommandResult, run_command, start_command }
+import ./findings { Reclassification, Remeasurement }
 import ./money { Amount }
+import ./statements { Statement }
 
 const roof_audit: [u8] = embed "../examples/roof.json"
 const roof_report: [u8] = embed "../examples/roof.txt"
@@ -371,6 +373,23 @@ test "a blank amount in a finding is refused, and only a missing one is the whol
     expect run_command("", input: taxes_excluded("")).stdout
       .contains("\nThe landlord owes the store 52,500.00.\n")
   })
+}
+
+test "a null is still read as left out in any other field that may have no value" {
+  blank = `{"lease": {"gross_up_to": null, "cap": null, "audit_clause": null, "admin_fee": null}, `
+    + `"first_open_year": null, "years": [{"paid": null, "fee_percent": null, "year": 2021, `
+    + `"store_area": 1, "center_area": 4, "occupancy": 90, "expenses": []}], "findings": [`
+    + `{"finding": "reclassified", "year": 2021, "expense": "Roof", "is_capped": null, `
+    + `"varies_with_occupancy": null, "bears_fee": null}, {"finding": "remeasured", `
+    + `"year": 2021, "store_area": null, "center_area": null, "occupancy": null}]}`
+
+  expect json.decode_strict<Audit>(blank) == Audit {
+    years: [Statement { year: 2021, store_area: 1, center_area: 4, occupancy: 90, expenses: [] }],
+    findings: [
+      :reclassified(Reclassification { year: 2021, expense: "Roof" }),
+      :remeasured(Remeasurement { year: 2021 }),
+    ],
+  }
 }
 
 test "a file that can't be read exits with 2" with scenarios {
