@@ -392,6 +392,23 @@ test "a null is still read as left out in any other field that may have no value
   }
 }
 
+test "a finding that corrects nothing is refused, by its year and expense" with scenarios {
+  no_measure = "2023 is remeasured, but the finding gives no store_area, center_area or occupancy"
+  no_class = `"Taxes" in 2023 is reclassified, but the finding gives no `
+    + "varies_with_occupancy, is_capped or bears_fee"
+  (members, reason) = each(
+    (`"finding": "remeasured", "note": "The center is 250,000"`, no_measure),
+    (`"finding": "remeasured", "center_area": null`, no_measure),
+    (`"finding": "reclassified", "expense": "Taxes"`, no_class),
+    (`"finding": "reclassified", "expense": "Taxes", "is_capped": null`, no_class),
+  )
+
+  with_tool(() => {
+    expect run_command(each("", "--json"), input: roof_with("\{\"year\": 2023, {members}}"))
+      == refusal(reason)
+  })
+}
+
 test "a file that can't be read exits with 2" with scenarios {
   with_tool(() => {
     expect run_command("x")
