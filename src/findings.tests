@@ -3,7 +3,7 @@ import ./audit { Audit, Restatement }
 import ./lease { Cap, Lease }
 import ./money { Money }
 import ./samples { excluded, expense, refunds, statement, uncapped, variable }
-import ./statements { Statement }
+import ./statements { Expense, Statement }
 
 const roof_audit: [u8] = embed "../examples/roof.json"
 
@@ -141,4 +141,40 @@ test "only expenses with the same name are compared" {
   var given = roof([set_capped(2023, "Property taxes", true)])
   given.years[1].expenses[3].name = "Property taxes"
   expect net_refund(given) == 134_062.50
+}
+
+// Whether a finding is accepted and changes nothing, in a year whose every figure and class depends
+// on `is_small`.
+fn is_ignored(finding: Finding, is_small: Bool) -> Bool {
+  security = Expense {
+    name: "Security",
+    amount: 1_000_000,
+    varies_with_occupancy: is_small,
+    is_capped: is_small,
+    bears_fee: is_small,
+  }
+
+  year = Statement {
+    year: 2021,
+    store_area: if is_small { 1 } else { 2 },
+    center_area: if is_small { 4 } else { 16 },
+    occupancy: if is_small { 50 } else { 100 },
+    expenses: [security, variable("Cleaning", 1_000_000)],
+  }
+
+  given = Audit { lease: Lease { gross_up_to: 100 }, years: [year] }
+  (audit.restate(Audit { ..given, findings: [finding] }) catch _ { return false })
+    == audit.restate(given)
+}
+
+test "no correction is accepted that would be ignored whatever the landlord stated" (
+  class: Reclassification,
+  measure: Remeasurement,
+) {
+  for finding in [
+    Finding.reclassified(Reclassification { ..class, year: 2021, expense: "Security" }),
+    :remeasured(Remeasurement { ..measure, year: 2021 }),
+  ] {
+    expect not (is_ignored(finding, true) and is_ignored(finding, false))
+  }
 }
