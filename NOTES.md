@@ -52,6 +52,8 @@ None.
   that can't hold the store. Both are taken for typing mistakes, even with a finding or a `paid`.
   The landlord's other impossible figures are accepted where a finding corrects them.
 - A finding that matches no year or expense is refused, and so is a field that isn't known.
+- A `null` is read as left out in a field that may have no value, apart from a finding's `amount`.
+  In any other field it's refused.
 - Exclusions and major works can't add up to more than their expense.
 - An expense's side of the cap is compared with its base year's even if it's wholly excluded, or
   the finding only repeats the stated `is_capped`. Of several that differ, the earliest year's

@@ -71,7 +71,8 @@ Each of the `findings` has its kind in `finding`, a `year`, a `note?` for your o
 | `remeasured` | the right `store_area?`, `center_area?` or `occupancy?` |
 
 An `amount` that's left out means the whole expense. One that's `null`, as an empty cell is often
-exported, is refused.
+exported, is refused. So is a `reclassified` or `remeasured` finding that gives none of its three
+corrections, and a `null` isn't given. A correction may equal the stated value.
 
 If the lease has a `cap`, a finding can't leave an expense on the other side of it from its base
 year's, since the cap would compare unlike costs. The audit is refused if, after all findings, their

@@ -60,8 +60,9 @@ pub fn Book.new(statement: Statement) -> Book {
 // This needs no finding, and applies even if the landlord billed less.
 pub fn Book.use_lease_rate(edit self) { @fee_percent = none }
 
-// A finding that matches nothing is refused, since skipping it would lose a refund. So is
-// a second one that reclassifies an expense or remeasures a year, since their order would matter.
+// A finding that matches nothing or corrects nothing is refused, since skipping it would lose a
+// refund. So is a second one that reclassifies an expense or remeasures a year, since their order
+// would matter.
 pub fn correct(edit books: List<Book>, finding: Finding) {
   claim books.size == (old books).size
   claim every at, each in books { each.year == (old books)[at].year }
@@ -89,10 +90,20 @@ pub fn correct(edit books: List<Book>, finding: Finding) {
     }
     :reclassified(found) => {
       edit entry = book.entry(found.expense)
+      if found.varies_with_occupancy is none
+          and found.is_capped is none
+          and found.bears_fee is none {
+        fail Problem.nothing_reclassified(year, found.expense)
+      }
+
       if entry.is_reclassified { fail Problem.reclassified_twice(year, found.expense) }
       entry.reclassify(found.varies_with_occupancy, found.is_capped, found.bears_fee)
     }
     :remeasured(found) => {
+      if found.store_area is none and found.center_area is none and found.occupancy is none {
+        fail Problem.nothing_remeasured(year)
+      }
+
       if book.is_remeasured { fail Problem.remeasured_twice(year) }
       book.floor = Floor(
         year,

@@ -34,7 +34,8 @@ pub data MajorWork {
 pub Exclusion is Json { null_is_none = false }
 pub MajorWork is Json { null_is_none = false }
 
-// The landlord put this expense in the wrong class. What's none stays as it was stated.
+// The landlord put this expense in the wrong class. What's none stays as it was stated, but at
+// least one class has to be given.
 pub data Reclassification {
   year: Year,
   expense: Text,
@@ -44,7 +45,8 @@ pub data Reclassification {
   note: Text = "",
 }
 
-// The landlord used the wrong areas or occupancy. What's none stays as it was stated.
+// The landlord used the wrong areas or occupancy. What's none stays as it was stated, but at least
+// one figure has to be given.
 pub data Remeasurement {
   year: Year,
   store_area: Area? = none,

@@ -143,6 +143,16 @@ test "only expenses with the same name are compared" {
   expect net_refund(given) == 134_062.50
 }
 
+test "a correction is accepted even if it equals the stated value" {
+  (finding, refund) = each(
+    (Finding.remeasured(Remeasurement { year: 2023, center_area: 250_000 }), Money(100_200)),
+    (Finding.remeasured(Remeasurement { year: 2023, center_area: 200_000 }), Money(81_562.50)),
+    (set_capped(2023, "Taxes", false), Money(81_562.50)),
+  )
+
+  expect net_refund(roof([finding])) == refund
+}
+
 // Whether a finding is accepted and changes nothing, in a year whose every figure and class depends
 // on `is_small`.
 fn is_ignored(finding: Finding, is_small: Bool) -> Bool {

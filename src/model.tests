@@ -359,7 +359,8 @@ fn Plan.findings(self, year: Int) -> List<Finding> {
       :all_work(_, life) => found.push(major_work(year, expense, life))
     }
 
-    if item.found is some(NewClass { varies, is_capped, bears_fee }) {
+    if item.found is some(NewClass { varies, is_capped, bears_fee })
+        and [varies, is_capped, bears_fee].any(class => class is not none) {
       found.push(:reclassified(Reclassification {
         year,
         expense,
@@ -376,7 +377,7 @@ fn Plan.findings(self, year: Int) -> List<Finding> {
     if survey.store is not none { measured.store_area = Measure.units(layout.store) }
     if survey.others is not none { measured.center_area = Measure.units(layout.center) }
     if survey.occupied is not none { measured.occupancy = Points.units(layout.occupancy) }
-    found.push(:remeasured(measured))
+    if measured != (Remeasurement { year }) { found.push(:remeasured(measured)) }
   }
 
   found
@@ -576,6 +577,8 @@ type Mistake =
   | too_much_spread
   | reclassified_twice
   | remeasured_twice
+  | nothing_reclassified
+  | nothing_remeasured
 
 // Makes one mistake in a valid audit, at the year in that position, and returns the reason for it.
 fn Mistake.make(self, edit given: Audit, at: Int) -> Problem {
@@ -636,12 +639,26 @@ fn Mistake.make(self, edit given: Audit, at: Int) -> Problem {
       :findings_exceed_expense(year, "Roof")
     }
     :reclassified_twice => {
-      given.findings.grow_by(2, :reclassified(Reclassification { year, expense: "Roof" }))
+      given.findings.grow_by(2, :reclassified(Reclassification {
+        year,
+        expense: "Roof",
+        bears_fee: true,
+      }))
+
       :reclassified_twice(year, "Roof")
     }
     :remeasured_twice => {
-      given.findings.grow_by(2, :remeasured(Remeasurement { year }))
+      store_area = given.years[at].store_area
+      given.findings.grow_by(2, :remeasured(Remeasurement { year, store_area }))
       :remeasured_twice(year)
+    }
+    :nothing_reclassified => {
+      given.findings.push(:reclassified(Reclassification { year, expense: "Roof" }))
+      :nothing_reclassified(year, "Roof")
+    }
+    :nothing_remeasured => {
+      given.findings.push(:remeasured(Remeasurement { year }))
+      :nothing_remeasured(year)
     }
   }
 }

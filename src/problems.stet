@@ -21,6 +21,8 @@ pub type Problem =
   | findings_exceed_expense(year: Year, expense: Text)
   | reclassified_twice(year: Year, expense: Text)
   | remeasured_twice(Year)
+  | nothing_reclassified(year: Year, expense: Text)
+  | nothing_remeasured(Year)
   | cap_class_differs(year: Year, expense: Text, base_year: Year)
   | too_large
 
@@ -51,6 +53,11 @@ pub Problem is Shown {
       :reclassified_twice(year, expense) =>
         "\"{expense}\" in {year} is reclassified twice: put both changes in one finding"
       :remeasured_twice(year) => "{year} is remeasured twice: put both changes in one finding"
+      :nothing_reclassified(year, expense) =>
+        "\"{expense}\" in {year} is reclassified, but the finding gives no "
+          + "varies_with_occupancy, is_capped or bears_fee"
+      :nothing_remeasured(year) =>
+        "{year} is remeasured, but the finding gives no store_area, center_area or occupancy"
       :cap_class_differs(year, expense, base_year) =>
         "after the findings, is_capped for \"{expense}\" differs between {year} and its base year, "
           + "{base_year}: give it the same class in both"

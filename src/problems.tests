@@ -10,6 +10,7 @@ test "a refusal names the year that the analyst has to look at" {
     :unknown_first_open_year(2021),
     :unknown_year(2021),
     :remeasured_twice(2021),
+    :nothing_remeasured(2021),
   )
 
   expect "{problem}".contains("2021")
@@ -21,6 +22,7 @@ test "one that's about an expense names that too" {
     :unknown_expense(2021, "Roof"),
     :findings_exceed_expense(2021, "Roof"),
     :reclassified_twice(2021, "Roof"),
+    :nothing_reclassified(2021, "Roof"),
     :cap_class_differs(2021, "Roof", 2020),
   )
 

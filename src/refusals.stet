@@ -123,10 +123,14 @@ pub spec fn accepts(year: Facts, finding: Finding) -> Bool {
       item.expense.name == found.expense
         and (found.amount else item.expense.amount).units <= item.upkeep_cents()
     }
-    :reclassified(found) => found.year == year.year and any item in year.items {
-      item.expense.name == found.expense and not item.is_reclassified
-    }
-    :remeasured(found) =>
-      found.year == year.year and not year.is_remeasured and is_billable(year.after(finding))
+    :reclassified(found) => found.year == year.year
+      and (found.varies_with_occupancy else found.is_capped else found.bears_fee) is not none
+      and any item in year.items {
+        item.expense.name == found.expense and not item.is_reclassified
+      }
+    :remeasured(found) => found.year == year.year
+      and ((found.store_area else found.center_area) is not none or found.occupancy is not none)
+      and not year.is_remeasured
+      and is_billable(year.after(finding))
   }
 }
