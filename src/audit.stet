@@ -35,7 +35,7 @@ pub data RestatedYear {
   credit: Amount = 0,  // from what was overpaid in closed years, for their works' installments
   refund: Money,  // negative if the store owes more, and 0 in a closed year
   is_closed: Bool = false,
-}
+} where credit <= restated.store_share
 
 pub data Restatement { years: List<RestatedYear>, net_refund: Money, audit_paid_by: Payer }
 
@@ -43,6 +43,11 @@ pub Audit is Json
 pub Restatement is Json
 
 spec fn Audit.by_year(self) -> [Statement] { @years.sorted_by(statement => statement.year) }
+
+spec fn Audit.closed_count(self) -> Int {
+  first = @by_year().first()?.year else 0
+  (@first_open_year else first) - first
+}
 
 // Fails with a Problem if the audit contradicts itself, or has a fraction for a percentage.
 pub fn restate(audit: Audit) -> Restatement {
@@ -109,6 +114,17 @@ pub fn restate(audit: Audit) -> Restatement {
   }
 
   claim if succeeds {
+    credits.are_due(
+      result.years.map(year => year.credit),
+      audit.lease,
+      audit.by_year().map(statement => facts.audited(statement, audit.findings)),
+      result.years.map(year => year.restated),
+      result.years.map(year => year.paid),
+      audit.closed_count(),
+    )
+  }
+
+  claim if succeeds {
     every year in result.years {
       year.refund
         == if year.is_closed { 0 } else { year.paid - year.restated.store_share + year.credit }
@@ -158,11 +174,11 @@ pub fn restate(audit: Audit) -> Restatement {
   }
 
   prove audit.findings[..audit.findings.size] == audit.findings
+  prove ledger.map(book => book.facts())
+    == ordered.map(statement => facts.audited(statement, audit.findings))
   books.check_occupancy(ledger)
   books.check_cap_classes(ledger, audit.lease)
   prove refusals.is_valid(audit.lease, audit.by_year(), audit.findings, audit.first_open_year)
-  prove ledger.map(book => book.facts())
-    == ordered.map(statement => facts.audited(statement, audit.findings))
   restated = charges.charge_years(audit.lease, ledger)
 
   closed = (audit.first_open_year else first) - first
@@ -176,13 +192,15 @@ pub fn restate(audit: Audit) -> Restatement {
       year.year == ordered[done].year
         and year.stated == stated[done]
         and year.restated == restated[done]
-        and year.paid == (ordered[done].paid else year.stated.store_share)
+        and year.paid == paid[done]
+        and year.credit == credited[done]
     }
 
     years.push(settle(statement, stated[at], restated[at], paid[at], credited[at], at < closed))
   }
 
   prove years.map(year => year.stated) == stated and years.map(year => year.restated) == restated
+  prove years.map(year => year.paid) == paid and years.map(year => year.credit) == credited
   proof accounts_are_bounded(years, ordered, stated, restated)
   proof open_accounts_add_up(years)
 
@@ -221,6 +239,7 @@ fn settle(
   credit: Amount,
   is_closed: Bool,
 ) -> RestatedYear {
+  proved require credit <= restated.store_share
   claim result.year == statement.year
     and result.stated == old stated
     and result.restated == old restated

@@ -128,15 +128,31 @@ pub fn check_occupancy(books: [Book]) {
 // An expense that a finding moves in only one of the two years would be held to a cap that was
 // built without it, or would leave room under one that was built with it.
 pub fn check_cap_classes(books: [Book], lease: Lease) {
+  spec years = books.map(book => book.facts())
+
+  proved require lease.cap is none or books.size == 0 or lease.base_years.has(books[0].year)
+  claim succeeds == refusals.keeps_cap_classes(lease, years)
+
   if lease.cap is none { return }
 
   var base = 0
   for at, book in books {
+    invariant refusals.is_base_of(lease, years, base, max(at - 1, 0)) or books.size == 0
+    invariant every done in 0..at {
+      every from in 0..done {
+        if refusals.is_base_of(lease, years, from, done) {
+          refusals.agrees(years[done], years[from])
+        }
+      }
+    }
+
     if lease.base_years.has(book.year) { base = at } else { book.check_against(books[base]) }
   }
 }
 
 fn Book.check_against(self, base: Book) {
+  claim succeeds == refusals.agrees(@facts(), base.facts())
+
   for name, entry in @entries {
     original = base.entries.get(name) else continue
     if entry.expense.is_capped != original.expense.is_capped

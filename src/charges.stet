@@ -65,8 +65,16 @@ pub spec fn keeps_cap(lease: Lease, year: Charge) -> Bool {
 }
 
 // Every year is held to a cap that's built on the years before it in this same list.
-pub spec fn is_chain(lease: Lease, years: [Charge]) -> Bool {
-  (years.size == 0 or is_base(years[0]))
+pub spec fn is_chain(lease: Lease, years: [Charge]) -> Bool { carries_on(lease, [], years) }
+
+// The same, where the list carries on from some `earlier` years.
+pub spec fn carries_on(lease: Lease, earlier: [Charge], years: [Charge]) -> Bool {
+  (years.size == 0
+      or if earlier.last() is some(last) {
+        follows(lease, last, years[0])
+      } else {
+        is_base(years[0])
+      })
     and (every at in 1..years.size { follows(lease, years[at - 1], years[at]) })
     and (every year in years { keeps_cap(lease, year) })
 }
@@ -110,12 +118,16 @@ pub fn charge_years(lease: Lease, books: [Book], earlier: [Charge] = []) -> List
   spec most = facts.gross_cents(books.map(book => book.facts()), lease)
 
   proved require are_consecutive(books)
+  proved require every book in books { (earlier.last()?.base.year else 0) <= book.year }
   claim succeeds or (fails :too_large and most > Int.max_value())
   claim if succeeds { result.sum(year => year.store_share.units) <= most }
-  claim if succeeds { result.size == books.size and is_chain(lease, result) }
+  claim if succeeds {
+    result.size == books.size and carries_on(lease, earlier, result)
+  }
+
   claim if succeeds { is_built_on(lease, result, books.map(book => book.facts())) }
   claim if succeeds {
-    every at, year in result { year.year == books[at].year }
+    every at, year in result { year.base.year <= year.year and year.year == books[at].year }
   }
 
   claim if succeeds and books.all(book => book.floor.holds_store()) {
@@ -125,7 +137,7 @@ pub fn charge_years(lease: Lease, books: [Book], earlier: [Charge] = []) -> List
   tallied = costs.tally_years(books, lease)
   var charges = List<Charge>()
   for at, year_costs in tallied {
-    invariant charges.size == at and is_chain(lease, charges)
+    invariant charges.size == at and carries_on(lease, earlier, charges)
     invariant every each in charges { each.base.year <= each.year }
     invariant is_built_on(lease, charges, books[..at].map(book => book.facts()))
     invariant charges.sum(year => year.store_share.units)
