@@ -125,6 +125,15 @@ pub fn restate(audit: Audit) -> Restatement {
   }
 
   claim if succeeds {
+    credits.are_limited(
+      result.years.map(year => year.credit),
+      result.years.map(year => year.restated),
+      result.years.map(year => year.paid),
+      audit.closed_count(),
+    )
+  }
+
+  claim if succeeds {
     every year in result.years {
       year.refund
         == if year.is_closed { 0 } else { year.paid - year.restated.store_share + year.credit }

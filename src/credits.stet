@@ -47,6 +47,20 @@ pub spec fn are_due(
   }
 }
 
+// They come out of what the store is ahead, and only if the closed years left something deferred.
+pub spec fn are_limited(
+  credits: [Amount],
+  restated: [Charge],
+  paid: [Amount],
+  closed: Int,
+) -> Bool {
+  0 <= closed <= restated.size == paid.size
+    and credits.sum(credit => credit.units) <= ahead_cents(restated[..closed], paid[..closed])
+    and if closed == 0 or restated[closed - 1].costs.still_deferred == 0 {
+      every credit in credits { credit == 0 }
+    }
+}
+
 // Returns each year's credit. The first `closed` years are closed.
 pub fn allot(
   lease: Lease,
@@ -67,10 +81,7 @@ pub fn allot(
     every at, credit in result { credit <= restated[at].store_share }
   }
 
-  claim if succeeds { result.sum(credit => credit.units) <= ahead }
-  claim if succeeds and (closed == 0 or restated[closed - 1].costs.still_deferred == 0) {
-    every credit in result { credit == 0 }
-  }
+  claim if succeeds { are_limited(result, restated, paid, closed) }
 
   if closed == 0 or restated[closed - 1].costs.still_deferred == 0 {
     proof nothing_to_spare(lease, known, restated, closed)

@@ -174,6 +174,108 @@ pub proof fn only_open_years_are_claimed(audit: Audit, answer: Restatement, firs
   claim any year in answer.years { year.year == first_open and not year.is_closed }
 }
 
+// What the store paid in the closed years, less what it owed for them.
+spec fn overpaid_cents(years: [RestatedYear]) -> Int {
+  years.sum(year => if year.is_closed {
+    year.paid.units - year.restated.store_share.units
+  } else {
+    0
+  })
+}
+
+// What a year costs the whole center before any cap, if it bears only the works of `earlier`.
+spec fn own_cost_cents(lease: Lease, costs: Costs, year: Facts, earlier: [Facts]) -> Int {
+  costs.lines.sum(line => line.recoverable.units + line.vacancy_adjustment.units)
+    + earlier.sum(done => done.due_cents(year.year, true))
+    + earlier.sum(done => done.due_cents(year.year, false))
+    + year.fee_cents(lease, earlier, true)
+    + year.fee_cents(lease, earlier, false)
+}
+
+// Until all that the store overpaid in closed years has been credited, an open year costs it no
+// more, once its refund is settled, than its share of what the open years themselves brought.
+pub proof fn nobody_pays_twice_in_cash(audit: Audit, answer: Restatement, at: Int) {
+  spec known = audit.by_year().map(statement => facts.audited(statement, audit.findings))
+  spec year = answer.years[at]
+
+  require restate(audit) returns given and given == answer
+  require 0 <= at < answer.years.size and not answer.years[at].is_closed
+  require answer.years[..at + 1].sum(each => each.credit.units) < overpaid_cents(answer.years)
+
+  claim year.paid.units - year.refund.units <= known[at].share_cents(
+    own_cost_cents(audit.lease, year.restated.costs, known[at], known[audit.closed_count()..at])
+  )
+
+  closed_years_come_first(answer.years, audit.closed_count())
+  credit_covers_the_extra(audit.lease, known, answer.years, audit.closed_count(), at)
+}
+
+// A credit never reopens a closed year: the landlord gives back no more than it was overpaid, and
+// nothing unless a major work was done in one.
+pub proof fn credits_are_only_for_closed_works(audit: Audit, answer: Restatement) {
+  require restate(audit) returns given and given == answer
+
+  claim answer.years.sum(year => year.credit.units) <= max(overpaid_cents(answer.years), 0) by {
+    closed_years_come_first(answer.years, audit.closed_count())
+  }
+
+  claim if has_no_work_before(audit.findings, audit.first_open_year else 0) {
+    every year in answer.years { year.credit == 0 }
+  } by {
+    no_work_defers_nothing(
+      audit,
+      audit.by_year(),
+      answer.years.map(year => year.restated),
+      audit.closed_count(),
+    )
+  }
+}
+
+spec fn has_no_work_before(found: [Finding], year: Int) -> Bool {
+  every finding in found {
+    if finding is :major_work(work) { work.year >= year }
+  }
+}
+
+// A cap never compares unlike costs on account of the audit. An expense is on the same side of it
+// as in its base year, unless both are just where the landlord put them.
+pub proof fn findings_never_split_an_expense(
+  audit: Audit,
+  answer: Restatement,
+  from: Int,
+  at: Int,
+) {
+  spec restated = answer.years.map(year => year.restated)
+  spec stated = audit.by_year()
+  spec known = stated.map(statement => facts.audited(statement, audit.findings))
+
+  require restate(audit) returns given and given == answer
+  require audit.lease.cap is not none and is_base_of(audit.lease, restated, from, at) and from < at
+
+  claim splits_only_as_stated(restated[at].costs, restated[from].costs, stated[at], stated[from])
+
+  prove refusals.is_base_of(audit.lease, known, from, at)
+  prove refusals.agrees(known[at], known[from])
+  lines_agree(audit, restated[at].costs, restated[from].costs, stated[at], stated[from])
+}
+
+spec fn splits_only_as_stated(
+  year: Costs,
+  base: Costs,
+  stated: Statement,
+  stated_base: Statement,
+) -> Bool {
+  every row, line in year.lines {
+    every base_row, original in base.lines {
+      if line.expense.name == original.expense.name
+          and line.expense.is_capped != original.expense.is_capped {
+        stated.expenses.get(row)?.is_capped == line.expense.is_capped
+          and stated_base.expenses.get(base_row)?.is_capped == original.expense.is_capped
+      }
+    }
+  }
+}
+
 // An inflated base year can't keep a later year high. `age` years on, the capped costs that are
 // shared out have risen no faster than the lease allows from the base year's corrected costs.
 pub proof fn caps_grow_from_the_corrected_base(

@@ -240,3 +240,143 @@ proof fn no_overcharge_no_bill(clause: AuditClause?, years: [RestatedYear]) {
 
   claim not audit_cost.landlord_pays(clause, accounts)
 }
+
+proof fn closed_years_come_first(years: [RestatedYear], closed: Int) {
+  require 0 <= closed <= years.size and every at, year in years { year.is_closed == (at < closed) }
+
+  claim max(overpaid_cents(years), 0) == credits.ahead_cents(
+    years.map(year => year.restated)[..closed],
+    years.map(year => year.paid)[..closed],
+  )
+
+  prove overpaid_cents(years[closed..]) == 0
+  prove overpaid_cents(years[..closed])
+    == years[..closed].sum(year => year.paid.units)
+      - years[..closed].sum(year => year.restated.store_share.units)
+}
+
+proof fn credit_covers_the_extra(
+  lease: Lease,
+  known: [Facts],
+  years: [RestatedYear],
+  closed: Int,
+  at: Int,
+) {
+  spec restated = years.map(year => year.restated)
+  spec credited = years.map(year => year.credit)
+  spec paid = years.map(year => year.paid)
+  spec ahead = credits.ahead_cents(restated[..closed], paid[..closed])
+  spec most =
+    known[at].share_cents(own_cost_cents(lease, restated[at].costs, known[at], known[closed..at]))
+
+  require 0 <= closed <= at < years.size and charges.is_built_on(lease, restated, known)
+  require credits.are_due(credited, lease, known, restated, paid, closed)
+  require years[..at + 1].sum(year => year.credit.units) < ahead
+
+  claim restated[at].store_share.units - credited[at].units <= most
+
+  prove credited[..closed].sum(credit => credit.units) == 0
+  prove credited[closed..][..at - closed].sum(credit => credit.units) + credited[at].units < ahead
+  prove every spared: List<Charge> {
+    if credits.is_spared(lease, spared, known[closed..], restated[..closed])
+        and credits.are_allotted(credited[closed..], restated[closed..], spared, ahead) {
+      restated[at].store_share.units - credited[at].units
+        <= spared[at - closed].store_share.units
+        <= most
+    }
+  } by {
+    if credits.is_spared(lease, spared, known[closed..], restated[..closed]) {
+      prove known[closed..][..at - closed] == known[closed..at]
+      share_is_of_own_costs(
+        lease,
+        spared[at - closed],
+        restated[at].costs,
+        known[at],
+        known[closed..at],
+      )
+    }
+  }
+}
+
+proof fn share_is_of_own_costs(
+  lease: Lease,
+  charge: Charge,
+  costs: Costs,
+  year: Facts,
+  earlier: [Facts],
+) {
+  require costs.lists(year, lease.gross_up_to) and charge.costs.lists(year, lease.gross_up_to)
+  require charge.costs.adds_up(lease, year, earlier) and charges.keeps_cap(lease, charge)
+
+  claim year.share_cents(charge.shared.units)
+    <= year.share_cents(own_cost_cents(lease, costs, year, earlier))
+
+  prove charge.costs.own_cents(true) + charge.costs.own_cents(false)
+    == costs.lines.sum(line => line.recoverable.units + line.vacancy_adjustment.units)
+  prove charge.shared.units <= own_cost_cents(lease, costs, year, earlier)
+}
+
+proof fn no_work_defers_nothing(
+  audit: Audit,
+  ordered: [Statement],
+  restated: [Charge],
+  closed: Int,
+) {
+  spec known = ordered.map(statement => facts.audited(statement, audit.findings))
+
+  require 0 <= closed <= ordered.size and charges.is_built_on(audit.lease, restated, known)
+  require every statement in ordered[..closed] {
+    has_no_work_before(audit.findings, statement.year + 1)
+  }
+
+  claim closed == 0 or restated[closed - 1].costs.still_deferred == 0
+
+  if closed > 0 {
+    last = closed - 1
+    prove every at in 0..closed { known[at].left_cents(known[last].year) == 0 } by {
+      only_findings_make_works(ordered[at], audit.findings)
+    }
+
+    year_balances(restated[last].costs, known[last], known[..last], audit.lease)
+  }
+}
+
+proof fn only_findings_make_works(statement: Statement, found: [Finding]) {
+  require has_no_work_before(found, statement.year + 1)
+
+  claim every item in facts.audited(statement, found).items { item.works.size == 0 }
+
+  if found.size > 0 { only_findings_make_works(statement, found[..found.size - 1]) }
+}
+
+proof fn lines_agree(
+  audit: Audit,
+  year: Costs,
+  base: Costs,
+  stated: Statement,
+  stated_base: Statement,
+) {
+  spec known = facts.audited(stated, audit.findings)
+  spec known_base = facts.audited(stated_base, audit.findings)
+
+  require year.lists(known, audit.lease.gross_up_to)
+    and base.lists(known_base, audit.lease.gross_up_to)
+  require refusals.agrees(known, known_base)
+
+  claim splits_only_as_stated(year, base, stated, stated_base)
+
+  only_findings_move_expenses(stated, audit.findings)
+  only_findings_move_expenses(stated_base, audit.findings)
+}
+
+proof fn only_findings_move_expenses(statement: Statement, found: [Finding]) {
+  spec items = facts.audited(statement, found).items
+
+  claim items.size == statement.expenses.size and every at, item in items {
+    item.has_cap_finding or item.expense.is_capped == statement.expenses[at].is_capped
+  }
+
+  if found.size > 0 {
+    only_findings_move_expenses(statement, found[..found.size - 1])
+  }
+}
