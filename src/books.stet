@@ -138,13 +138,6 @@ pub fn check_cap_classes(books: [Book], lease: Lease) {
   var base = 0
   for at, book in books {
     invariant refusals.is_base_of(lease, years, base, max(at - 1, 0)) or books.size == 0
-    invariant every done in 0..at {
-      every from in 0..done {
-        if refusals.is_base_of(lease, years, from, done) {
-          refusals.agrees(years[done], years[from])
-        }
-      }
-    }
 
     if lease.base_years.has(book.year) { base = at } else { book.check_against(books[base]) }
   }

@@ -85,12 +85,6 @@ pub fn allot(
 
   if closed == 0 or restated[closed - 1].costs.still_deferred == 0 {
     proof nothing_to_spare(lease, known, restated, closed)
-    prove are_allotted(
-      List.filled(restated.size, Amount(0))[closed..],
-      restated[closed..],
-      restated[closed..],
-      ahead,
-    )
     return List.filled(restated.size, Amount(0))
   }
 

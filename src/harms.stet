@@ -255,7 +255,6 @@ pub proof fn findings_never_split_an_expense(
   claim splits_only_as_stated(restated[at].costs, restated[from].costs, stated[at], stated[from])
 
   prove refusals.is_base_of(audit.lease, known, from, at)
-  prove refusals.agrees(known[at], known[from])
   lines_agree(audit, restated[at].costs, restated[from].costs, stated[at], stated[from])
 }
 

@@ -16,16 +16,7 @@ proof fn open_years_cost_no_more(years: [Facts], closed: Int, lease: Lease) {
     open_years_cost_no_more(years[..last], closed, lease)
     fee_is_no_more(years[last], years[..last], closed, lease, true)
     fee_is_no_more(years[last], years[..last], closed, lease, false)
-    prove years[closed..][..last - closed] == years[..last][closed..]
-  } else {
-    gross_is_not_negative(years, lease)
   }
-}
-
-proof fn gross_is_not_negative(years: [Facts], lease: Lease) {
-  claim facts.gross_cents(years, lease) >= 0
-
-  if years.size > 0 { gross_is_not_negative(years[..years.size - 1], lease) }
 }
 
 proof fn fee_is_no_more(year: Facts, earlier: [Facts], closed: Int, lease: Lease, is_capped: Bool) {
@@ -34,8 +25,6 @@ proof fn fee_is_no_more(year: Facts, earlier: [Facts], closed: Int, lease: Lease
     <= year.fee_cents(lease, earlier, is_capped)
 
   prove every done in earlier { done.bearing_due_cents(year.year, is_capped) >= 0 }
-  prove year.bearing_cents(lease, earlier[closed..], is_capped)
-    <= year.bearing_cents(lease, earlier, is_capped)
 }
 
 // If the closed years deferred nothing, the open years' charges are already spared.
@@ -111,7 +100,6 @@ proof fn stays_paid_off(done: Facts, year: Int, later: Int) {
   prove every item in done.items {
     item.left_cents(later - done.year) == 0 and item.due_cents(later - done.year) == 0
   } by {
-    prove item.left_cents(year - done.year) == 0
     prove every work in item.works { work.left_cents(year - done.year) >= 0 }
     prove every work in item.works {
       work.left_cents(later - done.year) == 0 and work.due_cents(later - done.year) == 0

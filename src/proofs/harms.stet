@@ -248,11 +248,6 @@ proof fn closed_years_come_first(years: [RestatedYear], closed: Int) {
     years.map(year => year.restated)[..closed],
     years.map(year => year.paid)[..closed],
   )
-
-  prove overpaid_cents(years[closed..]) == 0
-  prove overpaid_cents(years[..closed])
-    == years[..closed].sum(year => year.paid.units)
-      - years[..closed].sum(year => year.restated.store_share.units)
 }
 
 proof fn credit_covers_the_extra(
@@ -286,7 +281,6 @@ proof fn credit_covers_the_extra(
     }
   } by {
     if credits.is_spared(lease, spared, known[closed..], restated[..closed]) {
-      prove known[closed..][..at - closed] == known[closed..at]
       share_is_of_own_costs(
         lease,
         spared[at - closed],
@@ -313,7 +307,6 @@ proof fn share_is_of_own_costs(
 
   prove charge.costs.own_cents(true) + charge.costs.own_cents(false)
     == costs.lines.sum(line => line.recoverable.units + line.vacancy_adjustment.units)
-  prove charge.shared.units <= own_cost_cents(lease, costs, year, earlier)
 }
 
 proof fn no_work_defers_nothing(
@@ -366,6 +359,8 @@ proof fn lines_agree(
   claim splits_only_as_stated(year, base, stated, stated_base)
 
   only_findings_move_expenses(stated, audit.findings)
+
+  // The same holds in the base year.
   only_findings_move_expenses(stated_base, audit.findings)
 }
 
