@@ -16,7 +16,8 @@ stet add "$library" shop/center_charges
 cat > src/caller.stet <<'END'
 import json
 import shop/center_charges {
-  AdminFee, Audit, Cap, Expense, Lease, MajorWork, Statement, Term, restate,
+  AdminFee, Audit, Cap, Exclusion, Expense, Lease, MajorWork, Reclassification, Remeasurement,
+  Statement, Term, restate,
 }
 
 test "a roof that was billed as a repair" {
@@ -56,6 +57,39 @@ test "a caller can close a year, and can tell when first_open_year is wrong" {
   restatement = restate(Audit { years, first_open_year: 2022 })
   expect restatement.years[0].is_closed and restatement.net_refund == 0
   expect restate(Audit { years, first_open_year: 2023 }) fails :unknown_first_open_year(2023)
+}
+
+const roof_year = Statement {
+  year: 2021,
+  store_area: 1,
+  center_area: 4,
+  occupancy: 90,
+  expenses: [Expense { name: "Roof", amount: 800 }],
+}
+
+test "a caller can read a year's credit, and whether its payment is assumed" {
+  restatement = restate(Audit {
+    years: [Statement { ..roof_year, paid: 200 }, Statement { ..roof_year, year: 2022 }],
+    findings: [:major_work(MajorWork { year: 2021, expense: "Roof", life_years: 2 })],
+    first_open_year: 2022,
+  })
+
+  expect restatement.years.map(year => year.credit) == [0, 100]
+  expect restatement.years.map(year => year.is_paid_assumed) == [false, true]
+}
+
+test "a caller can tell why a misleading finding is refused" {
+  lease = Lease { base_years: [2021], cap: Cap { kind: :cumulative, percent: 5 } }
+  given = Audit { lease, years: [roof_year, Statement { ..roof_year, year: 2022 }] }
+  class = Reclassification { year: 2022, expense: "Roof" }
+  moved = Reclassification { ..class, is_capped: false }
+  expect restate(Audit { ..given, findings: [:reclassified(moved)] })
+    fails :cap_class_differs(2022, "Roof", 2021)
+  expect restate(Audit { ..given, findings: [:reclassified(class)] })
+    fails :nothing_reclassified(2022, "Roof")
+  expect restate(Audit { ..given, findings: [:remeasured(Remeasurement { year: 2022 })] })
+    fails :nothing_remeasured(2022)
+  expect json.try_decode<Exclusion>(`{"year": 2022, "expense": "Roof", "amount": null}`) is none
 }
 
 // This only compiles if a caller can build any audit, and use any answer or refusal.
