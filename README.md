@@ -173,7 +173,10 @@ It fails with a `Problem` if the audit contradicts itself, or with `:fraction_fo
 whose `Term` is `:gross_up_to`, `:cap`, `:landlord_pays_above` or `:admin_fee`. A year's
 `fee_percent` can fail with `:fraction_for_fee_percent(year)` or
 `:fee_percent_without_admin_fee(year)`, and a `first_open_year` with
-`:unknown_first_open_year(year)`. center_charges.stet lists the types.
+`:unknown_first_open_year(year)`. A finding that corrects nothing fails with
+`:nothing_reclassified(year, expense)` or `:nothing_remeasured(year)`, and one that leaves an
+expense on the other side of a cap with `:cap_class_differs(year, expense, base_year)`.
+center_charges.stet lists the types.
 
 ```stet
 import shop/center_charges { Audit, Expense, MajorWork, Statement, restate }
@@ -196,14 +199,16 @@ test "a roof that was billed as a repair" {
 ## What's proved, and what's tested
 
 The claims on `restate`, in src/audit.stet, tie its answer to the audit that it was given.
-src/facts.stet says what the findings mean, src/refusals.stet which audits are valid, and
-src/harms.stet what must never happen to the store.
+src/facts.stet says what the findings mean, src/refusals.stet which audits are valid,
+src/credits.stet which credits are due, and src/harms.stet what must never happen to the store.
 
 Proved, for every audit:
 - `restate` ends, and doesn't crash unless memory runs out.
-- An invalid audit is refused, such as one with a finding that matches nothing, a `fee_percent` but
-  no `admin_fee`, a `first_open_year` that isn't among the years, or corrected figures that
-  contradict each other.
+- An invalid audit is refused, such as one with a finding that matches nothing or gives no
+  correction, a `fee_percent` but no `admin_fee`, a `first_open_year` that isn't among the years, or
+  corrected figures that contradict each other.
+- Under a cap, a finding never leaves an expense on the other side of it from the expense with the
+  same name in its base year.
 - A rate that looks like a fraction, as listed under "An audit", is always refused. That misses a
   cap, a threshold or a fee of 50% or more, as 0.5 is a valid rate. The list doesn't cover
   `occupancy`: 0.85 is read as 0.85%, and is only refused if the store takes up more than that.
@@ -240,25 +245,30 @@ Proved, of what the store should have paid in each year, whether it's open or cl
   expenses that weren't excluded, with the fees.
 
 Those rules don't limit what the store ends up paying for a closed year, since nothing is refunded.
-The landlord keeps what it overcharged then, such as an excluded cost or too high a fee. And the
-store can pay for a roof twice, with its fee: in full in the closed year, and again by installments
-in the open ones.
+The landlord keeps what it overcharged then, such as an excluded cost or too high a fee, apart from
+what's credited.
 
 Proved, of the refunds and who pays for the audit:
 - A year's `paid` is the one that you gave. If you gave none, it's the store's share by the same
   steps, on the landlord's figures and fee rate. If those figures are impossible, that can be more
-  than the whole center spent.
+  than the whole center spent. `is_paid_assumed` is true exactly when you gave none.
 - A year is closed exactly when it's before `first_open_year`.
-- A closed year's refund is 0, and an open year's is its `paid` less what the store should have
-  paid. The net refund is their sum.
-- On the open years' figures alone, the landlord pays for the audit exactly when the lease's clause
-  says so. It never pays if it overcharged in none of them.
+- Each year's credit is the one that "The credit" describes.
+- Nobody pays for a roof twice, in cash. Until all that the store overpaid in closed years has been
+  credited, no open year costs it more than its share without the closed years' installments.
+- The credits never add up to more than that overpayment, and without a major work in a closed year
+  they're all 0.
+- A closed year's refund is 0, and an open year's is its `paid`, less what the store should have
+  paid, plus its credit. The net refund is their sum.
+- On the open years' figures alone, with their credits, the landlord pays for the audit exactly when
+  the lease's clause says so. It never pays if none of them has a refund above 0.
 
 The proofs stop at `restate`, and these are only tested:
 - Which of the audits above that size are refused as too large.
 - Which reason is given for refusing an invalid audit, which term or year it names, and its wording.
 - The command: reading the JSON, printing the tables or the JSON, and the exit codes. That includes
-  the report having no fee in it without an `admin_fee`, and showing which years are closed.
+  refusing a null `amount`, the report having no fee in it without an `admin_fee`, and its showing
+  the credits, which years are closed and which payments are assumed.
 
 The tests also compare generated audits with a slow model that shares no code with the library or
 its claims. Those audits have fractional percentages and areas, findings that leave fields out, and
