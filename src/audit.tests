@@ -1,5 +1,8 @@
+import ./examples { closed_commissions }
 import ./lease { AdminFee, AuditClause, CapKind, Period }
-import ./samples { excluded, expense, major_work, refunds, shares, statement, uncapped, variable }
+import ./samples {
+  excluded, expense, major_work, outcome, refunds, shares, statement, uncapped, variable,
+}
 
 test "the store pays its share by floor area, to the nearest cent" {
   years = [
@@ -109,52 +112,31 @@ test "so is any one year, with figures of any size" (terms: Lease, given: Statem
   }
 }
 
-// Three years under a cap, whose base year was billed with commissions that the lease excludes.
-fn commissions(first_open_year: Year?) -> Audit {
-  Audit {
-    lease: Lease {
-      base_years: [2021],
-      cap: Cap { kind: :year_over_year, percent: 5 },
-      audit_clause: AuditClause { landlord_pays_above: 3 },
-    },
-    years: [
-      statement(2021, [expense("Upkeep", 100_000), expense("Commissions", 20_000)]),
-      statement(2022, [expense("Upkeep", 120_000)]),
-      statement(2023, [expense("Upkeep", 126_000)]),
-    ],
-    findings: [excluded(2021, "Commissions")],
-    first_open_year,
-  }
-}
+fn open_from(first_open_year: Year) -> Audit { Audit { ..closed_commissions(), first_open_year } }
 
 fn all_open(given: Audit) -> Audit { Audit { ..given, first_open_year: none } }
 
-fn outcome(given: Audit) -> (Money, Payer) {
-  restatement = restate(given)
-  (restatement.net_refund, restatement.audit_paid_by)
-}
-
 test "a closed year has no refund, but its finding still resets the later caps" {
-  restatement = restate(commissions(2022))
+  restatement = restate(closed_commissions())
   expect restatement.years.map(year => year.is_closed) == [true, false, false]
   expect restatement.years.map(year => year.paid) == [30_000, 30_000, 31_500]
   expect shares(restatement) == [25_000, 26_250, 27_562.50]
   expect restatement.years.map(year => year.restated.cap) == [none, 105_000, 110_250]
   expect refunds(restatement) == [0, 3750, 3937.50]
-  expect outcome(commissions(2022)) == (7687.50, :landlord)
-  expect outcome(commissions(2023)) == (3937.50, :landlord)
+  expect outcome(closed_commissions()) == (7687.50, :landlord)
+  expect outcome(open_from(2023)) == (3937.50, :landlord)
 }
 
 test "no year is closed if the first is open, or there's no first_open_year" {
-  restatement = restate(commissions(none))
+  restatement = restate(all_open(closed_commissions()))
   expect restatement.years.all(year => not year.is_closed)
   expect refunds(restatement) == [5000, 3750, 3937.50]
   expect restatement.net_refund == 12_687.50
-  expect restate(commissions(2021)) == restatement
+  expect restate(open_from(2021)) == restatement
 }
 
 test "a closed year's overcharge doesn't make the landlord pay for the audit" {
-  var given = commissions(2022)
+  var given = closed_commissions()
   given.lease.cap = none
   expect refunds(restate(given)) == [0, 0, 0]
   expect outcome(given) == (0, :store)
@@ -162,7 +144,7 @@ test "a closed year's overcharge doesn't make the landlord pay for the audit" {
 }
 
 test "all_years measures the overcharge against the open years alone" {
-  var given = Audit { ..commissions(2022), findings: [] }
+  var given = Audit { ..closed_commissions(), findings: [] }
   given.lease.cap = none
   given.lease.audit_clause = AuditClause { landlord_pays_above: 3, measured_over: :all_years }
   given.years[2].paid = 33_500
@@ -171,7 +153,7 @@ test "all_years measures the overcharge against the open years alone" {
 }
 
 test "the store doesn't make up what it underpaid in a closed year" {
-  var given = Audit { ..commissions(2022), findings: [] }
+  var given = Audit { ..closed_commissions(), findings: [] }
   given.lease.cap = none
   given.years[0].paid = 20_000
   given.years[2].paid = 32_000
@@ -181,7 +163,7 @@ test "the store doesn't make up what it underpaid in a closed year" {
 }
 
 test "a closed base year that's corrected makes an open year's increase larger" {
-  var given = commissions(2023)
+  var given = open_from(2023)
   given.lease.pays_only_increases = true
   restatement = restate(given)
   expect restatement.years.map(year => year.paid) == [0, 0, 1500]
@@ -191,7 +173,7 @@ test "a closed base year that's corrected makes an open year's increase larger" 
 }
 
 test "a closed year's fee is restated for the later caps, and isn't refunded" {
-  var given = commissions(2022)
+  var given = closed_commissions()
   given.lease.admin_fee = AdminFee { percent: 10 }
   expect refunds(restate(given)) == [0, 4125, 4331.25]
   expect restate(given).net_refund == 8456.25
@@ -199,11 +181,11 @@ test "a closed year's fee is restated for the later caps, and isn't refunded" {
 
 test "a first_open_year that isn't among the years is refused" {
   year = each(0, 2020, 2024, 9999)
-  expect restate(commissions(year)) fails :unknown_first_open_year(year)
+  expect restate(open_from(year)) fails :unknown_first_open_year(year)
 }
 
 test "a closed year's findings are still checked" {
-  var given = commissions(2022)
+  var given = closed_commissions()
   given.findings.push(excluded(2021, "Parking"))
   expect restate(given) fails :unknown_expense(2021, "Parking")
 }

@@ -1,19 +1,16 @@
 // The administrative fee. The pairs of figures are for 2022 and 2023.
-import json
 import ./audit { Audit, Restatement }
 import ./audit_cost { Payer }
+import ./examples { roof_with_fee }
 import ./findings { Finding, Reclassification }
 import ./lease { AdminFee, AuditClause, Cap }
 import ./money { Money }
-import ./samples { expense, major_work, refunds, shares, statement, uncapped }
+import ./samples { expense, major_work, outcome, refunds, shares, statement, uncapped }
 import ./statements { Statement }
 
-const fee_audit: [u8] = embed "../examples/fee.json"
-
-// The roof example with a fee of 10%, which its taxes don't bear.
-fn fee_example(on_major_works: Bool = false) -> Audit {
-  var given = json.decode_strict<Audit>(fee_audit)
-  given.lease.admin_fee = AdminFee { percent: 10, on_major_works }
+fn fee_on_works() -> Audit {
+  var given = roof_with_fee()
+  given.lease.admin_fee = AdminFee { percent: 10, on_major_works: true }
   given
 }
 
@@ -26,7 +23,7 @@ fn fees(restatement: Restatement) -> List<Amount> {
 }
 
 test "the fee falls when a roof is spread or a cost is excluded" {
-  restatement = audit.restate(fee_example())
+  restatement = audit.restate(roof_with_fee())
   years = restatement.years
   expect years.map(year => year.stated.costs.fee) == [44_000, 20_400]
   expect years.map(year => year.stated.store_share) == [171_000, 108_600]
@@ -39,20 +36,20 @@ test "the fee falls when a roof is spread or a cost is excluded" {
 }
 
 test "with on_major_works, each installment bears the fee, including the first" {
-  restatement = audit.restate(fee_example(on_major_works: true))
+  restatement = audit.restate(fee_on_works())
   expect fees(restatement) == [15_500, 19_500]
   expect restatement.years[1].restated.cap == 179_025
   expect refunds(restatement) == [78_375, 11_343.75]
 }
 
 test "an installment bears the fee only if its expense does, as corrected, in the work's year" {
-  var given = fee_example(on_major_works: true)
+  var given = fee_on_works()
   given.findings.push(free_of_fee(2022, "Repairs"))
   restatement = audit.restate(given)
   expect fees(restatement) == [10_000, 18_000]
   expect refunds(restatement) == [79_750, 12_787.50]
 
-  var later = fee_example(on_major_works: true)
+  var later = fee_on_works()
   later.findings.push(free_of_fee(2023, "Repairs"))
   expect fees(audit.restate(later)) == [15_500, 12_500]
 }
@@ -69,14 +66,14 @@ test "a work with a life of one year is still a major work" {
 }
 
 test "the fee is no part of any line" {
-  given = fee_example(each(false, true))
+  given = each(roof_with_fee(), fee_on_works())
   without = Audit { ..given, lease: Lease { ..given.lease, admin_fee: none } }
   expect audit.restate(given).years.map(year => year.restated.costs.lines)
     == audit.restate(without).years.map(year => year.restated.costs.lines)
 }
 
 test "the fee counts in the base year" {
-  var given = fee_example()
+  var given = roof_with_fee()
   given.lease.pays_only_increases = true
   restatement = audit.restate(given)
   expect restatement.years.map(year => year.stated.store_share) == [0, 0]
@@ -85,7 +82,7 @@ test "the fee counts in the base year" {
 }
 
 test "the stated fee is at the billed rate, and the restated fee at the lease's" {
-  var given = fee_example()
+  var given = roof_with_fee()
   given.years[1].fee_percent = 15
   for edit cost in given.years[1].expenses { cost.bears_fee = true }
   year = audit.restate(given).years[1]
@@ -100,8 +97,8 @@ test "the stated fee is at the billed rate, and the restated fee at the lease's"
 }
 
 // The refund and the payer for a year of 100,000 that has no findings.
-fn outcome(percent: Percent, fee_percent: Percent) -> (Money, Payer) {
-  restatement = audit.restate(Audit {
+fn outcome_of_billed_rate(percent: Percent, fee_percent: Percent) -> (Money, Payer) {
+  outcome(Audit {
     lease: Lease {
       admin_fee: AdminFee { percent },
       audit_clause: AuditClause { landlord_pays_above: 3 },
@@ -117,11 +114,9 @@ fn outcome(percent: Percent, fee_percent: Percent) -> (Money, Payer) {
       },
     ],
   })
-
-  (restatement.net_refund, restatement.audit_paid_by)
 }
 
-test outcome {
+test outcome_of_billed_rate {
   10, 15 => (1250, :landlord)
   10, 13 => (750, :store)
   10, 5  => (-1250, :store)

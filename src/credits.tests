@@ -1,32 +1,11 @@
 // The credit for a roof that was paid for in a closed year. Lists are for 2021, 2022 and 2023.
-import json
 import ./audit { Audit }
 import ./audit_cost { Payer }
+import ./examples { closed_roof, roof }
 import ./lease { AdminFee, AuditClause, Cap, Period }
-import ./samples { excluded, expense, major_work, refunds, shares, statement }
-
-const roof_audit: [u8] = embed "../examples/roof.json"
-
-// The store paid its 75,000 for the roof in 2021, which is too late to dispute.
-fn closed_roof() -> Audit {
-  Audit {
-    lease: Lease { base_years: [2021], audit_clause: AuditClause { landlord_pays_above: 3 } },
-    years: [
-      statement(2021, [expense("Upkeep", 100_000), expense("Roof", 300_000)]),
-      statement(2022, [expense("Upkeep", 120_000)]),
-      statement(2023, [expense("Upkeep", 126_000)]),
-    ],
-    findings: [major_work(2021, "Roof", 20)],
-    first_open_year: 2022,
-  }
-}
+import ./samples { excluded, expense, major_work, outcome, refunds, shares }
 
 fn credits(given: Audit) -> List<Amount> { audit.restate(given).years.map(year => year.credit) }
-
-fn outcome(given: Audit) -> (Money, Payer) {
-  restatement = audit.restate(given)
-  (restatement.net_refund, restatement.audit_paid_by)
-}
 
 test "a roof that was paid for in a closed year isn't paid for again" {
   restatement = audit.restate(closed_roof())
@@ -69,7 +48,7 @@ test "a store that paid nothing for the roof has no credit" {
 }
 
 test "nor has one whose cap is reached with or without the installment" {
-  given = Audit { ..json.decode_strict<Audit>(roof_audit), first_open_year: 2023 }
+  given = Audit { ..roof(), first_open_year: 2023 }
   expect credits(given) == [0, 0]
   expect outcome(given) == (10_312.50, :landlord)
 }

@@ -1,11 +1,10 @@
 import json
 import ./audit { Audit, Restatement }
+import ./examples { roof }
 import ./lease { Cap, Lease }
 import ./money { Money }
-import ./samples { excluded, expense, refunds, statement, uncapped, variable }
+import ./samples { excluded, expense, refunds, set_capped, statement, uncapped, variable }
 import ./statements { Expense, Statement }
-
-const roof_audit: [u8] = embed "../examples/roof.json"
 
 fn restate_with(found: [Finding]) -> Restatement {
   expenses = [expense("Cleaning", 1000), expense("Leasing commissions", 400)]
@@ -94,18 +93,7 @@ test "a blank in any cell of any finding is refused, or takes out no other sum" 
   }
 }
 
-// The README's first example, where the landlord owes 81,562.50, with more findings.
-fn roof(found: [Finding]) -> Audit {
-  var given = json.decode_strict<Audit>(roof_audit)
-  given.findings.extend(found)
-  given
-}
-
 fn net_refund(given: Audit) -> Money { audit.restate(given).net_refund }
-
-fn set_capped(year: Year, name: Str, is_capped: Bool) -> Finding {
-  :reclassified(Reclassification { year, expense: name, is_capped })
-}
 
 test "an expense is moved across the cap in its year and its base year, or in neither" {
   both = [set_capped(2022, "Taxes", true), set_capped(2023, "Taxes", true)]

@@ -1,12 +1,10 @@
-import json
 import ./audit { Audit }
+import ./examples { roof }
 import ./samples { excluded, refunds }
 
-const roof_audit: [u8] = embed "../examples/roof.json"
-
-// The example, whose own terms are the defaults.
-fn roof(gross_up_to: Percent = 95, cap: Percent = 5, threshold: Percent = 3) -> Audit {
-  var given = json.decode_strict<Audit>(roof_audit)
+// The roof, whose own rates are the defaults.
+fn with_rates(gross_up_to: Percent = 95, cap: Percent = 5, threshold: Percent = 3) -> Audit {
+  var given = roof()
   given.lease.gross_up_to = gross_up_to
   given.lease.cap = Cap { kind: :year_over_year, percent: cap }
   given.lease.audit_clause = AuditClause { landlord_pays_above: threshold }
@@ -14,11 +12,11 @@ fn roof(gross_up_to: Percent = 95, cap: Percent = 5, threshold: Percent = 3) -> 
 }
 
 test "a gross_up_to above 0 and no more than 1 is refused" {
-  expect audit.restate(roof(each(0.95, 1, 0.0001))) fails :fraction_for_percent(:gross_up_to)
+  expect audit.restate(with_rates(each(0.95, 1, 0.0001))) fails :fraction_for_percent(:gross_up_to)
 }
 
 test "a gross_up_to of 0, or above 1, is taken as written" {
-  restatement = audit.restate(roof(each(0, 1.0001)))
+  restatement = audit.restate(with_rates(each(0, 1.0001)))
   expect refunds(restatement) == [71_250, 15_562.50]
   expect restatement.audit_paid_by == :landlord
 }
@@ -34,10 +32,10 @@ test "a cap above 0 and below 0.5 is refused, even if no year is capped" {
 }
 
 test "a cap of 0 or 0.5 is taken as written" {
-  frozen = audit.restate(roof(cap: 0))
+  frozen = audit.restate(with_rates(cap: 0))
   expect frozen.years[1].restated.cap == 155_000 and frozen.net_refund == 83_500
 
-  least = audit.restate(roof(cap: 0.5))
+  least = audit.restate(with_rates(cap: 0.5))
   expect least.years[1].restated.cap == 155_775 and least.net_refund == 83_306.25
 }
 
@@ -63,10 +61,10 @@ test "a threshold of 0, or from 0.5 up, is taken as written" {
 }
 
 test "of several fractions, the first is named" {
-  expect audit.restate(roof(0.95, 0.05, 0.03)) fails :fraction_for_percent(:gross_up_to)
-  expect audit.restate(roof(0.95, 0.05, 3)) fails :fraction_for_percent(:gross_up_to)
-  expect audit.restate(roof(0.95, 5, 0.03)) fails :fraction_for_percent(:gross_up_to)
-  expect audit.restate(roof(95, 0.05, 0.03)) fails :fraction_for_percent(:cap)
+  expect audit.restate(with_rates(0.95, 0.05, 0.03)) fails :fraction_for_percent(:gross_up_to)
+  expect audit.restate(with_rates(0.95, 0.05, 3)) fails :fraction_for_percent(:gross_up_to)
+  expect audit.restate(with_rates(0.95, 5, 0.03)) fails :fraction_for_percent(:gross_up_to)
+  expect audit.restate(with_rates(95, 0.05, 0.03)) fails :fraction_for_percent(:cap)
 }
 
 fn with_fee(take given: Audit, percent: Percent) -> Audit {
@@ -76,9 +74,9 @@ fn with_fee(take given: Audit, percent: Percent) -> Audit {
 test "an admin_fee above 0 and below 0.5 is refused, after the lease's other terms" {
   fee: Percent = each(0.1, 0.0001, 0.4999)
   expect audit.restate(with_fee(roof(), fee)) fails :fraction_for_percent(:admin_fee)
-  expect audit.restate(with_fee(roof(0.95), fee)) fails :fraction_for_percent(:gross_up_to)
-  expect audit.restate(with_fee(roof(cap: 0.05), fee)) fails :fraction_for_percent(:cap)
-  expect audit.restate(with_fee(roof(threshold: 0.03), fee)) fails :fraction_for_percent(
+  expect audit.restate(with_fee(with_rates(0.95), fee)) fails :fraction_for_percent(:gross_up_to)
+  expect audit.restate(with_fee(with_rates(cap: 0.05), fee)) fails :fraction_for_percent(:cap)
+  expect audit.restate(with_fee(with_rates(threshold: 0.03), fee)) fails :fraction_for_percent(
     :landlord_pays_above
   )
 }

@@ -1,16 +1,13 @@
 // These tests run the real main on a simulated machine.
 import server/scenarios { CommandResult, run_command, start_command }
+import ./examples { closed_commissions, closed_json, credit_json, fee_json, roof, roof_json }
 import ./findings { Reclassification, Remeasurement }
 import ./money { Amount }
 import ./statements { Statement }
 
-const roof_audit: [u8] = embed "../examples/roof.json"
 const roof_report: [u8] = embed "../examples/roof.txt"
-const fee_audit: [u8] = embed "../examples/fee.json"
 const fee_report: [u8] = embed "../examples/fee.txt"
-const closed_audit: [u8] = embed "../examples/closed.json"
 const closed_report: [u8] = embed "../examples/closed.txt"
-const credit_audit: [u8] = embed "../examples/credit.json"
 const credit_report: [u8] = embed "../examples/credit.txt"
 
 const sample = """
@@ -36,28 +33,28 @@ test "an audit is read from a file or from standard input" with scenarios {
 
 test "the report on the new roof" with scenarios {
   with_tool(() => {
-    expect run_command("", input: roof_audit) == CommandResult { stdout: roof_report.utf8_lossy() }
+    expect run_command("", input: roof_json) == CommandResult { stdout: roof_report.utf8_lossy() }
   })
 }
 
 test "the report on the roof with a fee" with scenarios {
   with_tool(() => {
-    expect run_command("", input: fee_audit) == CommandResult { stdout: fee_report.utf8_lossy() }
+    expect run_command("", input: fee_json) == CommandResult { stdout: fee_report.utf8_lossy() }
   })
 }
 
 test "the report shows a closed year's working, and no refund for it" with scenarios {
   with_tool(() => {
-    expect run_command("", input: closed_audit)
+    expect run_command("", input: closed_json)
       == CommandResult { stdout: closed_report.utf8_lossy() }
 
-    printed = run_command("--json", input: closed_audit).stdout
+    printed = run_command("--json", input: closed_json).stdout
     expect printed.count(`"is_closed": true`) == 1 and printed.count(`"is_closed": false`) == 2
   })
 }
 
 test "with no closed year, only that row and the net refund are different" with scenarios {
-  input = closed_audit.replace(`"first_open_year": 2022,`, each("", `"first_open_year": 2021,`))
+  input = closed_json.replace(`"first_open_year": 2022,`, each("", `"first_open_year": 2021,`))
   expected = closed_report.replace("  closed", "5,000.00").replace("7,687.50", "12,687.50")
   with_tool(() => {
     expect run_command("", input: input) == CommandResult { stdout: expected.utf8_lossy() }
@@ -65,7 +62,7 @@ test "with no closed year, only that row and the net refund are different" with 
 }
 
 test "an open year with no refund isn't shown as closed" with scenarios {
-  input = closed_audit.replace(`"cap": {"kind": "year_over_year", "percent": 5},`, "")
+  input = closed_json.replace(`"cap": {"kind": "year_over_year", "percent": 5},`, "")
   with_tool(() => {
     expected = """
       Year       Paid       Owed  Refund
@@ -84,17 +81,17 @@ test "an open year with no refund isn't shown as closed" with scenarios {
 
 test "a credit has a column before the refund" with scenarios {
   with_tool(() => {
-    expect run_command("", input: credit_audit)
+    expect run_command("", input: credit_json)
       == CommandResult { stdout: credit_report.utf8_lossy() }
 
-    printed = run_command("--json", input: credit_audit).stdout
+    printed = run_command("--json", input: credit_json).stdout
     expect printed.count(`"credit": 0.00`) == 1 and printed.count(`"credit": 3750.00`) == 2
   })
 }
 
 test "the same roof in an open year has no such column" with scenarios {
   with_tool(() => {
-    printed = run_command("", input: credit_audit.replace(`"first_open_year": 2022,`, "")).stdout
+    printed = run_command("", input: credit_json.replace(`"first_open_year": 2022,`, "")).stdout
     expect printed.contains("\nYear        Paid       Owed     Refund\n")
     expect printed.contains("\nThe landlord owes the store 63,750.00.\n")
   })
@@ -102,7 +99,7 @@ test "the same roof in an open year has no such column" with scenarios {
 
 // The closed years' example with no commissions and no finding, and with these payments.
 fn upkeep_only(paid: [Amount?]) -> Text {
-  var given = json.decode_strict<Audit>(closed_audit)
+  var given = closed_commissions()
   given.findings.clear()
   given.years[0].expenses.truncate(1)
   for at, edit statement in given.years { statement.paid = paid[at] }
@@ -134,7 +131,7 @@ test "there's no such line if every payment is given" with scenarios {
 }
 
 test "the JSON marks each assumed payment, and a null isn't a payment" with scenarios {
-  input = closed_audit
+  input = closed_json
     .replace(`"year": 2022,`, `"year": 2022, "paid": 30000,`)
     .replace(`"year": 2023,`, `"year": 2023, "paid": null,`)
   with_tool(() => {
@@ -146,7 +143,7 @@ test "the JSON marks each assumed payment, and a null isn't a payment" with scen
 
 test "each column shows its own rate, and a fee of 0 is shown too" with scenarios {
   finding = `{"finding": "reclassified", "year": 2023, "expense": "Repairs", "bears_fee": false},`
-  input = fee_audit
+  input = fee_json
     .replace(`"percent": 10`, `"percent": 0, "on_major_works": true`)
     .replace(`"occupancy": 95`, `"occupancy": 95, "fee_percent": 12.25`)
     .replace(`"findings": [`, `"findings": [` + finding)
@@ -165,7 +162,7 @@ test "each column shows its own rate, and a fee of 0 is shown too" with scenario
 
 test "without an admin_fee, bears_fee is only shown in the JSON, and every fee is 0"
     with scenarios {
-  input = roof_audit.replace(`"is_capped": false`, `"is_capped": false, "bears_fee": false`)
+  input = roof_json.replace(`"is_capped": false`, `"is_capped": false, "bears_fee": false`)
   with_tool(() => {
     expect run_command("", input: input) == CommandResult { stdout: roof_report.utf8_lossy() }
 
@@ -227,7 +224,7 @@ test "a year that costs less than its base doesn't show its own costs as the bas
 }
 
 test "the JSON that's printed reads back as the whole restatement" with scenarios {
-  input = each(roof_audit, fee_audit, closed_audit, credit_audit)
+  input = each(roof_json, fee_json, closed_json, credit_json)
   with_tool(() => {
     printed = run_command("--json", input: input).stdout
     expect json.decode_strict<audit.Restatement>(printed)
@@ -236,7 +233,7 @@ test "the JSON that's printed reads back as the whole restatement" with scenario
 }
 
 test "a restatement that was saved before there were fees still reads" {
-  restatement = audit.restate(json.decode_strict<Audit>(roof_audit))
+  restatement = audit.restate(roof())
   saved = json.encode(restatement)
     .replace(`,"bears_fee":true`, "")
     .replace(`,"fee_bearing":0.00,"fee":0.00`, "")
@@ -245,7 +242,7 @@ test "a restatement that was saved before there were fees still reads" {
 }
 
 test "so does one that was saved before there were closed years" {
-  restatement = audit.restate(json.decode_strict<Audit>(roof_audit))
+  restatement = audit.restate(roof())
   saved = json.encode(restatement).replace(`,"is_closed":false`, "")
   expect not saved.contains("closed")
   expect json.decode_strict<audit.Restatement>(saved) == restatement
@@ -296,7 +293,7 @@ test "a lease percentage that was typed as a fraction is refused, by its name" w
   )
 
   with_tool(() => {
-    expect run_command(each("", "--json"), input: roof_audit.replace(right, typed))
+    expect run_command(each("", "--json"), input: roof_json.replace(right, typed))
       == refusal("the lease's {term} looks like a fraction: write a percentage, such as 5 for 5%")
   })
 }
@@ -313,7 +310,7 @@ test "a fee that can't be right is refused, by its name and year" with scenarios
     ("", `"fee_percent": 0,`, no_term),
   )
 
-  input = roof_audit
+  input = roof_json
     .replace(`"base_years"`, in_lease + `"base_years"`)
     .replace(`"occupancy": 95`, in_2023 + `"occupancy": 95`)
   with_tool(() => {
@@ -330,13 +327,13 @@ test "a wrong first_open_year is refused, and so is a mistake in a closed year" 
   )
 
   with_tool(() => {
-    expect run_command(each("", "--json"), input: closed_audit.replace(right, typed))
+    expect run_command(each("", "--json"), input: closed_json.replace(right, typed))
       == refusal(reason)
   })
 }
 
 fn roof_with(finding: Str) -> List<u8> {
-  roof_audit.replace(`"findings": [`, `"findings": [` + finding + ",")
+  roof_json.replace(`"findings": [`, `"findings": [` + finding + ",")
 }
 
 test "taxes that are moved under the cap in only one year are refused" with scenarios {
@@ -353,7 +350,7 @@ test "taxes that are moved under the cap in only one year are refused" with scen
 
 // The roof, whose only finding excludes 2023's taxes, with these members too.
 fn taxes_excluded(members: Str) -> List<u8> {
-  (start, _) = roof_audit.cut_bytes(`"findings"`)
+  (start, _) = roof_json.cut_bytes(`"findings"`)
   concat([
     start,
     `"findings": [{"finding": "excluded", "year": 2023, "expense": "Taxes"`,
@@ -364,7 +361,7 @@ fn taxes_excluded(members: Str) -> List<u8> {
 
 test "a blank amount in a finding is refused, and only a missing one is the whole expense"
     with scenarios {
-  input = each(taxes_excluded(`, "amount": null`), roof_audit.replace("300000", "null"))
+  input = each(taxes_excluded(`, "amount": null`), roof_json.replace("300000", "null"))
   with_tool(() => {
     result = run_command(each("", "--json"), input: input)
     expect result.exit_code == 1 and result.stdout.is_empty()

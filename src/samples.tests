@@ -1,7 +1,8 @@
-// Short ways for tests to build an audit.
+// Short ways for tests to build an audit, and to read its answer.
 import time { Year }
-import ./audit { Restatement }
-import ./findings { Exclusion, Finding, MajorWork }
+import ./audit { Audit, Restatement }
+import ./audit_cost { Payer }
+import ./findings { Exclusion, Finding, MajorWork, Reclassification }
 import ./money { Amount, Money }
 import ./statements { Expense, Statement }
 import ./works { Life }
@@ -33,10 +34,20 @@ pub fn major_work(year: Year, name: Str, life_years: Life, amount: Amount? = non
   :major_work(MajorWork { year, expense: name, life_years, amount })
 }
 
+pub fn set_capped(year: Year, name: Str, is_capped: Bool) -> Finding {
+  :reclassified(Reclassification { year, expense: name, is_capped })
+}
+
 pub fn shares(restatement: Restatement) -> List<Amount> {
   restatement.years.map(year => year.restated.store_share)
 }
 
 pub fn refunds(restatement: Restatement) -> List<Money> {
   restatement.years.map(year => year.refund)
+}
+
+// The net refund, and who pays for the audit.
+pub fn outcome(given: Audit) -> (Money, Payer) {
+  restatement = audit.restate(given)
+  (restatement.net_refund, restatement.audit_paid_by)
 }
