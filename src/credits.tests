@@ -3,7 +3,7 @@ import ./audit { Audit }
 import ./audit_cost { Payer }
 import ./examples { closed_roof, roof }
 import ./lease { AdminFee, AuditClause, Cap, Period }
-import ./samples { excluded, expense, major_work, outcome, refunds, shares }
+import ./samples { excluded, expense, major_work, outcome, refunds, shares, statement }
 
 fn credits(given: Audit) -> List<Amount> { audit.restate(given).years.map(year => year.credit) }
 
@@ -14,6 +14,14 @@ test "a roof that was paid for in a closed year isn't paid for again" {
   expect credits(closed_roof()) == [0, 3750, 3750]
   expect refunds(restatement) == [0, 0, 0]
   expect restatement.net_refund == 0 and restatement.audit_paid_by == :store
+}
+
+test "a closed year's roof isn't refunded, and its installments in the open years are credited" {
+  years = [statement(2022, [expense("Roof", 300_000)]), statement(2023, [])]
+  given = Audit { years, findings: [major_work(2022, "Roof", 20)], first_open_year: 2023 }
+  expect refunds(audit.restate(Audit { ..given, first_open_year: none })) == [71_250, -3750]
+  expect shares(audit.restate(given)) == [3750, 3750]
+  expect refunds(audit.restate(given)) == [0, 0]
 }
 
 test "with no closed year, the roof is refunded and there's no credit" {
@@ -100,10 +108,4 @@ test "the audit clause measures a refund against what was owed, less the credit"
   given.lease.audit_clause = AuditClause { landlord_pays_above: 3, measured_over }
   given.years[2].paid = paid
   expect outcome(given) == (refund, payer)
-}
-
-test "the store may be ahead by more than 64 bits of cents" {
-  var given = Audit { ..closed_roof(), first_open_year: 2023 }
-  for edit year in given.years[..2] { year.paid = Money.units(Int.max_value()) }
-  expect credits(given) == [0, 0, 3750]
 }

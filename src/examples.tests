@@ -2,6 +2,7 @@
 import json
 import ./audit { Audit }
 import ./findings { Finding }
+import ./money { Amount }
 
 pub const roof_json: [u8] = embed "../examples/roof.json"
 pub const fee_json: [u8] = embed "../examples/fee.json"
@@ -25,3 +26,12 @@ pub fn closed_commissions() -> Audit { json.decode_strict<Audit>(closed_json) }
 
 // 2021 to 2023 with no cap. The store paid its 75,000 for a roof in 2021, which is closed.
 pub fn closed_roof() -> Audit { json.decode_strict<Audit>(credit_json) }
+
+// The closed commissions with no commissions and no finding, and with these payments.
+pub fn upkeep_only(paid: [Amount?]) -> Audit {
+  var given = closed_commissions()
+  given.findings.clear()
+  given.years[0].expenses.truncate(1)
+  for at, edit statement in given.years { statement.paid = paid[at] }
+  given
+}

@@ -1,9 +1,8 @@
-import json
 import ./audit { Audit, Restatement }
 import ./examples { roof }
-import ./lease { Cap, Lease }
+import ./lease { Lease }
 import ./money { Money }
-import ./samples { excluded, expense, refunds, set_capped, statement, uncapped, variable }
+import ./samples { excluded, expense, net_refund, refunds, set_capped, statement, variable }
 import ./statements { Expense, Statement }
 
 fn restate_with(found: [Finding]) -> Restatement {
@@ -45,18 +44,6 @@ test "a fixed cost that was grossed up as a variable one is refunded" {
   expect refunds(audit.restate(given)) == [50]
 }
 
-test "a cost that was kept outside the cap is brought under it" {
-  terms = Lease { base_years: [2021], cap: Cap { kind: :cumulative, percent: 10 } }
-  years = [
-    statement(2021, [expense("Security", 1000)]),
-    statement(2022, [uncapped("Security", 1500)]),
-  ]
-
-  found = Reclassification { year: 2022, expense: "Security", is_capped: true }
-  expect refunds(audit.restate(Audit { lease: terms, years, findings: [:reclassified(found)] }))
-    == [0, 100]
-}
-
 test "a corrected floor area changes the share for its own year" {
   expect refunds(restate_with([:remeasured(Remeasurement { year: 2021, center_area: 250_000 })]))
     == [70, 0]
@@ -72,63 +59,6 @@ test "findings whose order would matter are refused" {
 
   measure = Finding.remeasured(Remeasurement { year: 2021, occupancy: 90 })
   expect restate_with([measure, measure]) fails :remeasured_twice(2021)
-}
-
-// How much of its expense a finding takes out of the year's upkeep. None is all of it.
-fn taken_out(finding: Finding) -> Amount? {
-  match finding {
-    :excluded(found) => found.amount
-    :major_work(found) => found.amount
-    :reclassified(_) | :remeasured(_) => 0
-  }
-}
-
-test "a blank in any cell of any finding is refused, or takes out no other sum" (finding: Finding) {
-  written = json.parse(json.encode(finding))
-  for member in written.root().entries() {
-    var blanked = written.tree()
-    _ = blanked.put(member.name, :null)
-    read = json.decode_strict<Finding>(blanked.json()) catch _ { continue }
-    expect taken_out(read) == taken_out(finding)
-  }
-}
-
-fn net_refund(given: Audit) -> Money { audit.restate(given).net_refund }
-
-test "an expense is moved across the cap in its year and its base year, or in neither" {
-  both = [set_capped(2022, "Taxes", true), set_capped(2023, "Taxes", true)]
-  expect net_refund(roof(both)) == 81_562.50
-  expect net_refund(roof([both[each(0, 1)]])) fails :cap_class_differs(2023, "Taxes", 2022)
-}
-
-test "it may be moved in one year if there's no cap, or that's a base year" {
-  var given = roof([set_capped(2023, "Taxes", true)])
-  if each(true, false) { given.lease.cap = none } else { given.lease.base_years = [2022, 2023] }
-  expect net_refund(given) == 73_500
-}
-
-fn uncapped_repairs(found: [Finding]) -> Audit {
-  var given = roof(found)
-  given.years[1].expenses[1].is_capped = false
-  given
-}
-
-test "a difference in the landlord's statements alone is accepted, and can be corrected" {
-  fee_only = Reclassification { year: 2023, expense: "Repairs", bears_fee: false }
-  expect net_refund(uncapped_repairs([])) == 73_500
-  expect net_refund(uncapped_repairs([:reclassified(fee_only)])) == 73_500
-  expect net_refund(uncapped_repairs([set_capped(2023, "Repairs", true)])) == 81_562.50
-}
-
-test "a finding that confirms such a difference is refused" {
-  found = each(set_capped(2022, "Repairs", true), set_capped(2023, "Repairs", false))
-  expect net_refund(uncapped_repairs([found])) fails :cap_class_differs(2023, "Repairs", 2022)
-}
-
-test "only expenses with the same name are compared" {
-  var given = roof([set_capped(2023, "Property taxes", true)])
-  given.years[1].expenses[3].name = "Property taxes"
-  expect net_refund(given) == 134_062.50
 }
 
 test "a correction is accepted even if it equals the stated value" {

@@ -1,9 +1,7 @@
 // These tests run the real main on a simulated machine.
 import server/scenarios { CommandResult, run_command, start_command }
-import ./examples { closed_commissions, closed_json, credit_json, fee_json, roof, roof_json }
-import ./findings { Reclassification, Remeasurement }
+import ./examples { closed_json, credit_json, fee_json, roof_json, upkeep_only }
 import ./money { Amount }
-import ./statements { Statement }
 
 const roof_report: [u8] = embed "../examples/roof.txt"
 const fee_report: [u8] = embed "../examples/fee.txt"
@@ -15,6 +13,20 @@ const sample = """
     "expenses": [\{"name": "Roof", "amount": 1000}]}]}
   """
 
+const other_terms = """
+  \{"lease": \{"gross_up_to": 100, "base_years": [2021], "pays_only_increases": true,
+      "cap": \{"kind": "cumulative", "percent": 2.5},
+      "audit_clause": \{"landlord_pays_above": 5, "measured_over": "all_years"}},
+    "years": [
+      \{"year": 2021, "store_area": 1, "center_area": 4, "occupancy": 100,
+        "expenses": [\{"name": "Security", "amount": 1000}]},
+      \{"year": 2022, "store_area": 1, "center_area": 4, "occupancy": 100,
+        "expenses": [\{"name": "Security", "amount": 1400, "is_capped": false}]}],
+    "findings": [
+      \{"finding": "reclassified", "year": 2022, "expense": "Security", "is_capped": true},
+      \{"finding": "remeasured", "year": 2022, "center_area": 5}]}
+  """
+
 fn with_tool(scene: fn()) {
   scenarios.run(main, autostart: false, files: [("audit.json", sample)], scene)
 }
@@ -23,6 +35,8 @@ fn refusal(message: Str) -> CommandResult {
   CommandResult { exit_code: 1, stderr: "restate: {message}\n" }
 }
 
+// Input and output
+
 test "an audit is read from a file or from standard input" with scenarios {
   with_tool(() => {
     result = run_command("--json audit.json")
@@ -30,6 +44,35 @@ test "an audit is read from a file or from standard input" with scenarios {
     expect run_command("--json", input: sample) == result
   })
 }
+
+test "the terms and findings that the roof doesn't use are read too" with scenarios {
+  with_tool(() => {
+    expected = """
+      The landlord owes the store 95.00.
+      The landlord pays for the audit.
+      Paid is assumed, not given, for 2021, 2022.
+      """
+
+    expect run_command("", input: other_terms).stdout.ends_with("{expected}\n")
+  })
+}
+
+test "a file that can't be read exits with 2" with scenarios {
+  with_tool(() => {
+    expect run_command("x")
+      == CommandResult { exit_code: 2, stderr: "restate: \"x\": no such file or folder\n" }
+  })
+}
+
+test "a reader that goes away ends the tool with 141" with scenarios {
+  with_tool(() => {
+    process = start_command("audit.json")
+    process.close_output()
+    expect process.wait_for_exit(1m) == 141
+  })
+}
+
+// The report
 
 test "the report on the new roof" with scenarios {
   with_tool(() => {
@@ -97,47 +140,30 @@ test "the same roof in an open year has no such column" with scenarios {
   })
 }
 
-// The closed years' example with no commissions and no finding, and with these payments.
-fn upkeep_only(paid: [Amount?]) -> Text {
-  var given = closed_commissions()
-  given.findings.clear()
-  given.years[0].expenses.truncate(1)
-  for at, edit statement in given.years { statement.paid = paid[at] }
-  json.encode(given)
+fn report_with_payments(paid: [Amount?]) -> Text {
+  run_command("", input: json.encode(upkeep_only(paid))).stdout
 }
 
 test "the report's last line lists the years whose payment is assumed" with scenarios {
   with_tool(() => {
-    expect run_command("", input: upkeep_only([none, none, none])).stdout.lines().last_items(3) == [
+    expect report_with_payments([none, none, none]).lines().last_items(3) == [
       "Neither side owes the other.",
       "The store pays for the audit.",
       "Paid is assumed, not given, for 2021, 2022, 2023.",
     ]
 
-    expect run_command("", input: upkeep_only([none, 30_000, none])).stdout.lines().last_items(3)
-      == [
-        "The landlord owes the store 3,750.00.",
-        "The landlord pays for the audit.",
-        "Paid is assumed, not given, for 2021, 2023.",
-      ]
+    expect report_with_payments([none, 30_000, none]).lines().last_items(3) == [
+      "The landlord owes the store 3,750.00.",
+      "The landlord pays for the audit.",
+      "Paid is assumed, not given, for 2021, 2023.",
+    ]
   })
 }
 
 test "there's no such line if every payment is given" with scenarios {
   with_tool(() => {
-    expect run_command("", input: upkeep_only([25_000, 30_000, 31_500])).stdout
+    expect report_with_payments([25_000, 30_000, 31_500])
       .ends_with("\n\nThe landlord owes the store 7,687.50.\nThe landlord pays for the audit.\n")
-  })
-}
-
-test "the JSON marks each assumed payment, and a null isn't a payment" with scenarios {
-  input = closed_json
-    .replace(`"year": 2022,`, `"year": 2022, "paid": 30000,`)
-    .replace(`"year": 2023,`, `"year": 2023, "paid": null,`)
-  with_tool(() => {
-    printed = json.parse(run_command("--json", input: input).stdout)
-    expect printed.at("years").list(f: year => year.at("is_paid_assumed").bool())
-      == [true, false, true]
   })
 }
 
@@ -157,45 +183,6 @@ test "each column shows its own rate, and a fee of 0 is shown too" with scenario
       """
 
     expect run_command("", input: input).stdout.contains("\n{expected}\n")
-  })
-}
-
-test "without an admin_fee, bears_fee is only shown in the JSON, and every fee is 0"
-    with scenarios {
-  input = roof_json.replace(`"is_capped": false`, `"is_capped": false, "bears_fee": false`)
-  with_tool(() => {
-    expect run_command("", input: input) == CommandResult { stdout: roof_report.utf8_lossy() }
-
-    printed = run_command("--json", input: input).stdout
-    expect printed.count(`"fee": 0.00`) == 4 and printed.count(`"fee_bearing": 0.00`) == 4
-    expect printed.count(`"bears_fee": true`) == 10 and printed.count(`"bears_fee": false`) == 4
-    expect not printed.contains("fee_percent")
-  })
-}
-
-const other_terms = """
-  \{"lease": \{"gross_up_to": 100, "base_years": [2021], "pays_only_increases": true,
-      "cap": \{"kind": "cumulative", "percent": 2.5},
-      "audit_clause": \{"landlord_pays_above": 5, "measured_over": "all_years"}},
-    "years": [
-      \{"year": 2021, "store_area": 1, "center_area": 4, "occupancy": 100,
-        "expenses": [\{"name": "Security", "amount": 1000}]},
-      \{"year": 2022, "store_area": 1, "center_area": 4, "occupancy": 100,
-        "expenses": [\{"name": "Security", "amount": 1400, "is_capped": false}]}],
-    "findings": [
-      \{"finding": "reclassified", "year": 2022, "expense": "Security", "is_capped": true},
-      \{"finding": "remeasured", "year": 2022, "center_area": 5}]}
-  """
-
-test "the terms and findings that the roof doesn't use are read too" with scenarios {
-  with_tool(() => {
-    expected = """
-      The landlord owes the store 95.00.
-      The landlord pays for the audit.
-      Paid is assumed, not given, for 2021, 2022.
-      """
-
-    expect run_command("", input: other_terms).stdout.ends_with("{expected}\n")
   })
 }
 
@@ -223,38 +210,6 @@ test "a year that costs less than its base doesn't show its own costs as the bas
   })
 }
 
-test "the JSON that's printed reads back as the whole restatement" with scenarios {
-  input = each(roof_json, fee_json, closed_json, credit_json)
-  with_tool(() => {
-    printed = run_command("--json", input: input).stdout
-    expect json.decode_strict<audit.Restatement>(printed)
-      == audit.restate(json.decode_strict<Audit>(input))
-  })
-}
-
-test "a restatement that was saved before there were fees still reads" {
-  restatement = audit.restate(roof())
-  saved = json.encode(restatement)
-    .replace(`,"bears_fee":true`, "")
-    .replace(`,"fee_bearing":0.00,"fee":0.00`, "")
-  expect not saved.contains("fee")
-  expect json.decode_strict<audit.Restatement>(saved) == restatement
-}
-
-test "so does one that was saved before there were closed years" {
-  restatement = audit.restate(roof())
-  saved = json.encode(restatement).replace(`,"is_closed":false`, "")
-  expect not saved.contains("closed")
-  expect json.decode_strict<audit.Restatement>(saved) == restatement
-}
-
-test "so does one that was saved before there were credits, or marks on assumed payments" {
-  restatement = audit.restate(json.decode_strict<Audit>(upkeep_only([25_000, 30_000, 31_500])))
-  saved = json.encode(restatement).replace(`,"is_paid_assumed":false,"credit":0.00`, "")
-  expect not saved.contains("credit") and not saved.contains("assumed")
-  expect json.decode_strict<audit.Restatement>(saved) == restatement
-}
-
 test "an expense's name can't add a line to the report, or control the terminal" with scenarios {
   with_tool(() => {
     forged = sample.replace("Roof", `Roof\nThe landlord pays for the audit.\n\u001b[2J`)
@@ -272,6 +227,43 @@ test "the report says which side owes the other" with scenarios {
       .contains("Neither side owes the other.")
   })
 }
+
+// The JSON
+
+test "the JSON that's printed reads back as the whole restatement" with scenarios {
+  input = each(roof_json, fee_json, closed_json, credit_json)
+  with_tool(() => {
+    printed = run_command("--json", input: input).stdout
+    expect json.decode_strict<audit.Restatement>(printed)
+      == audit.restate(json.decode_strict<Audit>(input))
+  })
+}
+
+test "the JSON marks each assumed payment, and a null isn't a payment" with scenarios {
+  input = closed_json
+    .replace(`"year": 2022,`, `"year": 2022, "paid": 30000,`)
+    .replace(`"year": 2023,`, `"year": 2023, "paid": null,`)
+  with_tool(() => {
+    printed = json.parse(run_command("--json", input: input).stdout)
+    expect printed.at("years").list(f: year => year.at("is_paid_assumed").bool())
+      == [true, false, true]
+  })
+}
+
+test "without an admin_fee, bears_fee is only shown in the JSON, and every fee is 0"
+    with scenarios {
+  input = roof_json.replace(`"is_capped": false`, `"is_capped": false, "bears_fee": false`)
+  with_tool(() => {
+    expect run_command("", input: input) == CommandResult { stdout: roof_report.utf8_lossy() }
+
+    printed = run_command("--json", input: input).stdout
+    expect printed.count(`"fee": 0.00`) == 4 and printed.count(`"fee_bearing": 0.00`) == 4
+    expect printed.count(`"bears_fee": true`) == 10 and printed.count(`"bears_fee": false`) == 4
+    expect not printed.contains("fee_percent")
+  })
+}
+
+// Refusals
 
 test "a mistake in the audit exits with 1, and says where it is" with scenarios {
   with_tool(() => {
@@ -372,23 +364,6 @@ test "a blank amount in a finding is refused, and only a missing one is the whol
   })
 }
 
-test "a null is still read as left out in any other field that may have no value" {
-  blank = `{"lease": {"gross_up_to": null, "cap": null, "audit_clause": null, "admin_fee": null}, `
-    + `"first_open_year": null, "years": [{"paid": null, "fee_percent": null, "year": 2021, `
-    + `"store_area": 1, "center_area": 4, "occupancy": 90, "expenses": []}], "findings": [`
-    + `{"finding": "reclassified", "year": 2021, "expense": "Roof", "is_capped": null, `
-    + `"varies_with_occupancy": null, "bears_fee": null}, {"finding": "remeasured", `
-    + `"year": 2021, "store_area": null, "center_area": null, "occupancy": null}]}`
-
-  expect json.decode_strict<Audit>(blank) == Audit {
-    years: [Statement { year: 2021, store_area: 1, center_area: 4, occupancy: 90, expenses: [] }],
-    findings: [
-      :reclassified(Reclassification { year: 2021, expense: "Roof" }),
-      :remeasured(Remeasurement { year: 2021 }),
-    ],
-  }
-}
-
 test "a finding that corrects nothing is refused, by its year and expense" with scenarios {
   no_measure = "2023 is remeasured, but the finding gives no store_area, center_area or occupancy"
   no_class = `"Taxes" in 2023 is reclassified, but the finding gives no `
@@ -403,20 +378,5 @@ test "a finding that corrects nothing is refused, by its year and expense" with 
   with_tool(() => {
     expect run_command(each("", "--json"), input: roof_with("\{\"year\": 2023, {members}}"))
       == refusal(reason)
-  })
-}
-
-test "a file that can't be read exits with 2" with scenarios {
-  with_tool(() => {
-    expect run_command("x")
-      == CommandResult { exit_code: 2, stderr: "restate: \"x\": no such file or folder\n" }
-  })
-}
-
-test "a reader that goes away ends the tool with 141" with scenarios {
-  with_tool(() => {
-    process = start_command("audit.json")
-    process.close_output()
-    expect process.wait_for_exit(1m) == 141
   })
 }

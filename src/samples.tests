@@ -51,3 +51,5 @@ pub fn outcome(given: Audit) -> (Money, Payer) {
   restatement = audit.restate(given)
   (restatement.net_refund, restatement.audit_paid_by)
 }
+
+pub fn net_refund(given: Audit) -> Money { audit.restate(given).net_refund }

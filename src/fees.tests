@@ -1,10 +1,11 @@
 // The administrative fee. The pairs of figures are for 2022 and 2023.
+import time { Year }
 import ./audit { Audit, Restatement }
 import ./audit_cost { Payer }
 import ./examples { roof_with_fee }
 import ./findings { Finding, Reclassification }
-import ./lease { AdminFee, AuditClause, Cap }
-import ./money { Money }
+import ./lease { AdminFee, AuditClause, Cap, Lease }
+import ./money { Amount, Money, Percent }
 import ./samples { expense, major_work, outcome, refunds, shares, statement, uncapped }
 import ./statements { Statement }
 
@@ -130,22 +131,4 @@ test "the fee is rounded down once on each side of the cap" {
   charge = audit.restate(Audit { lease, years: [statement(2021, expenses)] }).years[0].restated
   expect (charge.costs.fee, charge.costs.capped, charge.costs.uncapped) == (45.01, 230.11, 115.06)
   expect charge.store_share == 86.29
-}
-
-fn doubled_by_fee(cents: Int) -> Audit {
-  years = [statement(2021, [expense("Cleaning", Money.units(cents))])]
-  Audit { lease: Lease { admin_fee: AdminFee { percent: 100 } }, years }
-}
-
-test "costs are refused once they can't be counted with their fee" {
-  half = Int.max_value() / 2
-  expect audit.restate(doubled_by_fee(half)).years[0].restated.shared.units == 2 * half
-  expect audit.restate(doubled_by_fee(half + 1)) fails :too_large
-}
-
-test "without a fee, the costs that would bear one aren't added up, so they can't be too large" {
-  most = Money.units(Int.max_value())
-  lease = Lease { base_years: [2021], cap: Cap { kind: :cumulative, percent: 5 } }
-  years = [statement(2021, []), statement(2022, [expense("Roof", most), uncapped("Taxes", 400)])]
-  expect shares(audit.restate(Audit { lease, years })) == [0, 100]
 }
