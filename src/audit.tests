@@ -47,7 +47,10 @@ test "any audit at all is restated or refused, without a panic" (given: Audit) {
   _ = restate(given) catch _ { return }
 }
 
-test "so is any one year, with figures of any size" (terms: Lease, given: Statement) {
+test "any one year, with figures of any size, is restated or refused without a panic" (
+  terms: Lease,
+  given: Statement,
+) {
   _ = restate(Audit {
     lease: Lease { ..terms, base_years: [given.year] },
     years: [given],

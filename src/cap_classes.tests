@@ -23,7 +23,7 @@ test "an expense is moved across the cap in its year and its base year, or in ne
   expect net_refund(roof([both[each(0, 1)]])) fails :cap_class_differs(2023, "Taxes", 2022)
 }
 
-test "it may be moved in one year if there's no cap, or that's a base year" {
+test "an expense may be reclassified in one year if there's no cap, or that's a base year" {
   var given = roof([set_capped(2023, "Taxes", true)])
   if each(true, false) { given.lease.cap = none } else { given.lease.base_years = [2022, 2023] }
   expect net_refund(given) == 73_500
@@ -35,19 +35,19 @@ fn uncapped_repairs(found: [Finding]) -> Audit {
   given
 }
 
-test "a difference in the landlord's statements alone is accepted, and can be corrected" {
+test "a cap class that differs in the statements alone is accepted, and can be corrected" {
   fee_only = Reclassification { year: 2023, expense: "Repairs", bears_fee: false }
   expect net_refund(uncapped_repairs([])) == 73_500
   expect net_refund(uncapped_repairs([:reclassified(fee_only)])) == 73_500
   expect net_refund(uncapped_repairs([set_capped(2023, "Repairs", true)])) == 81_562.50
 }
 
-test "a finding that confirms such a difference is refused" {
+test "a finding that confirms a cap class which differs from the base year's is refused" {
   found = each(set_capped(2022, "Repairs", true), set_capped(2023, "Repairs", false))
   expect net_refund(uncapped_repairs([found])) fails :cap_class_differs(2023, "Repairs", 2022)
 }
 
-test "only expenses with the same name are compared" {
+test "only expenses with the same name have their cap classes compared" {
   var given = roof([set_capped(2023, "Property taxes", true)])
   given.years[1].expenses[3].name = "Property taxes"
   expect net_refund(given) == 134_062.50

@@ -44,7 +44,7 @@ test "a corrected base year resets every later cap" {
   expect refunds(restatement) == [100, 110, 121]
 }
 
-test "another corrected year resets only the caps that were built on it" {
+test "a corrected year after the base year resets only the caps that were built on it" {
   amounts: List<Amount> = [1000, 1100, 2000, 2000]
   found = [excluded(2022, "Upkeep", 300)]
   expect refunds(restate_upkeep(ten_percent(:year_over_year), amounts, found))

@@ -55,7 +55,7 @@ test "a store that paid nothing for the roof has no credit" {
   expect outcome(given) == (-11_500, :store)
 }
 
-test "nor has one whose cap is reached with or without the installment" {
+test "a store whose cap is reached with or without the installment has no credit" {
   given = Audit { ..roof(), first_open_year: 2023 }
   expect credits(given) == [0, 0]
   expect outcome(given) == (10_312.50, :landlord)

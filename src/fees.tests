@@ -55,7 +55,7 @@ test "an installment bears the fee only if its expense does, as corrected, in th
   expect fees(audit.restate(later)) == [15_500, 12_500]
 }
 
-test "a work with a life of one year is still a major work" {
+test "a work with a life of one year only bears the fee with on_major_works" {
   on_major_works = each(false, true)
   restatement = audit.restate(Audit {
     lease: Lease { admin_fee: AdminFee { percent: 10, on_major_works } },

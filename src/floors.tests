@@ -56,7 +56,7 @@ test "a landlord who divided by the leased area alone, and grossed up too, owes 
   expect refunds(restate_small_center(40, found)) == [1012.50]  // 1,687.50 less 675
 }
 
-test "so does one who put occupancy below the store's own part of the center" {
+test "a landlord who put occupancy below the store's own part of the center owes a refund" {
   found = Remeasurement { year: 2021, occupancy: 90 }
   expect refunds(restate_small_center(60, found)) == [375]  // 1,125 less 750
 }

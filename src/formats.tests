@@ -6,7 +6,7 @@ import ./findings { Finding, Reclassification, Remeasurement }
 import ./money { Amount }
 import ./statements { Statement }
 
-test "a null is still read as left out in any other field that may have no value" {
+test "a null is read as left out in a field that may have no value, apart from an amount" {
   blank = `{"lease": {"gross_up_to": null, "cap": null, "audit_clause": null, "admin_fee": null}, `
     + `"first_open_year": null, "years": [{"paid": null, "fee_percent": null, "year": 2021, `
     + `"store_area": 1, "center_area": 4, "occupancy": 90, "expenses": []}], "findings": [`
@@ -51,14 +51,14 @@ test "a restatement that was saved before there were fees still reads" {
   expect json.decode_strict<audit.Restatement>(saved) == restatement
 }
 
-test "so does one that was saved before there were closed years" {
+test "a restatement that was saved before there were closed years still reads" {
   restatement = audit.restate(roof())
   saved = json.encode(restatement).replace(`,"is_closed":false`, "")
   expect not saved.contains("closed")
   expect json.decode_strict<audit.Restatement>(saved) == restatement
 }
 
-test "so does one that was saved before there were credits, or marks on assumed payments" {
+test "a restatement that was saved before there were credits or is_paid_assumed still reads" {
   restatement = audit.restate(upkeep_only([25_000, 30_000, 31_500]))
   saved = json.encode(restatement).replace(`,"is_paid_assumed":false,"credit":0.00`, "")
   expect not saved.contains("credit") and not saved.contains("assumed")

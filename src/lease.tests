@@ -60,7 +60,7 @@ test "a threshold of 0, or from 0.5 up, is taken as written" {
   expect above.net_refund == 1000 and above.audit_paid_by == :store
 }
 
-test "of several fractions, the first is named" {
+test "of several rates that look like fractions, the first is named" {
   expect audit.restate(with_rates(0.95, 0.05, 0.03)) fails :fraction_for_percent(:gross_up_to)
   expect audit.restate(with_rates(0.95, 0.05, 3)) fails :fraction_for_percent(:gross_up_to)
   expect audit.restate(with_rates(0.95, 5, 0.03)) fails :fraction_for_percent(:gross_up_to)
@@ -81,7 +81,7 @@ test "an admin_fee above 0 and below 0.5 is refused, after the lease's other ter
   )
 }
 
-test "so is a fee_percent, even if what the store paid is given" {
+test "a fee_percent above 0 and below 0.5 is refused, even if what the store paid is given" {
   var given = with_fee(roof(), 10)
   given.years[1].fee_percent = Percent(each(0.15, 0.0001, 0.4999))
   expect audit.restate(given) fails :fraction_for_fee_percent(2023)
@@ -90,7 +90,7 @@ test "so is a fee_percent, even if what the store paid is given" {
   expect audit.restate(given) fails :fraction_for_fee_percent(2023)
 }
 
-test "either rate is taken as written if it's 0, or from 0.5 up" {
+test "an admin_fee or a fee_percent of 0, or from 0.5 up, is taken as written" {
   var given = with_fee(roof(), 0.5)
   given.years[1].fee_percent = 0
   expect audit.restate(given).years.map(year => year.stated.costs.fee) == [3200, 0]

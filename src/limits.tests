@@ -39,7 +39,7 @@ fn half_empty(cents: Int) -> Audit {
   Audit { lease: Lease { gross_up_to: 100 }, years: [year] }
 }
 
-test "so is a cost that's adjusted for vacancies" {
+test "a cost that's adjusted for vacancies is refused only once it can't be counted" {
   half = Int.max_value() / 2
   expect restate(half_empty(half)).years[0].restated.shared.units == 2 * half
   expect restate(half_empty(half + 1)) fails :too_large

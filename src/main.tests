@@ -96,7 +96,8 @@ test "the report shows a closed year's working, and no refund for it" with scena
   })
 }
 
-test "with no closed year, only that row and the net refund are different" with scenarios {
+test "opening a closed year changes only its refund and the net refund in the report"
+    with scenarios {
   input = closed_json.replace(`"first_open_year": 2022,`, each("", `"first_open_year": 2021,`))
   expected = closed_report.replace("  closed", "5,000.00").replace("7,687.50", "12,687.50")
   with_tool(() => {
@@ -132,7 +133,7 @@ test "a credit has a column before the refund" with scenarios {
   })
 }
 
-test "the same roof in an open year has no such column" with scenarios {
+test "a roof in an open year gives the report no Credit column" with scenarios {
   with_tool(() => {
     printed = run_command("", input: credit_json.replace(`"first_open_year": 2022,`, "")).stdout
     expect printed.contains("\nYear        Paid       Owed     Refund\n")
@@ -160,14 +161,14 @@ test "the report's last line lists the years whose payment is assumed" with scen
   })
 }
 
-test "there's no such line if every payment is given" with scenarios {
+test "the report has no line on assumed payments if every payment is given" with scenarios {
   with_tool(() => {
     expect report_with_payments([25_000, 30_000, 31_500])
       .ends_with("\n\nThe landlord owes the store 7,687.50.\nThe landlord pays for the audit.\n")
   })
 }
 
-test "each column shows its own rate, and a fee of 0 is shown too" with scenarios {
+test "the Stated and Restated columns each show their own fee rate, even if it's 0" with scenarios {
   finding = `{"finding": "reclassified", "year": 2023, "expense": "Repairs", "bears_fee": false},`
   input = fee_json
     .replace(`"percent": 10`, `"percent": 0, "on_major_works": true`)

@@ -500,7 +500,7 @@ test "no finding leaves an expense on the other side of a cap from its base year
   }
 }
 
-test "such an audit is refused for the first of those expenses, and no other audit is" (
+test "an audit is refused for the first expense that a finding splits across a cap, if any" (
   terms: Terms,
   first: Plan,
   later: List<Plan>,

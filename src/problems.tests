@@ -16,7 +16,7 @@ test "a refusal names the year that the analyst has to look at" {
   expect "{problem}".contains("2021")
 }
 
-test "one that's about an expense names that too" {
+test "a refusal that's about an expense names the expense and its year" {
   problem: Problem = each(
     :repeated_expense(2021, "Roof"),
     :unknown_expense(2021, "Roof"),
