@@ -1,4 +1,6 @@
-import ./samples { expense, refunds, shares, statement }
+import ./examples { roof }
+import ./findings { Remeasurement }
+import ./samples { excluded, expense, refunds, set_capped, shares, statement }
 
 test "the store pays its share by floor area, to the nearest cent" {
   years = [
@@ -41,6 +43,34 @@ test "a statement that contradicts itself is refused" {
 
   swapped = Statement { ..statement(2021, []), store_area: 200_000.01 }
   expect restate(Audit { years: [swapped] }) fails :store_larger_than_center(2021)
+}
+
+test "of several mistakes, the one that's checked first is named" {
+  var given = roof([excluded(2023, "Parking")])
+  given.lease.gross_up_to = 0.95
+  given.years[1].fee_percent = 10
+  given.first_open_year = 2030
+  given.findings.insert(0, set_capped(2023, "Taxes", true))
+  given.findings.insert(1, :remeasured(Remeasurement { year: 2023, occupancy: 20 }))
+  expect restate(given) fails :fraction_for_percent(:gross_up_to)
+
+  given.lease.gross_up_to = 95
+  expect restate(given) fails :fee_percent_without_admin_fee(2023)
+
+  given.years[1].fee_percent = none
+  expect restate(given) fails :unknown_first_open_year(2030)
+
+  given.first_open_year = none
+  expect restate(given) fails :unknown_expense(2023, "Parking")
+
+  _ = given.findings.pop()
+  expect restate(given) fails :occupancy_below_store(2023)
+
+  _ = given.findings.remove(1)
+  expect restate(given) fails :cap_class_differs(2023, "Taxes", 2022)
+
+  _ = given.findings.remove(0)
+  expect given == roof()
 }
 
 test "any audit at all is restated or refused, without a panic" (given: Audit) {

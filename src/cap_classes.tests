@@ -1,9 +1,9 @@
 // Findings that move an expense from one side of the cap to the other.
 import ./audit { Audit }
-import ./examples { roof }
+import ./examples { closed_roof, roof }
 import ./findings { Finding, Reclassification }
 import ./lease { Cap, Lease }
-import ./samples { expense, net_refund, refunds, set_capped, statement, uncapped }
+import ./samples { credited, expense, net_refund, refunds, set_capped, statement, uncapped }
 
 test "a cost that was kept outside the cap is brought under it" {
   terms = Lease { base_years: [2021], cap: Cap { kind: :cumulative, percent: 10 } }
@@ -27,6 +27,20 @@ test "an expense may be reclassified in one year if there's no cap, or that's a 
   var given = roof([set_capped(2023, "Taxes", true)])
   if each(true, false) { given.lease.cap = none } else { given.lease.base_years = [2022, 2023] }
   expect net_refund(given) == 73_500
+}
+
+test "an expense's side of the cap is compared with its latest base year's" {
+  var given = closed_roof()
+  given.lease.cap = Cap { kind: :cumulative, percent: 5 }
+  given.lease.base_years = [2021, 2022]
+  given.findings.push(set_capped(2023, "Upkeep", false))
+  expect audit.restate(given) fails :cap_class_differs(2023, "Upkeep", 2022)
+
+  given.findings.push(set_capped(2022, "Upkeep", false))
+  restatement = audit.restate(given)
+  expect restatement.years[0].restated.costs.lines[0].expense.is_capped
+  expect credited(given) == [0, 3750, 3750]
+  expect refunds(restatement) == [0, 0, 0]
 }
 
 fn uncapped_repairs(found: [Finding]) -> Audit {

@@ -25,6 +25,18 @@ test "several findings may each exclude a part of an expense" {
   expect refunds(restatement) == [30, 0]
 }
 
+test "with no paid, excluding a rebate that the landlord already gave claims it again" {
+  var given = Audit { ..roof(), findings: [excluded(2023, "Repairs", 20_000)] }
+  expect net_refund(given) == 5000
+
+  given.years[1].paid = 98_500
+  expect net_refund(given) == 0
+
+  var netted = Audit { ..roof(), findings: [] }
+  netted.years[1].expenses[1].amount = 50_000
+  expect net_refund(netted) == 0
+}
+
 test "no cent is excluded twice" {
   expect restate_with([
     excluded(2021, "Cleaning"),

@@ -4,7 +4,7 @@ import ./audit { Audit, restate }
 import ./examples { closed_roof }
 import ./lease { AdminFee, AuditClause, Cap, CapKind, Lease, Period }
 import ./money { Amount, Money }
-import ./samples { expense, major_work, refunds, shares, statement, uncapped, variable }
+import ./samples { credited, expense, major_work, refunds, shares, statement, uncapped, variable }
 import ./statements { Statement }
 
 test "a total that can't be counted is refused" {
@@ -76,7 +76,7 @@ test "a closed year's payment is no part of a total that could be too large" {
 test "the store may be ahead by more than 64 bits of cents" {
   var given = Audit { ..closed_roof(), first_open_year: 2023 }
   for edit year in given.years[..2] { year.paid = Money.units(Int.max_value()) }
-  expect restate(given).years.map(year => year.credit) == [0, 0, 3750]
+  expect credited(given) == [0, 0, 3750]
 }
 
 test "a huge audit is exact, though the products on the way don't fit in 64 bits" {

@@ -53,3 +53,7 @@ pub fn outcome(given: Audit) -> (Money, Payer) {
 }
 
 pub fn net_refund(given: Audit) -> Money { audit.restate(given).net_refund }
+
+pub fn credited(given: Audit) -> List<Amount> {
+  audit.restate(given).years.map(year => year.credit)
+}
