@@ -3,12 +3,12 @@ part proofs/costs
 
 import time { Year }
 import ./books { Book, are_consecutive }
+import ./carrying { Carried, bearing_due_cents, due_cents, left_cents, owing_cents, stands_for }
 import ./entries { Line }
-import ./facts { Facts, Item }
+import ./facts { Facts }
 import ./floors { Floor }
 import ./lease { AdminFee, Lease }
 import ./money { Amount, Percent }
-import ./works { Work }
 
 pub data Costs {
   lines: List<Line>,
@@ -74,58 +74,11 @@ internal spec fn Costs.adds_up(self, lease: Lease, year: Facts, earlier: [Facts]
     and @still_deferred.units == @lines.sum(line => line.deferred.units) + left
 }
 
-// A major work that was done in an earlier year.
-data Carried { work: Work, done_in: Year, is_capped: Bool, bears_fee: Bool }
-
-inline fn Carried.installment(self, year: Year) -> Amount {
-  @work.installment(u16(year - @done_in))
-}
-
-inline fn Carried.balance_after(self, year: Year) -> Amount {
-  @work.balance_after(u16(year - @done_in))
-}
-
-spec fn due_cents(carried: [Carried], year: Int, is_capped: Bool) -> Int {
-  carried.sum(each => if each.is_capped == is_capped {
-    each.work.due_cents(year - each.done_in)
-  } else {
-    0
-  })
-}
-
-spec fn bearing_due_cents(carried: [Carried], year: Int, is_capped: Bool) -> Int {
-  carried.sum(each => if each.bears_fee and each.is_capped == is_capped {
-    each.work.due_cents(year - each.done_in)
-  } else {
-    0
-  })
-}
-
 // A year's fee-bearing costs on one side of the cap, from the works that are carried into it.
 spec fn bearing_cents(year: Facts, carried: [Carried], lease: Lease, is_capped: Bool) -> Int {
   terms = lease.admin_fee else return 0
   year.own_bearing_cents(lease.gross_up_to, terms.on_major_works, is_capped)
     + if terms.on_major_works { bearing_due_cents(carried, year.year, is_capped) } else { 0 }
-}
-
-spec fn left_cents(carried: [Carried], year: Int) -> Int {
-  carried.sum(each => each.work.left_cents(year - each.done_in))
-}
-
-// What's left of the works as `year` begins.
-spec fn owing_cents(carried: [Carried], year: Int) -> Int {
-  due_cents(carried, year, true) + due_cents(carried, year, false) + left_cents(carried, year)
-}
-
-// In `year`, the works that are carried come to the same as all the works of the earlier years.
-spec fn stands_for(carried: [Carried], earlier: [Facts], year: Int) -> Bool {
-  due_cents(carried, year, true) == earlier.sum(done => done.due_cents(year, true))
-    and due_cents(carried, year, false) == earlier.sum(done => done.due_cents(year, false))
-    and bearing_due_cents(carried, year, true)
-      == earlier.sum(done => done.bearing_due_cents(year, true))
-    and bearing_due_cents(carried, year, false)
-      == earlier.sum(done => done.bearing_due_cents(year, false))
-    and left_cents(carried, year) == earlier.sum(done => done.left_cents(year))
 }
 
 pub fn tally_years(books: [Book], lease: Lease) -> List<Costs> {
@@ -176,52 +129,15 @@ pub fn tally_years(books: [Book], lease: Lease) -> List<Costs> {
     prove deferred == known[..at + 1].sum(done => done.left_cents(book.year))
 
     spec before = carried
-    carry_forward(edit carried, book)
+    carrying.carry_forward(edit carried, book)
     prove every year: Year {
       if year > book.year { stands_for(carried, known[..at] + [book.facts()], year) }
     } by {
-      still_stands_for(before, known[..at], book.facts(), year)
+      carrying.still_stands_for(before, known[..at], book.facts(), year)
     }
   }
 
   years
-}
-
-spec fn unpaid(carried: [Carried], year: Int) -> [Carried] {
-  carried.filter(each => each.work.left_cents(year - each.done_in) > 0)
-}
-
-spec fn works_of(items: [Item], done_in: Year) -> [Carried] {
-  items.flat_map(item => item.works.map(work => Carried {
-    work,
-    done_in,
-    is_capped: item.expense.is_capped,
-    bears_fee: item.expense.bears_fee,
-  }))
-}
-
-// Drops the works that the book's year paid off, and takes on those that were done in it.
-fn carry_forward(edit carried: List<Carried>, book: Book) {
-  proved require every each in carried { each.done_in <= book.year }
-  claim carried == unpaid(old carried, book.year) + works_of(book.facts().items, book.year)
-  claim every each in carried { each.done_in <= book.year }
-
-  carried.retain(each => each.balance_after(book.year) > 0)
-  prove carried == unpaid(old carried, book.year)
-  spec kept = carried
-  for _, entry in book.entries {
-    invariant carried
-      == kept + works_of(book.facts().items[..book.entries.size - _rest.size()], book.year)
-
-    for work in entry.works {
-      carried.push(Carried {
-        work,
-        done_in: book.year,
-        is_capped: entry.expense.is_capped,
-        bears_fee: entry.expense.bears_fee,
-      })
-    }
-  }
 }
 
 // The totals hold the lines, the works that are carried and these fees.
@@ -365,7 +281,7 @@ fn tally(book: Book, carried: [Carried], gross_up_to: Percent?) -> Costs {
     invariant costs.total_cents() + costs.still_deferred.units
       <= book.facts().gross_cents(gross_up_to) + owing_cents(carried[..at], book.year)
 
-    proof one_more_work(carried, at, book.year)
+    proof carrying.one_more_work(carried, at, book.year)
     installment = each.installment(book.year)
     costs.add(installment, each.is_capped)
     costs.installments = money.add(costs.installments, installment)

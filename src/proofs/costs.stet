@@ -1,70 +1,11 @@
-// Why the works that are carried forward come to the same as all the works of the earlier years.
+// Why no total on the way is more than all the expenses, their adjustments and the fees.
 part of costs
-
-proof fn still_stands_for(carried: [Carried], earlier: [Facts], done: Facts, later: Int) {
-  require done.year < later and every each in carried { each.done_in <= done.year }
-  require stands_for(carried, earlier, later)
-  claim stands_for(
-    unpaid(carried, done.year) + works_of(done.items, done.year),
-    earlier + [done],
-    later,
-  )
-
-  paid_off_adds_nothing(carried, done.year, later)
-  takes_on_every_work(done.items, done.year, later, true)
-  takes_on_every_work(done.items, done.year, later, false)
-}
 
 proof fn bears_the_same(year: Facts, carried: [Carried], earlier: [Facts], lease: Lease) {
   require stands_for(carried, earlier, year.year)
   claim bearing_cents(year, carried, lease, true) == year.bearing_cents(lease, earlier, true)
   claim bearing_cents(year, carried, lease, false) == year.bearing_cents(lease, earlier, false)
 }
-
-proof fn takes_on_every_work(items: [Item], done_in: Year, later: Int, is_capped: Bool) {
-  claim due_cents(works_of(items, done_in), later, is_capped) == items.sum(item => {
-    if item.expense.is_capped == is_capped { item.due_cents(later - done_in) } else { 0 }
-  })
-
-  claim bearing_due_cents(works_of(items, done_in), later, is_capped) == items.sum(item => {
-    if item.expense.bears_fee and item.expense.is_capped == is_capped {
-      item.due_cents(later - done_in)
-    } else {
-      0
-    }
-  })
-
-  claim left_cents(works_of(items, done_in), later)
-    == items.sum(item => item.left_cents(later - done_in))
-
-  if items.last() is some(last) {
-    rest = items[..items.size - 1]
-    takes_on_every_work(rest, done_in, later, is_capped)
-  }
-}
-
-proof fn paid_off_adds_nothing(carried: [Carried], year: Int, later: Int) {
-  require year < later and every each in carried { each.done_in <= year }
-  claim due_cents(unpaid(carried, year), later, true) == due_cents(carried, later, true)
-  claim due_cents(unpaid(carried, year), later, false) == due_cents(carried, later, false)
-  claim bearing_due_cents(unpaid(carried, year), later, true)
-    == bearing_due_cents(carried, later, true)
-  claim bearing_due_cents(unpaid(carried, year), later, false)
-    == bearing_due_cents(carried, later, false)
-  claim left_cents(unpaid(carried, year), later) == left_cents(carried, later)
-
-  prove every each in carried {
-    if each.work.left_cents(year - each.done_in) <= 0 {
-      each.work.due_cents(later - each.done_in) == 0
-        and each.work.left_cents(later - each.done_in) == 0
-    }
-  } by {
-    // What a work has recovered never falls, and never passes its cost.
-    works.stays_paid_off(each.work, year - each.done_in, later - each.done_in)
-  }
-}
-
-// Why no total on the way is more than all the expenses, their adjustments and the fees.
 
 spec fn gross_of_first(year: Facts, count: Int, target: Percent?) -> Int {
   require 0 <= count <= year.items.size
@@ -77,22 +18,6 @@ proof fn one_more_item(year: Facts, at: Int, target: Percent?) {
   claim gross_of_first(year, at + 1, target)
     == gross_of_first(year, at, target) + year.items[at].gross_cents(year.occupancy, target)
   claim gross_of_first(year, at + 1, target) <= year.gross_cents(target)
-}
-
-proof fn one_more_work(carried: [Carried], at: Int, year: Int) {
-  spec work = carried[at].work
-  spec age = year - carried[at].done_in
-
-  require 0 <= at < carried.size and every each in carried { each.done_in <= year }
-  decreases carried.size - at
-
-  claim owing_cents(carried[..at + 1], year)
-    == owing_cents(carried[..at], year) + work.due_cents(age) + work.left_cents(age)
-  claim owing_cents(carried[..at], year)
-    <= owing_cents(carried[..at + 1], year)
-    <= owing_cents(carried, year)
-
-  if at + 1 < carried.size { one_more_work(carried, at + 1, year) }
 }
 
 spec fn bearing_of_first(

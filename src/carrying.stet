@@ -1,0 +1,92 @@
+// Carries each major work forward from the year that it was done in, until it's paid off.
+part proofs/carrying
+
+import time { Year }
+import ./books { Book }
+import ./facts { Facts, Item }
+import ./money { Amount }
+import ./works { Work }
+
+// A major work that was done in an earlier year.
+pub data Carried { work: Work, done_in: Year, is_capped: Bool, bears_fee: Bool }
+
+pub inline fn Carried.installment(self, year: Year) -> Amount {
+  @work.installment(u16(year - @done_in))
+}
+
+pub inline fn Carried.balance_after(self, year: Year) -> Amount {
+  @work.balance_after(u16(year - @done_in))
+}
+
+pub spec fn due_cents(carried: [Carried], year: Int, is_capped: Bool) -> Int {
+  carried.sum(each => if each.is_capped == is_capped {
+    each.work.due_cents(year - each.done_in)
+  } else {
+    0
+  })
+}
+
+pub spec fn bearing_due_cents(carried: [Carried], year: Int, is_capped: Bool) -> Int {
+  carried.sum(each => if each.bears_fee and each.is_capped == is_capped {
+    each.work.due_cents(year - each.done_in)
+  } else {
+    0
+  })
+}
+
+pub spec fn left_cents(carried: [Carried], year: Int) -> Int {
+  carried.sum(each => each.work.left_cents(year - each.done_in))
+}
+
+// What's left of the works as `year` begins.
+pub spec fn owing_cents(carried: [Carried], year: Int) -> Int {
+  due_cents(carried, year, true) + due_cents(carried, year, false) + left_cents(carried, year)
+}
+
+// In `year`, the works that are carried come to the same as all the works of the earlier years.
+pub spec fn stands_for(carried: [Carried], earlier: [Facts], year: Int) -> Bool {
+  due_cents(carried, year, true) == earlier.sum(done => done.due_cents(year, true))
+    and due_cents(carried, year, false) == earlier.sum(done => done.due_cents(year, false))
+    and bearing_due_cents(carried, year, true)
+      == earlier.sum(done => done.bearing_due_cents(year, true))
+    and bearing_due_cents(carried, year, false)
+      == earlier.sum(done => done.bearing_due_cents(year, false))
+    and left_cents(carried, year) == earlier.sum(done => done.left_cents(year))
+}
+
+pub spec fn unpaid(carried: [Carried], year: Int) -> [Carried] {
+  carried.filter(each => each.work.left_cents(year - each.done_in) > 0)
+}
+
+pub spec fn works_of(items: [Item], done_in: Year) -> [Carried] {
+  items.flat_map(item => item.works.map(work => Carried {
+    work,
+    done_in,
+    is_capped: item.expense.is_capped,
+    bears_fee: item.expense.bears_fee,
+  }))
+}
+
+// Drops the works that the book's year paid off, and takes on those that were done in it.
+pub fn carry_forward(edit carried: List<Carried>, book: Book) {
+  proved require every each in carried { each.done_in <= book.year }
+  claim carried == unpaid(old carried, book.year) + works_of(book.facts().items, book.year)
+  claim every each in carried { each.done_in <= book.year }
+
+  carried.retain(each => each.balance_after(book.year) > 0)
+  prove carried == unpaid(old carried, book.year)
+  spec kept = carried
+  for _, entry in book.entries {
+    invariant carried
+      == kept + works_of(book.facts().items[..book.entries.size - _rest.size()], book.year)
+
+    for work in entry.works {
+      carried.push(Carried {
+        work,
+        done_in: book.year,
+        is_capped: entry.expense.is_capped,
+        bears_fee: entry.expense.bears_fee,
+      })
+    }
+  }
+}
