@@ -3,7 +3,7 @@ part proofs/carrying
 
 import time { Year }
 import ./books { Book }
-import ./facts { Facts, Item }
+import ./facts { Facts, Item, Pool }
 import ./money { Amount }
 import ./works { Work }
 
@@ -18,16 +18,8 @@ pub inline fn Carried.balance_after(self, year: Year) -> Amount {
   @work.balance_after(u16(year - @done_in))
 }
 
-pub spec fn due_cents(carried: [Carried], year: Int, is_capped: Bool) -> Int {
-  carried.sum(each => if each.is_capped == is_capped {
-    each.work.due_cents(year - each.done_in)
-  } else {
-    0
-  })
-}
-
-pub spec fn bearing_due_cents(carried: [Carried], year: Int, is_capped: Bool) -> Int {
-  carried.sum(each => if each.bears_fee and each.is_capped == is_capped {
+pub spec fn due_cents(carried: [Carried], year: Int, pool: Pool) -> Int {
+  carried.sum(each => if pool.has(each.is_capped, each.bears_fee) {
     each.work.due_cents(year - each.done_in)
   } else {
     0
@@ -40,18 +32,16 @@ pub spec fn left_cents(carried: [Carried], year: Int) -> Int {
 
 // What's left of the works as `year` begins.
 pub spec fn owing_cents(carried: [Carried], year: Int) -> Int {
-  due_cents(carried, year, true) + due_cents(carried, year, false) + left_cents(carried, year)
+  due_cents(carried, year, :all(true))
+    + due_cents(carried, year, :all(false))
+    + left_cents(carried, year)
 }
 
 // In `year`, the works that are carried come to the same as all the works of the earlier years.
 pub spec fn stands_for(carried: [Carried], earlier: [Facts], year: Int) -> Bool {
-  due_cents(carried, year, true) == earlier.sum(done => done.due_cents(year, true))
-    and due_cents(carried, year, false) == earlier.sum(done => done.due_cents(year, false))
-    and bearing_due_cents(carried, year, true)
-      == earlier.sum(done => done.bearing_due_cents(year, true))
-    and bearing_due_cents(carried, year, false)
-      == earlier.sum(done => done.bearing_due_cents(year, false))
-    and left_cents(carried, year) == earlier.sum(done => done.left_cents(year))
+  (every pool: Pool {
+    due_cents(carried, year, pool) == earlier.sum(done => done.due_cents(year, pool))
+  }) and left_cents(carried, year) == earlier.sum(done => done.left_cents(year))
 }
 
 pub spec fn unpaid(carried: [Carried], year: Int) -> [Carried] {

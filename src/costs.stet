@@ -3,7 +3,7 @@ part proofs/costs
 
 import time { Year }
 import ./books { Book, are_consecutive }
-import ./carrying { Carried, bearing_due_cents, due_cents, left_cents, owing_cents, stands_for }
+import ./carrying { Carried, due_cents, left_cents, owing_cents, stands_for }
 import ./entries { Line }
 import ./facts { Facts }
 import ./floors { Floor }
@@ -59,8 +59,8 @@ internal spec fn Costs.own_cents(self, is_capped: Bool) -> Int {
 
 // The totals hold the lines, the earlier years' works and the fee, and nothing else.
 internal spec fn Costs.adds_up(self, lease: Lease, year: Facts, earlier: [Facts]) -> Bool {
-  capped_due = earlier.sum(done => done.due_cents(year.year, true))
-  uncapped_due = earlier.sum(done => done.due_cents(year.year, false))
+  capped_due = earlier.sum(done => done.due_cents(year.year, :all(true)))
+  uncapped_due = earlier.sum(done => done.due_cents(year.year, :all(false)))
   left = earlier.sum(done => done.left_cents(year.year))
   capped_fee = year.fee_cents(lease, earlier, true)
   uncapped_fee = year.fee_cents(lease, earlier, false)
@@ -78,7 +78,7 @@ internal spec fn Costs.adds_up(self, lease: Lease, year: Facts, earlier: [Facts]
 spec fn bearing_cents(year: Facts, carried: [Carried], lease: Lease, is_capped: Bool) -> Int {
   terms = lease.admin_fee else return 0
   year.own_bearing_cents(lease.gross_up_to, terms.on_major_works, is_capped)
-    + if terms.on_major_works { bearing_due_cents(carried, year.year, is_capped) } else { 0 }
+    + if terms.on_major_works { due_cents(carried, year.year, :bearing(is_capped)) } else { 0 }
 }
 
 pub fn tally_years(books: [Book], lease: Lease) -> List<Costs> {
@@ -148,10 +148,11 @@ spec fn Costs.holds(
   capped_fee: Int,
   uncapped_fee: Int,
 ) -> Bool {
-  @capped.units == @own_cents(true) + due_cents(carried, year, true) + capped_fee
-    and @uncapped.units == @own_cents(false) + due_cents(carried, year, false) + uncapped_fee
+  @capped.units == @own_cents(true) + due_cents(carried, year, :all(true)) + capped_fee
+    and @uncapped.units == @own_cents(false) + due_cents(carried, year, :all(false)) + uncapped_fee
     and @fee.units == capped_fee + uncapped_fee
-    and @installments.units == due_cents(carried, year, true) + due_cents(carried, year, false)
+    and @installments.units
+      == due_cents(carried, year, :all(true)) + due_cents(carried, year, :all(false))
     and @still_deferred.units == @lines.sum(line => line.deferred.units) + left_cents(carried, year)
 }
 
@@ -206,7 +207,7 @@ fn fee_bearing(book: Book, carried: [Carried], lease: Lease, is_capped: Bool) ->
   AdminFee { on_major_works, .. } = lease.admin_fee else return 0
   var sum: Amount = 0
   spec var done = 0
-  prove bearing_due_cents(carried, book.year, is_capped) >= 0
+  prove due_cents(carried, book.year, :bearing(is_capped)) >= 0
   for _, entry in book.entries {
     // The entries are read in the order of the year's items.
     invariant done == book.entries.size - _rest.size()
@@ -225,8 +226,8 @@ fn fee_bearing(book: Book, carried: [Carried], lease: Lease, is_capped: Bool) ->
   for at, each in carried {
     invariant sum.units == bearing_cents(year, carried[..at], lease, is_capped)
 
-    prove bearing_due_cents(carried[..at + 1], book.year, is_capped)
-      <= bearing_due_cents(carried, book.year, is_capped)
+    prove due_cents(carried[..at + 1], book.year, :bearing(is_capped))
+      <= due_cents(carried, book.year, :bearing(is_capped))
     if each.bears_fee and each.is_capped == is_capped {
       sum = money.add(sum, each.installment(book.year))
     }

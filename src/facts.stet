@@ -114,9 +114,19 @@ pub spec fn Item.vacancy_cents(self, occupancy: Percent, target: Percent?) -> In
   }
 }
 
-// The installments that this year's works bring to a later year, on one side of the cap.
-pub spec fn Facts.due_cents(self, later: Int, is_capped: Bool) -> Int {
-  @items.sum(item => if item.expense.is_capped == is_capped {
+// The costs on one side of the cap: all of them, or those whose expense bears the fee.
+pub spec type Pool = all(is_capped: Bool) | bearing(is_capped: Bool)
+
+pub spec fn Pool.has(self, is_capped: Bool, bears_fee: Bool) -> Bool {
+  match self {
+    :all(side) => is_capped == side
+    :bearing(side) => is_capped == side and bears_fee
+  }
+}
+
+// The installments that this year's works bring to a later year's pool.
+pub spec fn Facts.due_cents(self, later: Int, pool: Pool) -> Int {
+  @items.sum(item => if pool.has(item.expense.is_capped, item.expense.bears_fee) {
     item.due_cents(later - @year)
   } else {
     0
@@ -155,19 +165,10 @@ pub spec fn Facts.own_bearing_cents(
   })
 }
 
-// The part of `due_cents` that comes from expenses which bear the fee.
-pub spec fn Facts.bearing_due_cents(self, later: Int, is_capped: Bool) -> Int {
-  @items.sum(item => if item.expense.bears_fee and item.expense.is_capped == is_capped {
-    item.due_cents(later - @year)
-  } else {
-    0
-  })
-}
-
 // A year's fee-bearing costs, on one side of the cap.
 pub spec fn Facts.bearing_cents(self, lease: Lease, earlier: [Facts], is_capped: Bool) -> Int {
   terms = lease.admin_fee else return 0
-  due = earlier.sum(done => done.bearing_due_cents(@year, is_capped))
+  due = earlier.sum(done => done.due_cents(@year, :bearing(is_capped)))
   @own_bearing_cents(lease.gross_up_to, terms.on_major_works, is_capped)
     + if terms.on_major_works { due } else { 0 }
 }
@@ -212,7 +213,9 @@ pub spec fn gross_cents(years: [Facts], lease: Lease) -> Int {
 // A year's installments come off what was left the year before.
 pub proof fn installments_pay_off(done: Facts, later: Int) {
   claim done.left_cents(later - 1)
-    == done.due_cents(later, true) + done.due_cents(later, false) + done.left_cents(later)
+    == done.due_cents(later, :all(true))
+      + done.due_cents(later, :all(false))
+      + done.left_cents(later)
 
   prove every item in done.items {
     item.left_cents(later - 1 - done.year)

@@ -186,8 +186,8 @@ spec fn overpaid_cents(years: [RestatedYear]) -> Int {
 // What a year costs the whole center before any cap, if it bears only the works of `earlier`.
 spec fn own_cost_cents(lease: Lease, costs: Costs, year: Facts, earlier: [Facts]) -> Int {
   costs.lines.sum(line => line.recoverable.units + line.vacancy_adjustment.units)
-    + earlier.sum(done => done.due_cents(year.year, true))
-    + earlier.sum(done => done.due_cents(year.year, false))
+    + earlier.sum(done => done.due_cents(year.year, :all(true)))
+    + earlier.sum(done => done.due_cents(year.year, :all(false)))
     + year.fee_cents(lease, earlier, true)
     + year.fee_cents(lease, earlier, false)
 }

@@ -10,18 +10,20 @@ pub proof fn still_stands_for(carried: [Carried], earlier: [Facts], done: Facts,
     later,
   )
 
-  paid_off_adds_nothing(carried, done.year, later)
-  takes_on_every_work(done.items, done.year, later, true)
-  takes_on_every_work(done.items, done.year, later, false)
+  paid_off_adds_nothing(carried, done.year, later, :all(true))
+  takes_on_every_work(done.items, done.year, later, :all(true))
+  prove every pool: Pool {
+    due_cents(unpaid(carried, done.year), later, pool) == due_cents(carried, later, pool)
+      and due_cents(works_of(done.items, done.year), later, pool) == done.due_cents(later, pool)
+  } by {
+    paid_off_adds_nothing(carried, done.year, later, pool)
+    takes_on_every_work(done.items, done.year, later, pool)
+  }
 }
 
-proof fn takes_on_every_work(items: [Item], done_in: Year, later: Int, is_capped: Bool) {
-  claim due_cents(works_of(items, done_in), later, is_capped) == items.sum(item => {
-    if item.expense.is_capped == is_capped { item.due_cents(later - done_in) } else { 0 }
-  })
-
-  claim bearing_due_cents(works_of(items, done_in), later, is_capped) == items.sum(item => {
-    if item.expense.bears_fee and item.expense.is_capped == is_capped {
+proof fn takes_on_every_work(items: [Item], done_in: Year, later: Int, pool: Pool) {
+  claim due_cents(works_of(items, done_in), later, pool) == items.sum(item => {
+    if pool.has(item.expense.is_capped, item.expense.bears_fee) {
       item.due_cents(later - done_in)
     } else {
       0
@@ -33,18 +35,13 @@ proof fn takes_on_every_work(items: [Item], done_in: Year, later: Int, is_capped
 
   if items.last() is some(last) {
     rest = items[..items.size - 1]
-    takes_on_every_work(rest, done_in, later, is_capped)
+    takes_on_every_work(rest, done_in, later, pool)
   }
 }
 
-proof fn paid_off_adds_nothing(carried: [Carried], year: Int, later: Int) {
+proof fn paid_off_adds_nothing(carried: [Carried], year: Int, later: Int, pool: Pool) {
   require year < later and every each in carried { each.done_in <= year }
-  claim due_cents(unpaid(carried, year), later, true) == due_cents(carried, later, true)
-  claim due_cents(unpaid(carried, year), later, false) == due_cents(carried, later, false)
-  claim bearing_due_cents(unpaid(carried, year), later, true)
-    == bearing_due_cents(carried, later, true)
-  claim bearing_due_cents(unpaid(carried, year), later, false)
-    == bearing_due_cents(carried, later, false)
+  claim due_cents(unpaid(carried, year), later, pool) == due_cents(carried, later, pool)
   claim left_cents(unpaid(carried, year), later) == left_cents(carried, later)
 
   prove every each in carried {

@@ -70,7 +70,7 @@ proof fn bears_no_more_than_costs(
     and every each in carried { each.done_in <= year.year }
   claim 0
     <= bearing_cents(year, carried, lease, is_capped)
-    <= costs.own_cents(is_capped) + due_cents(carried, year.year, is_capped)
+    <= costs.own_cents(is_capped) + due_cents(carried, year.year, :all(is_capped))
 }
 
 proof fn one_more_year(years: [Facts], at: Int, lease: Lease) {
@@ -86,13 +86,15 @@ proof fn one_more_year(years: [Facts], at: Int, lease: Lease) {
     == facts.gross_cents(years[..at + 1], lease)
   claim facts.gross_cents(years[..at + 1], lease) <= facts.gross_cents(years, lease)
   claim years[..at].sum(done => done.left_cents(year - 1))
-    == years[..at].sum(done => done.due_cents(year, true))
-      + years[..at].sum(done => done.due_cents(year, false))
+    == years[..at].sum(done => done.due_cents(year, :all(true)))
+      + years[..at].sum(done => done.due_cents(year, :all(false)))
       + years[..at].sum(done => done.left_cents(year))
 
   prove every done in years[..at] {
     done.left_cents(year - 1)
-      == done.due_cents(year, true) + done.due_cents(year, false) + done.left_cents(year)
+      == done.due_cents(year, :all(true))
+        + done.due_cents(year, :all(false))
+        + done.left_cents(year)
   } by {
     // A year's installments come off what was left the year before.
     facts.installments_pay_off(done, year)

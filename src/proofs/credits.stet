@@ -2,6 +2,7 @@
 part of credits
 
 import ../costs { Costs }
+import ../facts { Pool }
 import ../works
 
 // Leaving out the closed years leaves out their costs, and the fee on their works' installments.
@@ -24,7 +25,7 @@ proof fn fee_is_no_more(year: Facts, earlier: [Facts], closed: Int, lease: Lease
   claim year.fee_cents(lease, earlier[closed..], is_capped)
     <= year.fee_cents(lease, earlier, is_capped)
 
-  prove every done in earlier { done.bearing_due_cents(year.year, is_capped) >= 0 }
+  prove every done in earlier { done.due_cents(year.year, :bearing(is_capped)) >= 0 }
 }
 
 // If the closed years deferred nothing, the open years' charges are already spared.
@@ -82,14 +83,15 @@ proof fn adds_up_without(
   prove every done in closed { brings_nothing(done, year.year) } by {
     stays_paid_off(done, paid_off_in, year.year)
   }
+
+  prove every pool: Pool {
+    (closed + open).sum(done => done.due_cents(year.year, pool))
+      == open.sum(done => done.due_cents(year.year, pool))
+  }
 }
 
 spec fn brings_nothing(done: Facts, later: Int) -> Bool {
-  done.left_cents(later) == 0
-    and done.due_cents(later, true) == 0
-    and done.due_cents(later, false) == 0
-    and done.bearing_due_cents(later, true) == 0
-    and done.bearing_due_cents(later, false) == 0
+  done.left_cents(later) == 0 and every pool: Pool { done.due_cents(later, pool) == 0 }
 }
 
 proof fn stays_paid_off(done: Facts, year: Int, later: Int) {

@@ -35,8 +35,8 @@ proof fn year_balances(costs: Costs, year: Facts, earlier: [Facts], lease: Lease
     == year.billed_cents()
   prove every done in earlier {
     done.left_cents(year.year - 1)
-      == done.due_cents(year.year, true)
-        + done.due_cents(year.year, false)
+      == done.due_cents(year.year, :all(true))
+        + done.due_cents(year.year, :all(false))
         + done.left_cents(year.year)
   } by {
     facts.installments_pay_off(done, year.year)
@@ -81,22 +81,24 @@ proof fn side_is_bounded(
   earlier: [Facts],
   is_capped: Bool,
 ) {
-  spec due = earlier.sum(done => done.due_cents(year.year, is_capped))
+  spec due = earlier.sum(done => done.due_cents(year.year, :all(is_capped)))
 
   require costs.lists(year, lease.gross_up_to) and every done in earlier { done.year < year.year }
 
-  claim 0 <= earlier.sum(done => done.bearing_due_cents(year.year, is_capped)) <= due
+  claim 0 <= earlier.sum(done => done.due_cents(year.year, :bearing(is_capped))) <= due
   claim 0 <= year.bearing_cents(lease, earlier, is_capped) <= costs.own_cents(is_capped) + due
 
   prove every done in earlier {
-    0 <= done.bearing_due_cents(year.year, is_capped) <= done.due_cents(year.year, is_capped)
+    0
+      <= done.due_cents(year.year, :bearing(is_capped))
+      <= done.due_cents(year.year, :all(is_capped))
   }
 }
 
 proof fn bears_only_allowed_costs(lease: Lease, costs: Costs, year: Facts, earlier: [Facts]) {
   spec on_major_works = lease.admin_fee?.on_major_works else false
-  spec due = earlier.sum(done => done.bearing_due_cents(year.year, true))
-    + earlier.sum(done => done.bearing_due_cents(year.year, false))
+  spec due = earlier.sum(done => done.due_cents(year.year, :bearing(true)))
+    + earlier.sum(done => done.due_cents(year.year, :bearing(false)))
 
   require costs.lists(year, lease.gross_up_to) and costs.adds_up(lease, year, earlier)
   require every done in earlier { done.year < year.year }
@@ -133,8 +135,8 @@ spec fn bearing_left_cents(done: Facts, later: Int) -> Int {
 proof fn bearing_installments_pay_off(done: Facts, later: Int) {
   require done.year < later
   claim bearing_left_cents(done, later - 1)
-    == done.bearing_due_cents(later, true)
-      + done.bearing_due_cents(later, false)
+    == done.due_cents(later, :bearing(true))
+      + done.due_cents(later, :bearing(false))
       + bearing_left_cents(done, later)
   claim bearing_left_cents(done, later) >= 0
 
@@ -178,8 +180,8 @@ proof fn bearing_balances(lease: Lease, costs: Costs, year: Facts, earlier: [Fac
   prove every done in earlier {
     bearing_left_cents(done, year.year) >= 0
       and bearing_left_cents(done, year.year - 1)
-        == done.bearing_due_cents(year.year, true)
-          + done.bearing_due_cents(year.year, false)
+        == done.due_cents(year.year, :bearing(true))
+          + done.due_cents(year.year, :bearing(false))
           + bearing_left_cents(done, year.year)
   } by {
     bearing_installments_pay_off(done, year.year)
