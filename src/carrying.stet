@@ -63,7 +63,7 @@ pub fn carry_forward(edit carried: List<Carried>, book: Book) {
   claim carried == unpaid(old carried, book.year) + works_of(book.facts().items, book.year)
   claim every each in carried { each.done_in <= book.year }
 
-  carried.retain(each => each.balance_after(book.year) > 0)
+  carried.retain(each => not each.work.is_paid_off(u16(book.year - each.done_in)))
   prove carried == unpaid(old carried, book.year)
   spec kept = carried
   for _, entry in book.entries {

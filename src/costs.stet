@@ -6,8 +6,9 @@ import ./books { Book, are_consecutive }
 import ./carrying { Carried, due_cents, left_cents, owing_cents, stands_for }
 import ./entries { Line }
 import ./facts { Facts }
+import ./fees
 import ./floors { Floor }
-import ./lease { AdminFee, Lease }
+import ./lease { Lease }
 import ./money { Amount, Percent }
 
 pub data Costs {
@@ -74,13 +75,6 @@ internal spec fn Costs.adds_up(self, lease: Lease, year: Facts, earlier: [Facts]
     and @still_deferred.units == @lines.sum(line => line.deferred.units) + left
 }
 
-// A year's fee-bearing costs on one side of the cap, from the works that are carried into it.
-spec fn bearing_cents(year: Facts, carried: [Carried], lease: Lease, is_capped: Bool) -> Int {
-  terms = lease.admin_fee else return 0
-  year.own_bearing_cents(lease.gross_up_to, terms.on_major_works, is_capped)
-    + if terms.on_major_works { due_cents(carried, year.year, :bearing(is_capped)) } else { 0 }
-}
-
 pub fn tally_years(books: [Book], lease: Lease) -> List<Costs> {
   spec known = books.map(book => book.facts())
   spec most = facts.gross_cents(known, lease)
@@ -122,7 +116,7 @@ pub fn tally_years(books: [Book], lease: Lease) -> List<Costs> {
     prove deferred == owing_cents(carried, book.year)
     prove stands_for(carried, known[..at], book.year)
     proof bears_the_same(known[at], carried, known[..at], lease)
-    years.push(tally_with_fee(book, carried, lease))
+    years.push(tally(book, carried, lease))
     prove years[at].adds_up(lease, known[at], known[..at])
     prove years[at].lines.sum(line => line.deferred.units) == known[at].left_cents(book.year)
     spec deferred = years[at].still_deferred.units
@@ -140,23 +134,7 @@ pub fn tally_years(books: [Book], lease: Lease) -> List<Costs> {
   years
 }
 
-// The totals hold the lines, the works that are carried and these fees.
-spec fn Costs.holds(
-  self,
-  carried: [Carried],
-  year: Int,
-  capped_fee: Int,
-  uncapped_fee: Int,
-) -> Bool {
-  @capped.units == @own_cents(true) + due_cents(carried, year, :all(true)) + capped_fee
-    and @uncapped.units == @own_cents(false) + due_cents(carried, year, :all(false)) + uncapped_fee
-    and @fee.units == capped_fee + uncapped_fee
-    and @installments.units
-      == due_cents(carried, year, :all(true)) + due_cents(carried, year, :all(false))
-    and @still_deferred.units == @lines.sum(line => line.deferred.units) + left_cents(carried, year)
-}
-
-fn tally_with_fee(book: Book, carried: [Carried], lease: Lease) -> Costs {
+fn tally(book: Book, carried: [Carried], lease: Lease) -> Costs {
   spec year = book.facts()
   spec capped_cents = bearing_cents(year, carried, lease, true)
   spec uncapped_cents = bearing_cents(year, carried, lease, false)
@@ -169,7 +147,10 @@ fn tally_with_fee(book: Book, carried: [Carried], lease: Lease) -> Costs {
   proved require every each in carried { each.done_in <= book.year }
   claim succeeds or (fails :too_large and most > Int.max_value())
   claim if succeeds { result.total_cents() + result.still_deferred.units <= most }
-  claim if succeeds { result.is_covered(book.floor) }
+  claim if succeeds { result.is_covered(book.floor) } by {
+    lines_cover_the_costs(result, book.floor)
+  }
+
   claim if succeeds { result.lists(year, lease.gross_up_to) }
   claim if succeeds { result.holds(carried, book.year, capped_fee, uncapped_fee) }
   claim if succeeds {
@@ -177,122 +158,103 @@ fn tally_with_fee(book: Book, carried: [Carried], lease: Lease) -> Costs {
       and result.fee_percent == year.fee_rate(lease)
   }
 
-  var costs = tally(book, carried, lease.gross_up_to)
-  terms = lease.admin_fee else return costs
-
-  // The fee-bearing costs are a part of costs that fit, so they fit too.
-  proof bears_no_more_than_costs(costs, year, carried, lease, true)
-
-  // The same holds on the other side of the cap.
-  proof bears_no_more_than_costs(costs, year, carried, lease, false)
-
-  capped = fee_bearing(book, carried, lease, true)
-  uncapped = fee_bearing(book, carried, lease, false)
-  rate = book.fee_percent else terms.percent
-  costs.fee_percent = rate
-  costs.add_fee(capped, rate, true)
-  costs.add_fee(uncapped, rate, false)
-  costs
-}
-
-// The year's costs that bear the fee, on one side of the cap.
-fn fee_bearing(book: Book, carried: [Carried], lease: Lease, is_capped: Bool) -> Amount {
-  spec year = book.facts()
-  spec cents = bearing_cents(year, carried, lease, is_capped)
-
-  proved require every each in carried { each.done_in <= book.year }
-  claim succeeds or (fails :too_large and cents > Int.max_value())
-  claim if succeeds { result.units == cents }
-
-  AdminFee { on_major_works, .. } = lease.admin_fee else return 0
-  var sum: Amount = 0
-  spec var done = 0
-  prove due_cents(carried, book.year, :bearing(is_capped)) >= 0
-  for _, entry in book.entries {
-    // The entries are read in the order of the year's items.
-    invariant done == book.entries.size - _rest.size()
-    invariant sum.units
-      == bearing_of_first(year, done, lease.gross_up_to, on_major_works, is_capped)
-
-    proof one_more_bearer(year, done, lease.gross_up_to, on_major_works, is_capped)
-    spec done += 1
-    if entry.expense.is_capped == is_capped {
-      sum = money.add(sum, entry.fee_bearing(book.floor, lease.gross_up_to, on_major_works))
-    }
-  }
-
-  if not on_major_works { return sum }
-
-  for at, each in carried {
-    invariant sum.units == bearing_cents(year, carried[..at], lease, is_capped)
-
-    prove due_cents(carried[..at + 1], book.year, :bearing(is_capped))
-      <= due_cents(carried, book.year, :bearing(is_capped))
-    if each.bears_fee and each.is_capped == is_capped {
-      sum = money.add(sum, each.installment(book.year))
-    }
-  }
-
-  sum
-}
-
-// Rounds down, so that the fee is never a fraction of a cent above the rate.
-fn Costs.add_fee(edit self, bearing: Amount, rate: Percent, is_capped: Bool) {
-  fee = bearing.mul_div(rate.units, money.whole, :floor)
-    else panic("a share is no more than the whole")
-  @fee_bearing = money.add(@fee_bearing, bearing)
-  @fee = money.add(@fee, fee)
-  @add(fee, is_capped)
-}
-
-fn tally(book: Book, carried: [Carried], gross_up_to: Percent?) -> Costs {
-  spec most = book.facts().gross_cents(gross_up_to) + owing_cents(carried, book.year)
-
-  proved require every each in carried { each.done_in <= book.year }
-  claim succeeds or (fails :too_large and most > Int.max_value())
-  claim if succeeds { result.total_cents() + result.still_deferred.units <= most }
-  claim if succeeds { result.is_covered(book.floor) }
-  claim if succeeds { result.lists(book.facts(), gross_up_to) }
-  claim if succeeds { result.holds(carried, book.year, 0, 0) }
-  claim if succeeds { result.fee_bearing == 0 and result.fee_percent is none }
-
   prove owing_cents(carried, book.year) >= 0
-  var costs = Costs { lines: [], installments: 0, still_deferred: 0, capped: 0, uncapped: 0 }
-  for _, entry in book.entries {
-    invariant costs.total_cents() + costs.still_deferred.units
-      <= gross_of_first(book.facts(), costs.lines.size, gross_up_to)
+  var sums = tally_expenses(book, lease)
+  sums.add_installments(book, carried, lease)
+  sums.into_costs(fees.rate(lease.admin_fee, book.fee_percent))
+}
 
-    proof one_more_item(book.facts(), costs.lines.size, gross_up_to)
-    prove entry.item() == book.facts().items[costs.lines.size]
-    line = entry.line(book.floor, gross_up_to)
+// A year's running totals, before the fee.
+data Tally {
+  lines: List<Line> = [],
+  installments: Amount = 0,
+  still_deferred: Amount = 0,
+  spent: Sides = Sides {},
+  bearing: Sides = Sides {},  // the part of `spent` that bears the fee
+}
+
+// A sum that's kept apart for each side of the cap.
+data Sides { capped: Amount = 0, uncapped: Amount = 0 }
+
+fn Sides.add(edit self, amount: Amount, is_capped: Bool) {
+  edit side = if is_capped { @capped } else { @uncapped }
+  side = money.add(side, amount)
+}
+
+fn tally_expenses(book: Book, lease: Lease) -> Tally {
+  spec year = book.facts()
+  spec most = year.gross_cents(lease.gross_up_to)
+
+  claim succeeds or (fails :too_large and most > Int.max_value())
+  claim if succeeds {
+    result.counts(year, [], lease) and are_covered(result.lines, book.floor)
+  }
+
+  var sums = Tally {}
+  for _, entry in book.entries {
+    invariant sums.lines.size == book.entries.size - _rest.size()
+    invariant sums.before_fee().lists(first_items(year, sums.lines.size), lease.gross_up_to)
+    invariant sums.before_fee().holds([], book.year, 0, 0)
+    invariant are_covered(sums.lines, book.floor)
+    invariant sums.bearing.bears(first_items(year, sums.lines.size), [], lease)
+    invariant sums.bearing.is_within(sums.spent)
+    invariant sums.cents() <= gross_of_first(year, sums.lines.size, lease.gross_up_to)
+
+    proof one_more_item(year, sums.lines.size, lease.gross_up_to)
+    prove entry.item() == year.items[sums.lines.size]
+    line = entry.line(book.floor, lease.gross_up_to)
 
     // With this line the totals are still within `most`, so a sum only fails if that's too large.
-    prove costs.total_cents()
-        + costs.still_deferred.units
+    prove sums.cents()
         + line.recoverable.units
         + line.vacancy_adjustment.units
         + line.deferred.units
       <= most
-    costs.add(money.add(line.recoverable, line.vacancy_adjustment), line.expense.is_capped)
-    costs.still_deferred = money.add(costs.still_deferred, line.deferred)
-    costs.lines.push(line)
+    is_capped = line.expense.is_capped
+    sums.spent.add(money.add(line.recoverable, line.vacancy_adjustment), is_capped)
+    sums.bearing.add(fees.bearing_part(lease.admin_fee, line, entry.upkeep), is_capped)
+    sums.still_deferred = money.add(sums.still_deferred, line.deferred)
+    sums.lines.push(line)
   }
 
+  prove first_items(year, sums.lines.size) == year
+  sums
+}
+
+fn Tally.add_installments(edit self, book: Book, carried: [Carried], lease: Lease) {
+  spec year = book.facts()
+  spec most = year.gross_cents(lease.gross_up_to) + owing_cents(carried, book.year)
+
+  proved require every each in carried { each.done_in <= book.year }
+  proved require @counts(year, [], lease)
+  claim succeeds or (fails :too_large and most > Int.max_value())
+  claim if succeeds { @counts(year, carried, lease) and @lines == old @lines }
+
+  has_fee = fees.is_on_installments(lease.admin_fee)
   for at, each in carried {
-    invariant costs.total_cents() + costs.still_deferred.units
-      <= book.facts().gross_cents(gross_up_to) + owing_cents(carried[..at], book.year)
+    invariant @counts(year, carried[..at], lease)
 
     proof carrying.one_more_work(carried, at, book.year)
     installment = each.installment(book.year)
-    costs.add(installment, each.is_capped)
-    costs.installments = money.add(costs.installments, installment)
-    costs.still_deferred = money.add(costs.still_deferred, each.balance_after(book.year))
+    @spent.add(installment, each.is_capped)
+    if has_fee and each.bears_fee { @bearing.add(installment, each.is_capped) }
+    @installments = money.add(@installments, installment)
+    @still_deferred = money.add(@still_deferred, each.balance_after(book.year))
   }
-
-  costs
 }
 
-fn Costs.add(edit self, amount: Amount, is_capped: Bool) {
-  edit pool = if is_capped { @capped } else { @uncapped }
-  pool = money.add(pool, amount)
+// Each side of the cap has its own fee, which counts on that side.
+fn Tally.into_costs(take self, fee_percent: Percent?) -> Costs {
+  capped_fee = fees.fee_on(@bearing.capped, fee_percent)
+  uncapped_fee = fees.fee_on(@bearing.uncapped, fee_percent)
+  Costs {
+    lines: @lines,
+    installments: @installments,
+    still_deferred: @still_deferred,
+    fee_bearing: money.add(@bearing.capped, @bearing.uncapped),
+    fee_percent,
+    fee: money.add(capped_fee, uncapped_fee),
+    capped: money.add(@spent.capped, capped_fee),
+    uncapped: money.add(@spent.uncapped, uncapped_fee),
+  }
 }

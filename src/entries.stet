@@ -108,40 +108,15 @@ pub fn Entry.line(self, floor: Floor, gross_up_to: Percent?) -> Line {
     )
   }
 
+  // A major work costs the same however full the center is, so only upkeep can vary.
+  variable_cost: Amount = if @expense.varies_with_occupancy { @upkeep } else { 0 }
+
   proof works.parts_fit(@works)
   Line {
     expense: @expense,
-    recoverable: @recoverable(),
+    recoverable: @upkeep + @works.sum(work => work.installment(0)),
     deferred: @works.sum(work => work.balance_after(0)),
     excluded: @excluded,
-    vacancy_adjustment: floor.vacancy_adjustment(@variable_cost(), gross_up_to),
+    vacancy_adjustment: floor.vacancy_adjustment(variable_cost, gross_up_to),
   }
-}
-
-fn Entry.recoverable(self) -> Amount {
-  proof works.parts_fit(@works)
-  @upkeep + @works.sum(work => work.installment(0))
-}
-
-// A major work costs the same however full the center is, so only upkeep can vary.
-fn Entry.variable_cost(self) -> Amount {
-  if @expense.varies_with_occupancy { @upkeep } else { 0 }
-}
-
-// The part of the expense that bears the administrative fee in its own year.
-pub fn Entry.fee_bearing(
-  self,
-  floor: Floor,
-  gross_up_to: Percent?,
-  on_major_works: Bool,
-) -> Amount {
-  spec cents = @item().bearing_cents(floor.occupancy, gross_up_to, on_major_works)
-
-  claim succeeds or (fails :too_large and cents > Int.max_value())
-  claim if succeeds { result.units == cents }
-
-  if not @expense.bears_fee { return 0 }
-
-  spent = if on_major_works { @recoverable() } else { @upkeep }
-  money.add(spent, floor.vacancy_adjustment(@variable_cost(), gross_up_to))
 }

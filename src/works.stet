@@ -46,6 +46,13 @@ pub fn Work.balance_after(self, age: u16) -> Amount {
   @cost - @recovered_in(Int(age) + 1)
 }
 
+// Whether that balance is 0. This needs no division, and is asked of every work in every year.
+pub fn Work.is_paid_off(self, age: u16) -> Bool {
+  claim result == (@left_cents(age) <= 0)
+
+  @cost == 0 or Int(age) + 1 >= @life_years
+}
+
 // Each installment comes off the balance, which starts as the cost and is 0 when the life ends. So
 // the installments add up to the cost.
 pub proof fn is_paid_for_once(work: Work, age: u16) {

@@ -1,10 +1,74 @@
-// Why no total on the way is more than all the expenses, their adjustments and the fees.
+// Why the running totals come to a year's costs, and never to more than all the expenses, their
+// adjustments and the fees.
 part of costs
+
+// A year's fee-bearing costs on one side of the cap, from the works that are carried into it.
+spec fn bearing_cents(year: Facts, carried: [Carried], lease: Lease, is_capped: Bool) -> Int {
+  terms = lease.admin_fee else return 0
+  year.own_bearing_cents(lease.gross_up_to, terms.on_major_works, is_capped)
+    + if terms.on_major_works { due_cents(carried, year.year, :bearing(is_capped)) } else { 0 }
+}
 
 proof fn bears_the_same(year: Facts, carried: [Carried], earlier: [Facts], lease: Lease) {
   require stands_for(carried, earlier, year.year)
   claim bearing_cents(year, carried, lease, true) == year.bearing_cents(lease, earlier, true)
   claim bearing_cents(year, carried, lease, false) == year.bearing_cents(lease, earlier, false)
+}
+
+// The totals hold the lines, the works that are carried and these fees.
+spec fn Costs.holds(
+  self,
+  carried: [Carried],
+  year: Int,
+  capped_fee: Int,
+  uncapped_fee: Int,
+) -> Bool {
+  @capped.units == @own_cents(true) + due_cents(carried, year, :all(true)) + capped_fee
+    and @uncapped.units == @own_cents(false) + due_cents(carried, year, :all(false)) + uncapped_fee
+    and @fee.units == capped_fee + uncapped_fee
+    and @installments.units
+      == due_cents(carried, year, :all(true)) + due_cents(carried, year, :all(false))
+    and @still_deferred.units == @lines.sum(line => line.deferred.units) + left_cents(carried, year)
+}
+
+// The totals hold this year's expenses and these works, and nothing else.
+spec fn Tally.counts(self, year: Facts, carried: [Carried], lease: Lease) -> Bool {
+  costs = @before_fee()
+  costs.lists(year, lease.gross_up_to)
+    and costs.holds(carried, year.year, 0, 0)
+    and @bearing.bears(year, carried, lease)
+    and @bearing.is_within(@spent)
+    and @cents() <= year.gross_cents(lease.gross_up_to) + owing_cents(carried, year.year)
+}
+
+spec fn Tally.before_fee(self) -> Costs {
+  Costs {
+    lines: @lines,
+    installments: @installments,
+    still_deferred: @still_deferred,
+    capped: @spent.capped,
+    uncapped: @spent.uncapped,
+  }
+}
+
+spec fn Tally.cents(self) -> Int {
+  @spent.capped.units + @spent.uncapped.units + @still_deferred.units
+}
+
+spec fn Sides.is_within(self, whole: Sides) -> Bool {
+  @capped <= whole.capped and @uncapped <= whole.uncapped
+}
+
+// Whether these are the year's fee-bearing costs.
+spec fn Sides.bears(self, year: Facts, carried: [Carried], lease: Lease) -> Bool {
+  @capped.units == bearing_cents(year, carried, lease, true)
+    and @uncapped.units == bearing_cents(year, carried, lease, false)
+}
+
+spec fn first_items(year: Facts, count: Int) -> Facts {
+  require 0 <= count <= year.items.size
+
+  Facts { ..year, items: year.items[..count] }
 }
 
 spec fn gross_of_first(year: Facts, count: Int, target: Percent?) -> Int {
@@ -20,57 +84,39 @@ proof fn one_more_item(year: Facts, at: Int, target: Percent?) {
   claim gross_of_first(year, at + 1, target) <= year.gross_cents(target)
 }
 
-spec fn bearing_of_first(
-  year: Facts,
-  count: Int,
-  target: Percent?,
-  on_major_works: Bool,
-  is_capped: Bool,
-) -> Int {
-  require 0 <= count <= year.items.size
-
-  Facts { ..year, items: year.items[..count] }.own_bearing_cents(target, on_major_works, is_capped)
-}
-
-proof fn one_more_bearer(
-  year: Facts,
-  at: Int,
-  target: Percent?,
-  on_major_works: Bool,
-  is_capped: Bool,
-) {
-  spec item = year.items[at]
-  spec so_far = bearing_of_first(year, at + 1, target, on_major_works, is_capped)
-
-  require 0 <= at < year.items.size and every each in year.items { each.upkeep_cents() >= 0 }
-
-  claim so_far
-    == bearing_of_first(year, at, target, on_major_works, is_capped)
-      + if item.expense.is_capped == is_capped {
-        item.bearing_cents(year.occupancy, target, on_major_works)
-      } else {
-        0
-      }
-
-  claim so_far <= year.own_bearing_cents(target, on_major_works, is_capped)
-
-  prove every each in year.items {
-    each.bearing_cents(year.occupancy, target, on_major_works) >= 0
+// On a floor that holds the store, its share of each line is no more than what's recoverable.
+spec fn are_covered(lines: [Line], floor: Floor) -> Bool {
+  not floor.holds_store() or every line in lines {
+    floor.covers(line.recoverable.units + line.vacancy_adjustment.units, line.recoverable.units)
   }
 }
 
-proof fn bears_no_more_than_costs(
-  costs: Costs,
-  year: Facts,
-  carried: [Carried],
-  lease: Lease,
-  is_capped: Bool,
-) {
-  require costs.lists(year, lease.gross_up_to)
-    and every each in carried { each.done_in <= year.year }
-  claim 0
-    <= bearing_cents(year, carried, lease, is_capped)
-    <= costs.own_cents(is_capped) + due_cents(carried, year.year, :all(is_capped))
+// Installments and the fee count in full on both sides, so only the lines could break the rule.
+proof fn lines_cover_the_costs(costs: Costs, floor: Floor) {
+  require are_covered(costs.lines, floor)
+  require costs.total_cents()
+    == costs.own_cents(true) + costs.own_cents(false) + costs.installments.units + costs.fee.units
+  claim costs.is_covered(floor)
+
+  prove costs.own_cents(true) + costs.own_cents(false)
+    == costs.lines.sum(line => line.recoverable.units + line.vacancy_adjustment.units)
+
+  covered_lines_add_up(costs.lines, floor)
+  prove floor.covers(
+    costs.installments.units + costs.fee.units,
+    costs.installments.units + costs.fee.units,
+  )
+}
+
+proof fn covered_lines_add_up(lines: [Line], floor: Floor) {
+  require are_covered(lines, floor)
+  claim not floor.holds_store()
+    or floor.covers(
+      lines.sum(line => line.recoverable.units + line.vacancy_adjustment.units),
+      lines.sum(line => line.recoverable.units),
+    )
+
+  if lines.size > 0 { covered_lines_add_up(lines[..lines.size - 1], floor) }
 }
 
 proof fn one_more_year(years: [Facts], at: Int, lease: Lease) {
