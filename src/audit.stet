@@ -80,7 +80,7 @@ pub fn restate(audit: Audit) -> Restatement {
   }
 
   claim if succeeds {
-    charges.is_chain(audit.lease, result.years.map(year => year.restated))
+    charges.is_chain(audit.lease, result.years.map(year => year.restated), none)
   }
 
   claim if succeeds {
@@ -97,7 +97,7 @@ pub fn restate(audit: Audit) -> Restatement {
   }
 
   claim if succeeds {
-    charges.is_chain(audit.lease, result.years.map(year => year.stated))
+    charges.is_chain(audit.lease, result.years.map(year => year.stated), none)
   }
 
   claim if succeeds {
@@ -222,10 +222,10 @@ pub fn restate(audit: Audit) -> Restatement {
 fn total_refund(accounts: [Account]) -> Money {
   claim succeeds or fails :too_large
   claim succeeds == audit_cost.are_countable(accounts)
-  claim if succeeds { result == accounts.sum(year => year.paid - year.owed) }
+  claim if succeeds { result == accounts.sum(year => year.paid - year.net_owed) }
 
   total = audit_cost.combined(accounts)
-  total.paid - total.owed
+  total.paid - total.net_owed
 }
 
 fn open_accounts(years: [RestatedYear]) -> List<Account> {
@@ -235,9 +235,9 @@ fn open_accounts(years: [RestatedYear]) -> List<Account> {
 }
 
 fn RestatedYear.account(self) -> Account {
-  claim result.paid == @paid and result.owed == @restated.store_share - @credit
+  claim result.paid == @paid and result.net_owed == @restated.store_share - @credit
 
-  Account { paid: @paid, owed: @restated.store_share - @credit }
+  Account { paid: @paid, net_owed: @restated.store_share - @credit }
 }
 
 fn settle(

@@ -8,18 +8,18 @@ fn five_percent(measured_over: Period) -> AuditClause {
 
 test "an overcharge of exactly the threshold isn't enough" {
   clause = five_percent(each(Period.all))
-  expect payer(clause, [Account { paid: 1050, owed: 1000 }]) == :store
-  expect payer(clause, [Account { paid: 1050.01, owed: 1000 }]) == :landlord
+  expect payer(clause, [Account { paid: 1050, net_owed: 1000 }]) == :store
+  expect payer(clause, [Account { paid: 1050.01, net_owed: 1000 }]) == :landlord
 }
 
 test "where nothing was owed, any payment is above the threshold" {
   clause = five_percent(each(Period.all))
-  expect payer(clause, [Account { paid: 0, owed: 0 }]) == :store
-  expect payer(clause, [Account { paid: 0.01, owed: 0 }]) == :landlord
+  expect payer(clause, [Account { paid: 0, net_owed: 0 }]) == :store
+  expect payer(clause, [Account { paid: 0.01, net_owed: 0 }]) == :landlord
 }
 
 test "one bad year is enough, unless the years are measured together" {
-  accounts = [Account { paid: 1200, owed: 1000 }, Account { paid: 900, owed: 1000 }]
+  accounts = [Account { paid: 1200, net_owed: 1000 }, Account { paid: 900, net_owed: 1000 }]
   expect payer(five_percent(:any_year), accounts) == :landlord
   expect payer(five_percent(:all_years), accounts) == :store
 }

@@ -64,14 +64,12 @@ pub spec fn keeps_cap(lease: Lease, year: Charge) -> Bool {
     and year.base_deduction == allowed - year.shared
 }
 
-// Every year is held to a cap that's built on the years before it in this same list.
-pub spec fn is_chain(lease: Lease, years: [Charge]) -> Bool { carries_on(lease, [], years) }
-
-// The same, where the list carries on from some `earlier` years.
-pub spec fn carries_on(lease: Lease, earlier: [Charge], years: [Charge]) -> Bool {
+// Every year is held to a cap that's built on the years before it. The first is a base year, unless
+// the list carries on from a `year_before`.
+pub spec fn is_chain(lease: Lease, years: [Charge], year_before: Charge?) -> Bool {
   (years.size == 0
-      or if earlier.last() is some(last) {
-        follows(lease, last, years[0])
+      or if year_before is some(previous) {
+        follows(lease, previous, years[0])
       } else {
         is_base(years[0])
       })
@@ -112,17 +110,17 @@ pub spec fn is_built_on(lease: Lease, charges: [Charge], years: [Facts]) -> Bool
   }
 }
 
-// Nothing is kept from an earlier call, so each cap is built on the books as they are now. Any
-// `earlier` years pass on their base and their cap, but none of their works.
-pub fn charge_years(lease: Lease, books: [Book], earlier: [Charge] = []) -> List<Charge> {
+// Nothing is kept from an earlier call, so each cap is built on the books as they are now. A
+// `year_before` passes on its base and its cap, but no works.
+pub fn charge_years(lease: Lease, books: [Book], year_before: read Charge? = none) -> List<Charge> {
   spec most = facts.gross_cents(books.map(book => book.facts()), lease)
 
   proved require are_consecutive(books)
-  proved require every book in books { (earlier.last()?.base.year else 0) <= book.year }
+  proved require every book in books { (year_before?.base.year else 0) <= book.year }
   claim succeeds or (fails :too_large and most > Int.max_value())
   claim if succeeds { result.sum(year => year.store_share.units) <= most }
   claim if succeeds {
-    result.size == books.size and carries_on(lease, earlier, result)
+    result.size == books.size and is_chain(lease, result, year_before)
   }
 
   claim if succeeds { is_built_on(lease, result, books.map(book => book.facts())) }
@@ -137,15 +135,15 @@ pub fn charge_years(lease: Lease, books: [Book], earlier: [Charge] = []) -> List
   tallied = costs.tally_years(books, lease)
   var charges = List<Charge>()
   for at, year_costs in tallied {
-    invariant charges.size == at and carries_on(lease, earlier, charges)
+    invariant charges.size == at and is_chain(lease, charges, year_before)
     invariant every each in charges { each.base.year <= each.year }
     invariant is_built_on(lease, charges, books[..at].map(book => book.facts()))
     invariant charges.sum(year => year.store_share.units)
       <= tallied[..at].sum(year => year.total_cents())
 
     book = books[at]
-    if (charges.last() else earlier.last()) is some(previous)
-        and not lease.base_years.has(book.year) {
+    latest: read Charge? = if at == 0 { year_before } else { charges.last() }
+    if latest is some(previous) and not lease.base_years.has(book.year) {
       cap = next_cap(lease.cap, previous, book.year)
       charges.push(charge(lease, book, year_costs, previous.base, cap))
     } else {
@@ -172,7 +170,7 @@ fn charge(lease: Lease, book: Book, take year_costs: Costs, base: Base, cap: Amo
   within_cap = min(year_costs.capped, cap else year_costs.capped)
   allowed = money.add(within_cap, year_costs.uncapped)
 
-  // A year that costs less than its base year is free, and earns no credit.
+  // A year that costs less than its base year is free, and the difference isn't paid back.
   base_deduction: Amount = if lease.pays_only_increases { min(base.total, allowed) } else { 0 }
   shared = allowed - base_deduction
   store_share = book.floor.store_share(shared)

@@ -15,14 +15,14 @@ pub spec fn ahead_cents(years: [Charge], paid: [Amount]) -> Int {
 
 // The open years' charges by the lease's usual rules, with none of the closed years' works.
 pub spec fn is_spared(lease: Lease, spared: [Charge], open: [Facts], closed: [Charge]) -> Bool {
-  charges.is_built_on(lease, spared, open) and charges.carries_on(lease, closed, spared)
+  charges.is_built_on(lease, spared, open) and charges.is_chain(lease, spared, closed.last())
 }
 
 // From the earliest on, each open year is credited its extra, until what's `ahead` runs out.
 pub spec fn are_allotted(credits: [Amount], open: [Charge], spared: [Charge], ahead: Int) -> Bool {
   credits.size <= open.size and open.size == spared.size and every at, credit in credits {
     extra = max(open[at].store_share.units - spared[at].store_share.units, 0)
-    credit.units == min(extra, ahead - credits[..at].sum(earlier => earlier.units))
+    credit.units == min(extra, ahead - credits[..at].sum(given => given.units))
   }
 }
 
@@ -47,6 +47,11 @@ pub spec fn are_due(
   }
 }
 
+// Whether nothing is still deferred when these years end. That's so if there are none.
+pub spec fn end_paid_off(years: [Charge]) -> Bool {
+  years.size == 0 or years[years.size - 1].costs.still_deferred == 0
+}
+
 // They come out of what the store is ahead, and only if the closed years left something deferred.
 pub spec fn are_limited(
   credits: [Amount],
@@ -56,7 +61,7 @@ pub spec fn are_limited(
 ) -> Bool {
   0 <= closed <= restated.size == paid.size
     and credits.sum(credit => credit.units) <= ahead_cents(restated[..closed], paid[..closed])
-    and if closed == 0 or restated[closed - 1].costs.still_deferred == 0 {
+    and if end_paid_off(restated[..closed]) {
       every credit in credits { credit == 0 }
     }
 }
@@ -73,7 +78,8 @@ pub fn allot(
   spec ahead = ahead_cents(restated[..closed], paid[..closed])
 
   proved require closed <= books.size and paid.size == books.size and are_consecutive(books)
-  proved require charges.is_built_on(lease, restated, known) and charges.is_chain(lease, restated)
+  proved require charges.is_built_on(lease, restated, known)
+    and charges.is_chain(lease, restated, none)
   proved require every year in restated { year.base.year <= year.year }
   claim succeeds or (fails :too_large and facts.gross_cents(known, lease) > Int.max_value())
   claim if succeeds { are_due(result, lease, known, restated, paid, closed) }
@@ -83,7 +89,9 @@ pub fn allot(
 
   claim if succeeds { are_limited(result, restated, paid, closed) }
 
-  if closed == 0 or restated[closed - 1].costs.still_deferred == 0 {
+  // No installment of a closed year's work then falls in an open year. So charging the open years
+  // without those works would give the same shares, and every extra would be 0.
+  if not leave_work_deferred(restated[..closed]) {
     proof nothing_to_spare(lease, known, restated, closed)
     return List.filled(restated.size, Amount(0))
   }
@@ -92,7 +100,7 @@ pub fn allot(
   prove books[closed..].map(book => book.facts()) == known[closed..]
 
   // Without the closed years' books, none of their works is carried into the open years.
-  spared = charges.charge_years(lease, books[closed..], restated[..closed])
+  spared = charges.charge_years(lease, books[closed..], restated[closed - 1])
   var left = overpayment(restated[..closed], paid[..closed])
   var credits = List.filled(closed, Amount(0))
   for at, year in restated[closed..] {
@@ -107,6 +115,12 @@ pub fn allot(
   }
 
   credits
+}
+
+fn leave_work_deferred(years: [Charge]) -> Bool {
+  claim result == not end_paid_off(years)
+
+  years.last() is some(last) and last.costs.still_deferred > 0
 }
 
 // In cents, and in 128 bits, since no audit is too large on account of its closed years' payments.

@@ -65,16 +65,19 @@ fn working(charge: Charge) -> List<(Text, Text?)> {
   ]
 }
 
+// It only has a Credit column if some year has a credit.
 fn refund_table(restatement: Restatement) -> Text {
-  var rows: List<List<Text>> = [["Year", "Paid", "Owed", "Credit", "Refund"]]
-  for year in restatement.years {
-    owed = year.restated.store_share
-    refund = if year.is_closed { "closed" } else { figure(year.refund) }
-    rows.push(["{year.year}", figure(year.paid), figure(owed), figure(year.credit), refund])
-  }
+  has_credit = restatement.years.any(year => year.credit > 0)
+  var heading: List<Text> = ["Year", "Paid", "Owed"]
+  if has_credit { heading.push("Credit") }
+  heading.push("Refund")
 
-  if restatement.years.all(year => year.credit == 0) {
-    for edit row in rows { _ = row.remove(3) }
+  var rows: List<List<Text>> = [heading]
+  for year in restatement.years {
+    var row: List<Text> = ["{year.year}", figure(year.paid), figure(year.restated.store_share)]
+    if has_credit { row.push(figure(year.credit)) }
+    row.push(if year.is_closed { "closed" } else { figure(year.refund) })
+    rows.push(row)
   }
 
   columns(rows)

@@ -13,7 +13,7 @@ proof fn accounts_are_bounded(
   require years.map(year => year.stated) == stated and years.map(year => year.restated) == restated
   require every at, year in years { year.paid == (ordered[at].paid else year.stated.store_share) }
 
-  claim accounts.sum(year => year.owed.units) <= restated.sum(year => year.store_share.units)
+  claim accounts.sum(year => year.net_owed.units) <= restated.sum(year => year.store_share.units)
   claim accounts.sum(year => year.paid.units)
     <= stated.sum(year => year.store_share.units) + ordered.sum(year => year.paid?.units else 0)
 
@@ -30,7 +30,8 @@ proof fn open_accounts_add_up(years: [RestatedYear]) {
       == if year.is_closed { 0 } else { year.paid - year.restated.store_share + year.credit }
   }
 
-  claim open_accounts(years).sum(year => year.paid - year.owed) == years.sum(year => year.refund)
+  claim open_accounts(years).sum(year => year.paid - year.net_owed)
+    == years.sum(year => year.refund)
 
   if years.size > 0 { open_accounts_add_up(years[..years.size - 1]) }
 }

@@ -32,8 +32,8 @@ proof fn fee_is_no_more(year: Facts, earlier: [Facts], closed: Int, lease: Lease
 proof fn nothing_to_spare(lease: Lease, known: [Facts], restated: [Charge], closed: Int) {
   require 0 <= closed <= known.size
   require every at, year in known { year.year == known[0].year + at }
-  require charges.is_built_on(lease, restated, known) and charges.is_chain(lease, restated)
-  require closed == 0 or restated[closed - 1].costs.still_deferred == 0
+  require charges.is_built_on(lease, restated, known) and charges.is_chain(lease, restated, none)
+  require end_paid_off(restated[..closed])
 
   claim is_spared(lease, restated[closed..], known[closed..], restated[..closed])
 

@@ -204,7 +204,7 @@ proof fn caps_grow_from_base(lease: Lease, terms: Cap, years: [Charge], from: In
   spec rise = terms.percent.units
 
   require lease.cap == terms and is_base_of(lease, years, from, from + age)
-  require charges.is_chain(lease, years)
+  require charges.is_chain(lease, years, none)
     and every at, each in years { each.year == years[0].year + at }
   decreases age
 
@@ -324,7 +324,7 @@ proof fn no_work_defers_nothing(
     has_no_work_before(audit.findings, statement.year + 1)
   }
 
-  claim closed == 0 or restated[closed - 1].costs.still_deferred == 0
+  claim credits.end_paid_off(restated[..closed])
 
   if closed > 0 {
     last = closed - 1
