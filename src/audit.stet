@@ -44,6 +44,12 @@ pub Restatement is Json
 
 spec fn Audit.by_year(self) -> [Statement] { @years.sorted_by(statement => statement.year) }
 
+spec fn Audit.stated_facts(self) -> [Facts] { @by_year().map(statement => facts.stated(statement)) }
+
+spec fn Audit.audited_facts(self) -> [Facts] {
+  @by_year().map(statement => facts.audited(statement, @findings))
+}
+
 spec fn Audit.closed_count(self) -> Int {
   first = @by_year().first()?.year else 0
   (@first_open_year else first) - first
@@ -72,11 +78,7 @@ pub fn restate(audit: Audit) -> Restatement {
 
   // The restated charges come from the statements as every finding corrects them.
   claim if succeeds {
-    charges.is_built_on(
-      audit.lease,
-      result.years.map(year => year.restated),
-      audit.by_year().map(statement => facts.audited(statement, audit.findings)),
-    )
+    charges.is_built_on(audit.lease, result.years.map(year => year.restated), audit.audited_facts())
   }
 
   claim if succeeds {
@@ -89,11 +91,7 @@ pub fn restate(audit: Audit) -> Restatement {
 
   // The stated charges follow the same rules, on the landlord's figures.
   claim if succeeds {
-    charges.is_built_on(
-      audit.lease,
-      result.years.map(year => year.stated),
-      audit.by_year().map(statement => facts.stated(statement)),
-    )
+    charges.is_built_on(audit.lease, result.years.map(year => year.stated), audit.stated_facts())
   }
 
   claim if succeeds {
@@ -117,7 +115,7 @@ pub fn restate(audit: Audit) -> Restatement {
     credits.are_due(
       result.years.map(year => year.credit),
       audit.lease,
-      audit.by_year().map(statement => facts.audited(statement, audit.findings)),
+      audit.audited_facts(),
       result.years.map(year => year.restated),
       result.years.map(year => year.paid),
       audit.closed_count(),
@@ -148,48 +146,13 @@ pub fn restate(audit: Audit) -> Restatement {
     )
   }
 
-  audit.lease.check_percentages()
-  ordered = statements.in_order(audit.years)
-  (first, last) = (ordered[0].year, ordered[ordered.size - 1].year)
-  audit.lease.check_base_years(first, last)
-  audit.lease.check_billed_rates(ordered)
-  if audit.first_open_year is some(year) and not (first <= year <= last) {
-    fail Problem.unknown_first_open_year(year)
-  }
-
-  // The years have no gap, so one that's between the first and the last is among them.
-  prove if audit.first_open_year is some(year) { ordered[year - first].year == year }
-
-  var ledger = ordered.map(statement => Book(statement))
-  prove ledger.map(book => book.facts()) == ordered.map(statement => facts.stated(statement))
+  ordered = checked_statements(audit)
+  var ledger = books.open(ordered)
   stated = charges.charge_years(audit.lease, ledger)
-
-  for edit book in ledger { book.use_lease_rate() }
-  prove every at, book in ledger { book.facts() == facts.audited(ordered[at], []) }
-  for done, finding in audit.findings {
-    invariant ledger.size == ordered.size
-    invariant books.are_consecutive(ledger)
-    invariant every at, book in ledger {
-      book.facts() == facts.audited(ordered[at], audit.findings[..done])
-    }
-
-    invariant refusals.can_apply(audit.lease, ordered, audit.findings[..done])
-
-    prove if refusals.can_apply(audit.lease, ordered, audit.findings) {
-      any book in ledger { refusals.accepts(book.facts(), finding) }
-    }
-
-    books.correct(edit ledger, finding)
-  }
-
-  prove audit.findings[..audit.findings.size] == audit.findings
-  prove ledger.map(book => book.facts())
-    == ordered.map(statement => facts.audited(statement, audit.findings))
-  books.check_occupancy(ledger)
-  books.check_cap_classes(ledger, audit.lease)
-  prove refusals.is_valid(audit.lease, audit.by_year(), audit.findings, audit.first_open_year)
+  apply_findings(edit ledger, audit)
   restated = charges.charge_years(audit.lease, ledger)
 
+  first = ordered[0].year
   closed = (audit.first_open_year else first) - first
   paid = List.filled_by(ordered.size, at => ordered[at].paid else stated[at].store_share)
   credited = credits.allot(audit.lease, ledger, restated, paid, closed)
@@ -217,6 +180,74 @@ pub fn restate(audit: Audit) -> Restatement {
   net_refund = total_refund(accounts)
   audit_paid_by = audit_cost.payer(audit.lease.audit_clause, accounts)
   Restatement { years, net_refund, audit_paid_by }
+}
+
+// Checks what doesn't depend on the findings, and returns the statements in order of year. Of
+// several mistakes, the analyst is told of the one that's checked first.
+fn checked_statements(audit: Audit) -> List<Statement> {
+  spec sorted = audit.by_year()
+
+  claim succeeds
+    == (refusals.has_no_fraction(audit.lease)
+      and refusals.has_no_gap(sorted)
+      and refusals.has_base_years(audit.lease, sorted[0].year, sorted[sorted.size - 1].year)
+      and refusals.has_valid_rates(audit.lease, sorted)
+      and refusals.has_first_open_year(sorted, audit.first_open_year))
+  claim if succeeds { result == sorted }
+
+  audit.lease.check_percentages()
+  ordered = statements.in_order(audit.years)
+  (first, last) = (ordered[0].year, ordered[ordered.size - 1].year)
+  audit.lease.check_base_years(first, last)
+  audit.lease.check_billed_rates(ordered)
+  audit.check_first_open_year(first, last)
+
+  // The years have no gap, so one that's between the first and the last is among them.
+  prove if audit.first_open_year is some(year) { ordered[year - first].year == year }
+  ordered
+}
+
+// A mistyped year could otherwise close the whole audit.
+fn Audit.check_first_open_year(self, first: Year, last: Year) {
+  if @first_open_year is some(year) and not (first <= year <= last) {
+    fail Problem.unknown_first_open_year(year)
+  }
+}
+
+// Turns the landlord's books into the audited ones, and checks what that leaves.
+fn apply_findings(edit ledger: List<Book>, audit: Audit) {
+  spec ordered = audit.by_year()
+
+  proved require refusals.can_apply(audit.lease, ordered, [])
+  proved require ledger.map(book => book.facts()) == audit.stated_facts()
+  claim succeeds == refusals.can_correct(audit.lease, ordered, audit.findings)
+  claim if succeeds { ledger.map(book => book.facts()) == audit.audited_facts() }
+  claim if succeeds {
+    books.are_consecutive(ledger) and ledger.all(book => book.floor.holds_store())
+  }
+
+  for edit book in ledger { book.use_lease_rate() }
+  prove every at, book in ledger { book.facts() == facts.audited(ordered[at], []) }
+  for done, finding in audit.findings {
+    invariant ledger.size == ordered.size
+    invariant books.are_consecutive(ledger)
+    invariant every at, book in ledger {
+      book.facts() == facts.audited(ordered[at], audit.findings[..done])
+    }
+
+    invariant refusals.can_apply(audit.lease, ordered, audit.findings[..done])
+
+    prove if refusals.can_apply(audit.lease, ordered, audit.findings) {
+      any book in ledger { refusals.accepts(book.facts(), finding) }
+    }
+
+    books.correct(edit ledger, finding)
+  }
+
+  prove audit.findings[..audit.findings.size] == audit.findings
+  prove ledger.map(book => book.facts()) == audit.audited_facts()
+  books.check_occupancy(ledger)
+  books.check_cap_classes(ledger, audit.lease)
 }
 
 fn total_refund(accounts: [Account]) -> Money {

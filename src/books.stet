@@ -57,6 +57,16 @@ pub fn Book.new(statement: Statement) -> Book {
   Book { year, floor, entries, fee_percent: statement.fee_percent }
 }
 
+// The books as the landlord stated them.
+pub fn open(years: [Statement]) -> List<Book> {
+  claim succeeds == every statement in years { refusals.is_consistent(statement) }
+  claim if succeeds {
+    result.map(book => book.facts()) == years.map(statement => facts.stated(statement))
+  }
+
+  years.map(statement => Book(statement))
+}
+
 // This needs no finding, and applies even if the landlord billed less.
 pub fn Book.use_lease_rate(edit self) { @fee_percent = none }
 

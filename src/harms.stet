@@ -90,7 +90,7 @@ spec fn put_off_cents(costs: Costs) -> Int {
 // itself.
 pub proof fn fees_are_only_on_allowed_costs(audit: Audit, answer: Restatement) {
   spec restated = answer.years.map(year => year.restated)
-  spec years = audit.by_year().map(statement => facts.audited(statement, audit.findings))
+  spec years = audit.audited_facts()
 
   require restate(audit) returns given and given == answer
 
@@ -120,7 +120,7 @@ pub proof fn fees_are_only_on_allowed_costs(audit: Audit, answer: Restatement) {
 // lines, installments, and the lease's rate on those.
 pub proof fn fees_stay_under_the_cap(audit: Audit, answer: Restatement) {
   spec restated = answer.years.map(year => year.restated)
-  spec years = audit.by_year().map(statement => facts.audited(statement, audit.findings))
+  spec years = audit.audited_facts()
 
   require restate(audit) returns given and given == answer
 
@@ -195,7 +195,7 @@ spec fn own_cost_cents(lease: Lease, costs: Costs, year: Facts, earlier: [Facts]
 // Until all that the store overpaid in closed years has been credited, an open year costs it no
 // more, once its refund is settled, than its share of what the open years themselves brought.
 pub proof fn nobody_pays_twice_in_cash(audit: Audit, answer: Restatement, at: Int) {
-  spec known = audit.by_year().map(statement => facts.audited(statement, audit.findings))
+  spec known = audit.audited_facts()
   spec year = answer.years[at]
 
   require restate(audit) returns given and given == answer
@@ -247,7 +247,7 @@ pub proof fn findings_never_split_an_expense(
 ) {
   spec restated = answer.years.map(year => year.restated)
   spec stated = audit.by_year()
-  spec known = stated.map(statement => facts.audited(statement, audit.findings))
+  spec known = audit.audited_facts()
 
   require restate(audit) returns given and given == answer
   require audit.lease.cap is not none and is_base_of(audit.lease, restated, from, at) and from < at

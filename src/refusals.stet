@@ -14,10 +14,19 @@ pub spec fn is_valid(
 ) -> Bool {
   has_no_fraction(lease)
     and has_valid_rates(lease, years)
-    and (if first_open_year is some(year) {
-      any statement in years { statement.year == year }
-    })
-    and can_apply(lease, years, found)
+    and has_first_open_year(years, first_open_year)
+    and can_correct(lease, years, found)
+}
+
+pub spec fn has_first_open_year(years: [Statement], first_open_year: Year?) -> Bool {
+  if first_open_year is some(year) {
+    any statement in years { statement.year == year }
+  }
+}
+
+// The findings can all be applied, and what they leave makes sense.
+pub spec fn can_correct(lease: Lease, years: [Statement], found: [Finding]) -> Bool {
+  can_apply(lease, years, found)
     and (every statement in years { holds_store(facts.audited(statement, found)) })
     and keeps_cap_classes(lease, years.map(statement => facts.audited(statement, found)))
 }
