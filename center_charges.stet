@@ -12,6 +12,7 @@ import ./src/findings
 import ./src/lease
 import ./src/money
 import ./src/problems
+import ./src/settlements
 import ./src/statements
 import ./src/works
 
@@ -41,7 +42,7 @@ pub type Remeasurement = findings.Remeasurement
 
 // What comes back
 pub type Restatement = audits.Restatement
-pub type RestatedYear = audits.RestatedYear
+pub type RestatedYear = settlements.RestatedYear
 pub type Charge = charges.Charge
 pub type Base = charges.Base
 pub type Costs = costs.Costs

@@ -1,19 +1,20 @@
 // The library's entry point: `restate` takes an Audit, and returns each year's refund and who pays
 // for the audit.
-part harms, proofs/audit, proofs/harms
+part harms, proofs/harms
 
 import json { Json }
 import time { Year }
-import ./audit_cost { Account, Payer }
+import ./audit_cost { Payer }
 import ./books { Book }
 import ./charges { Charge }
 import ./credits
 import ./facts { Facts }
 import ./findings { Finding }
 import ./lease { Lease }
-import ./money { Amount, Money }
+import ./money { Money }
 import ./problems { Problem }
 import ./refusals
+import ./settlements { RestatedYear }
 import ./statements { Statement }
 
 // All that the analyst supplies. The years may be in any order.
@@ -25,17 +26,6 @@ pub data Audit {
   // Every earlier year is closed, as it's too late to dispute. If it's none, all years are open.
   first_open_year: Year? = none,
 }
-
-pub data RestatedYear {
-  year: Year,
-  stated: Charge,    // on the landlord's figures
-  restated: Charge,  // after the findings
-  paid: Amount,
-  is_paid_assumed: Bool = false,  // the year had no `paid`, so that's its stated share
-  credit: Amount = 0,  // from what was overpaid in closed years, for their works' installments
-  refund: Money,  // negative if the store owes more, and 0 in a closed year
-  is_closed: Bool = false,
-} where credit <= restated.store_share
 
 pub data Restatement { years: List<RestatedYear>, net_refund: Money, audit_paid_by: Payer }
 
@@ -112,25 +102,10 @@ pub fn restate(audit: Audit) -> Restatement {
   }
 
   claim if succeeds {
-    credits.are_due(
-      result.years.map(year => year.credit),
-      audit.lease,
-      audit.audited_facts(),
-      result.years.map(year => year.restated),
-      result.years.map(year => year.paid),
-      audit.closed_count(),
-    )
+    credits.are_due(result.years, audit.closed_count(), audit.lease, audit.audited_facts())
   }
 
-  claim if succeeds {
-    credits.are_limited(
-      result.years.map(year => year.credit),
-      result.years.map(year => year.restated),
-      result.years.map(year => year.paid),
-      audit.closed_count(),
-    )
-  }
-
+  claim if succeeds { credits.are_limited(result.years, audit.closed_count()) }
   claim if succeeds {
     every year in result.years {
       year.refund
@@ -148,38 +123,17 @@ pub fn restate(audit: Audit) -> Restatement {
 
   ordered = checked_statements(audit)
   var ledger = books.open(ordered)
+
+  // Each year is charged on the landlord's figures, and again on the corrected ones.
   stated = charges.charge_years(audit.lease, ledger)
   apply_findings(edit ledger, audit)
   restated = charges.charge_years(audit.lease, ledger)
 
-  first = ordered[0].year
-  closed = (audit.first_open_year else first) - first
-  paid = List.filled_by(ordered.size, at => ordered[at].paid else stated[at].store_share)
-  credited = credits.allot(audit.lease, ledger, restated, paid, closed)
-
-  var years = List<RestatedYear>()
-  for at, statement in ordered {
-    invariant years.size == at
-    invariant every done, year in years {
-      year.year == ordered[done].year
-        and year.stated == stated[done]
-        and year.restated == restated[done]
-        and year.paid == paid[done]
-        and year.credit == credited[done]
-    }
-
-    years.push(settle(statement, stated[at], restated[at], paid[at], credited[at], at < closed))
-  }
-
-  prove years.map(year => year.stated) == stated and years.map(year => year.restated) == restated
-  prove years.map(year => year.paid) == paid and years.map(year => year.credit) == credited
-  proof accounts_are_bounded(years, ordered, stated, restated)
-  proof open_accounts_add_up(years)
-
-  accounts = open_accounts(years)
-  net_refund = total_refund(accounts)
-  audit_paid_by = audit_cost.payer(audit.lease.audit_clause, accounts)
-  Restatement { years, net_refund, audit_paid_by }
+  // What the store paid is then set against what it owed.
+  closed = audit.count_closed(ordered[0].year)
+  var years = settlements.settle(ordered, stated, restated, closed)
+  credits.allot(edit years, closed, audit.lease, ledger)
+  conclude(years, audit)
 }
 
 // Checks what doesn't depend on the findings, and returns the statements in order of year. Of
@@ -250,53 +204,29 @@ fn apply_findings(edit ledger: List<Book>, audit: Audit) {
   books.check_cap_classes(ledger, audit.lease)
 }
 
-fn total_refund(accounts: [Account]) -> Money {
-  claim succeeds or fails :too_large
-  claim succeeds == audit_cost.are_countable(accounts)
-  claim if succeeds { result == accounts.sum(year => year.paid - year.net_owed) }
+// How many of the years are closed, if they start with `first`.
+fn Audit.count_closed(self, first: Year) -> Int { (@first_open_year else first) - first }
 
-  total = audit_cost.combined(accounts)
-  total.paid - total.net_owed
-}
+// The net refund, and who pays for the audit, come from the open years alone.
+fn conclude(take years: List<RestatedYear>, audit: Audit) -> Restatement {
+  spec ordered = audit.by_year()
+  spec open = settlements.open_accounts(old years)
+  spec most =
+    max(settlements.owed_cents(old years), settlements.most_paid_cents(old years, ordered))
 
-fn open_accounts(years: [RestatedYear]) -> List<Account> {
-  claim result == years.filter(year => not year.is_closed).map(year => year.account())
-
-  years.filter_map(year => if year.is_closed { none } else { year.account() })
-}
-
-fn RestatedYear.account(self) -> Account {
-  claim result.paid == @paid and result.net_owed == @restated.store_share - @credit
-
-  Account { paid: @paid, net_owed: @restated.store_share - @credit }
-}
-
-fn settle(
-  statement: Statement,
-  take stated: Charge,
-  take restated: Charge,
-  paid: Amount,
-  credit: Amount,
-  is_closed: Bool,
-) -> RestatedYear {
-  proved require credit <= restated.store_share
-  claim result.year == statement.year
-    and result.stated == old stated
-    and result.restated == old restated
-  claim result.paid == paid and result.credit == credit and result.is_closed == is_closed
-  claim result.is_paid_assumed == (statement.paid is none)
-  claim result.refund == if is_closed { 0 } else { paid - result.restated.store_share + credit }
-
-  refund: Money = if is_closed { 0 } else { paid - restated.store_share + credit }
-  is_paid_assumed = statement.paid is none
-  RestatedYear {
-    year: statement.year,
-    stated,
-    restated,
-    paid,
-    is_paid_assumed,
-    credit,
-    refund,
-    is_closed,
+  proved require years.size == ordered.size
+  proved require every at, year in years { year.is_from(ordered[at]) and year.has_its_refund() }
+  claim succeeds or (fails :too_large and most > Int.max_value())
+  claim if succeeds { result.years == old years }
+  claim if succeeds { result.net_refund == result.years.sum(year => year.refund) }
+  claim if succeeds {
+    (result.audit_paid_by == :landlord) == audit_cost.landlord_pays(audit.lease.audit_clause, open)
   }
+
+  proof settlements.accounts_are_bounded(years, ordered)
+  proof settlements.open_accounts_add_up(years)
+  accounts = settlements.open_accounts(years)
+  total = audit_cost.combined(accounts)
+  audit_paid_by = audit_cost.payer(audit.lease.audit_clause, accounts)
+  Restatement { years, net_refund: total.paid - total.net_owed, audit_paid_by }
 }

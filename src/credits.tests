@@ -4,6 +4,7 @@ import ./audit_cost { Payer }
 import ./examples { closed_roof, roof }
 import ./findings { Remeasurement }
 import ./lease { AdminFee, AuditClause, Cap, Period }
+import ./money { Amount }
 import ./report
 import ./samples {
   credited, excluded, expense, major_work, net_refund, outcome, refunds, shares, statement,

@@ -1,8 +1,9 @@
 // Lays out a restatement for people to read: each year's working, and then the refunds.
 import unicode
-import ./audit { RestatedYear, Restatement }
+import ./audit { Restatement }
 import ./charges { Charge }
 import ./money { Money }
+import ./settlements { RestatedYear }
 
 pub fn text(restatement: Restatement) -> Text {
   var sections = List<Text>()

@@ -246,10 +246,7 @@ proof fn no_overcharge_no_bill(clause: AuditClause?, years: [RestatedYear]) {
 proof fn closed_years_come_first(years: [RestatedYear], closed: Int) {
   require 0 <= closed <= years.size and every at, year in years { year.is_closed == (at < closed) }
 
-  claim max(overpaid_cents(years), 0) == credits.ahead_cents(
-    years.map(year => year.restated)[..closed],
-    years.map(year => year.paid)[..closed],
-  )
+  claim max(overpaid_cents(years), 0) == credits.ahead_cents(years[..closed])
 }
 
 proof fn credit_covers_the_extra(
@@ -260,24 +257,23 @@ proof fn credit_covers_the_extra(
   at: Int,
 ) {
   spec restated = years.map(year => year.restated)
-  spec credited = years.map(year => year.credit)
-  spec paid = years.map(year => year.paid)
-  spec ahead = credits.ahead_cents(restated[..closed], paid[..closed])
+  spec ahead = credits.ahead_cents(years[..closed])
   spec most =
     known[at].share_cents(own_cost_cents(lease, restated[at].costs, known[at], known[closed..at]))
 
   require 0 <= closed <= at < years.size and charges.is_built_on(lease, restated, known)
-  require credits.are_due(credited, lease, known, restated, paid, closed)
+  require credits.are_due(years, closed, lease, known)
   require years[..at + 1].sum(year => year.credit.units) < ahead
 
-  claim restated[at].store_share.units - credited[at].units <= most
+  claim restated[at].store_share.units - years[at].credit.units <= most
 
-  prove credited[..closed].sum(credit => credit.units) == 0
-  prove credited[closed..][..at - closed].sum(credit => credit.units) + credited[at].units < ahead
+  prove years[..closed].sum(year => year.credit.units) == 0
+  prove years[closed..][..at - closed].sum(year => year.credit.units) + years[at].credit.units
+    < ahead
   prove every spared: List<Charge> {
     if credits.is_spared(lease, spared, known[closed..], restated[..closed])
-        and credits.are_allotted(credited[closed..], restated[closed..], spared, ahead) {
-      restated[at].store_share.units - credited[at].units
+        and credits.are_allotted(years[closed..], spared, ahead) {
+      restated[at].store_share.units - years[at].credit.units
         <= spared[at - closed].store_share.units
         <= most
     }
