@@ -77,22 +77,16 @@ pub spec fn is_chain(lease: Lease, years: [Charge], year_before: Charge?) -> Boo
     and (every year in years { keeps_cap(lease, year) })
 }
 
-// Whatever a year really cost, the capped costs that are shared out rise no faster than the lease
-// allows: from the year before under a year-over-year cap, and from the base under a cumulative
-// one.
+// Whatever a year really cost, the capped costs that are shared out rise no faster from the year
+// before than a year-over-year cap allows. `caps_grow_from_the_corrected_base`, in harms.stet,
+// limits their rise from the base year under every kind of cap.
 pub proof fn rises_no_faster(lease: Lease, terms: Cap, previous: Charge, next: Charge) {
-  require lease.cap == terms and not lease.base_years.has(next.year)
-  require follows(lease, previous, next) and keeps_cap(lease, next) and next.base.year < next.year
+  require lease.cap == terms and terms.kind == :year_over_year
+  require not lease.base_years.has(next.year)
+  require follows(lease, previous, next) and keeps_cap(lease, next)
 
-  claim if terms.kind == :year_over_year {
-    (next.within_cap.units - previous.within_cap.units) * 1_000_000
-      <= previous.within_cap.units * terms.percent.units
-  }
-
-  claim if terms.kind == :cumulative {
-    (next.within_cap.units - next.base.capped.units) * 1_000_000
-      <= next.base.capped.units * terms.percent.units * (next.year - next.base.year)
-  }
+  claim (next.within_cap.units - previous.within_cap.units) * 1_000_000
+    <= previous.within_cap.units * terms.percent.units
 }
 
 // The store's share is no more than the landlord may recover from the whole center, with its fee.

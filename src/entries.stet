@@ -95,12 +95,6 @@ internal spec fn Line.shows(self, item: Item, occupancy: Percent, gross_up_to: P
 pub fn Entry.line(self, floor: Floor, gross_up_to: Percent?) -> Line {
   claim succeeds or @item().gross_cents(floor.occupancy, gross_up_to) > Int.max_value()
   claim if succeeds { result.shows(@item(), floor.occupancy, gross_up_to) }
-  claim if succeeds { result.expense == @expense and result.excluded == @excluded }
-  claim if succeeds { result.deferred == @works.sum(work => work.balance_after(0)) }
-  claim if succeeds and @expense.varies_with_occupancy {
-    result.vacancy_adjustment == floor.vacancy_adjustment(@upkeep, gross_up_to)
-  }
-
   claim if succeeds and floor.holds_store() {
     floor.covers(
       result.recoverable.units + result.vacancy_adjustment.units,

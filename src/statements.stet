@@ -46,10 +46,6 @@ pub fn in_order(statements: [Statement]) -> List<Statement> {
     every at, statement in result { statement.year == result[0].year + at }
   }
 
-  claim if succeeds {
-    every at in 1..result.size { result[at].year == result[at - 1].year + 1 }
-  }
-
   if statements.is_empty() { fail Problem.no_years }
 
   sorted = statements.sorted_by(statement => statement.year)
