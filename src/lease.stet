@@ -47,15 +47,21 @@ internal fn Lease.check_percentages(self) {
     fail Problem.fraction_for_percent(:gross_up_to)
   }
 
-  if @cap is some(cap) and 0 < cap.percent < 0.5 { fail Problem.fraction_for_percent(:cap) }
-  if @audit_clause is some(clause) and 0 < clause.landlord_pays_above < 0.5 {
+  if @cap is some(cap) and looks_like_fraction(cap.percent) {
+    fail Problem.fraction_for_percent(:cap)
+  }
+
+  if @audit_clause is some(clause) and looks_like_fraction(clause.landlord_pays_above) {
     fail Problem.fraction_for_percent(:landlord_pays_above)
   }
 
-  if @admin_fee is some(fee) and 0 < fee.percent < 0.5 {
+  if @admin_fee is some(fee) and looks_like_fraction(fee.percent) {
     fail Problem.fraction_for_percent(:admin_fee)
   }
 }
+
+// A lease may really have a cap, a threshold or a fee of half a percent, so only less is refused.
+fn looks_like_fraction(rate: Percent) -> Bool { 0 < rate < 0.5 }
 
 // A billed rate needs the lease's own, since a forgotten term would demand the whole fee back.
 internal fn Lease.check_billed_rates(self, years: [Statement]) {
@@ -64,7 +70,7 @@ internal fn Lease.check_billed_rates(self, years: [Statement]) {
   for statement in years {
     rate = statement.fee_percent else continue
     if @admin_fee is none { fail Problem.fee_percent_without_admin_fee(statement.year) }
-    if 0 < rate < 0.5 { fail Problem.fraction_for_fee_percent(statement.year) }
+    if looks_like_fraction(rate) { fail Problem.fraction_for_fee_percent(statement.year) }
   }
 }
 

@@ -26,13 +26,13 @@ pub type Problem =
   | cap_class_differs(year: Year, expense: Text, base_year: Year)
   | too_large
 
+const fraction_advice = "looks like a fraction: write a percentage, such as 5 for 5%"
+
 pub Problem is Shown {
   fn text(self) -> Text {
     match self {
-      :fraction_for_percent(term) =>
-        "the lease's {term.name} looks like a fraction: write a percentage, such as 5 for 5%"
-      :fraction_for_fee_percent(year) =>
-        "in {year}, fee_percent looks like a fraction: write a percentage, such as 5 for 5%"
+      :fraction_for_percent(term) => "the lease's {term.name} {fraction_advice}"
+      :fraction_for_fee_percent(year) => "in {year}, fee_percent {fraction_advice}"
       :fee_percent_without_admin_fee(year) =>
         "{year} has a fee_percent, but the lease has no admin_fee: "
           + "give a percent of 0 if the lease allows no fee"
