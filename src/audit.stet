@@ -1,6 +1,8 @@
 // The library's entry point: `restate` takes an Audit, and returns each year's refund and who pays
 // for the audit.
-part harms, proofs/harms
+part harms
+part proofs/harms/caps, proofs/harms/closed_years, proofs/harms/fees
+part proofs/harms/paying_twice, proofs/harms/vacancies
 
 import json { Json }
 import time { Year }

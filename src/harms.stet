@@ -1,7 +1,9 @@
 // What must never happen to the store, whatever the rules are. The claims on `restate` restate
-// those rules, and would share their mistakes, so these are worded without them.
+// those rules, and would share their mistakes, so these are worded without them. Their lemmas are
+// in proofs/harms/.
 part of audit
 
+import ./costs { Costs }
 import ./lease { AuditClause, Cap }
 import ./money { Percent }
 
