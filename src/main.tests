@@ -7,6 +7,7 @@ const roof_report: [u8] = embed "../examples/roof.txt"
 const fee_report: [u8] = embed "../examples/fee.txt"
 const closed_report: [u8] = embed "../examples/closed.txt"
 const credit_report: [u8] = embed "../examples/credit.txt"
+const readme: [u8] = embed "../README.md"
 
 const sample = """
   \{"years": [\{"year": 2021, "store_area": 1, "center_area": 4, "occupancy": 90, "paid": 300,
@@ -73,6 +74,20 @@ test "a reader that goes away ends the tool with 141" with scenarios {
 }
 
 // The report
+
+fn readme_between(start: Str, end: Str) -> List<u8> {
+  (_, rest) = readme.cut_bytes(start)
+  (found, _) = (rest else panic("the README has no {start}")).cut_bytes(end)
+  copy found
+}
+
+test "the README's first audit gives the answer that it shows" with scenarios {
+  input = readme_between("<<'AUDIT'\n", "\nAUDIT\n")
+  answer = readme_between("```text\n", "```").utf8_lossy()
+  with_tool(() => {
+    expect run_command("", input: input).stdout.ends_with("\n\n{answer}")
+  })
+}
 
 test "the report on the new roof" with scenarios {
   with_tool(() => {
