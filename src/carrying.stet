@@ -66,10 +66,17 @@ pub fn carry_forward(edit carried: List<Carried>, book: Book) {
   carried.retain(each => not each.work.is_paid_off(u16(book.year - each.done_in)))
   prove carried == unpaid(old carried, book.year)
   spec kept = carried
+  spec items = book.facts().items
+  spec var done = 0
   for _, entry in book.entries {
-    invariant carried
-      == kept + works_of(book.facts().items[..book.entries.size - _rest.size()], book.year)
+    // The entries are read in the order of the year's items.
+    invariant done == book.entries.size - _rest.size()
+    invariant carried == kept + works_of(items[..done], book.year)
 
+    prove items[..done + 1] == items[..done] + [entry.item()]
+    prove works_of(items[..done + 1], book.year)
+      == works_of(items[..done], book.year) + works_of([entry.item()], book.year)
+    spec done += 1
     for work in entry.works {
       carried.push(Carried {
         work,
