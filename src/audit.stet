@@ -226,6 +226,8 @@ fn conclude(take years: List<RestatedYear>, audit: Audit) -> Restatement {
   }
 
   proof settlements.accounts_are_bounded(years, ordered)
+
+  // The closed years' refunds are 0, so leaving them out changes no sum.
   proof settlements.open_accounts_add_up(years)
   accounts = settlements.open_accounts(years)
   total = audit_cost.combined(accounts)

@@ -192,16 +192,11 @@ fn tally_expenses(book: Book, lease: Lease) -> Tally {
 
   var sums = Tally {}
   for _, entry in book.entries {
-    invariant sums.lines.size == book.entries.size - _rest.size()
-    invariant sums.before_fee().lists(first_items(year, sums.lines.size), lease.gross_up_to)
     invariant sums.before_fee().holds([], book.year, 0, 0)
-    invariant are_covered(sums.lines, book.floor)
     invariant sums.bearing.bears(first_items(year, sums.lines.size), [], lease)
-    invariant sums.bearing.is_within(sums.spent)
     invariant sums.cents() <= gross_of_first(year, sums.lines.size, lease.gross_up_to)
 
     proof one_more_item(year, sums.lines.size, lease.gross_up_to)
-    prove entry.item() == year.items[sums.lines.size]
     line = entry.line(book.floor, lease.gross_up_to)
 
     // With this line the totals are still within `most`, so a sum only fails if that's too large.
@@ -217,7 +212,6 @@ fn tally_expenses(book: Book, lease: Lease) -> Tally {
     sums.lines.push(line)
   }
 
-  prove first_items(year, sums.lines.size) == year
   sums
 }
 

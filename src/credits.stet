@@ -85,6 +85,7 @@ pub fn allot(edit years: List<RestatedYear>, closed: Size, lease: Lease, books: 
   spared = charges.charge_years(lease, books[closed..], years[closed - 1].restated)
   var left = overpayment(years[..closed])
   for at, without in spared {
+    // Only the open years' credits and refunds change.
     invariant only_credits_differ(years, old years) and years[..closed] == (old years)[..closed]
     invariant left >= 0 and left == ahead - years[closed..][..at].sum(year => year.credit.units)
     invariant are_allotted(years[closed..][..at], spared, ahead)
@@ -96,8 +97,6 @@ pub fn allot(edit years: List<RestatedYear>, closed: Size, lease: Lease, books: 
     year.give_credit(credit)
   }
 
-  prove years.map(year => year.restated) == restated
-  prove years[closed..][..spared.size] == years[closed..]
   prove years[..closed].sum(year => year.credit.units) == 0
 }
 

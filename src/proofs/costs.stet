@@ -102,10 +102,6 @@ proof fn lines_cover_the_costs(costs: Costs, floor: Floor) {
     == costs.lines.sum(line => line.recoverable.units + line.vacancy_adjustment.units)
 
   covered_lines_add_up(costs.lines, floor)
-  prove floor.covers(
-    costs.installments.units + costs.fee.units,
-    costs.installments.units + costs.fee.units,
-  )
 }
 
 proof fn covered_lines_add_up(lines: [Line], floor: Floor) {

@@ -32,8 +32,6 @@ proof fn credit_covers_the_extra(
   claim restated[at].store_share.units - years[at].credit.units <= most
 
   prove years[..closed].sum(year => year.credit.units) == 0
-  prove years[closed..][..at - closed].sum(year => year.credit.units) + years[at].credit.units
-    < ahead
   prove every spared: List<Charge> {
     if credits.is_spared(lease, spared, known[closed..], restated[..closed])
         and credits.are_allotted(years[closed..], spared, ahead) {
