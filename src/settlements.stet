@@ -54,11 +54,12 @@ pub spec fn most_paid_cents(years: [RestatedYear], ordered: [Statement]) -> Int 
 pub fn settle(
   ordered: [Statement],
   stated: [Charge],
-  restated: [Charge],
+  take restated: List<Charge>,
   closed: Size,
 ) -> List<RestatedYear> {
   proved require ordered.size == stated.size == restated.size
-  claim result.map(year => year.stated) == stated and result.map(year => year.restated) == restated
+  claim result.map(year => year.stated) == stated
+    and result.map(year => year.restated) == old restated
   claim every at, year in result {
     year.is_from(ordered[at])
       and year.is_closed == (at < closed)
@@ -66,10 +67,17 @@ pub fn settle(
       and year.has_its_refund()
   }
 
-  List.filled_by(
-    ordered.size,
-    at => settle_year(ordered[at], stated[at], restated[at], at < closed),
-  )
+  var years = List<RestatedYear>()
+  for at, charge in take restated {
+    invariant years.size == at
+    invariant every done, year in years {
+      year.stated == stated[done] and year.restated == (old restated)[done]
+    }
+
+    years.push(settle_year(ordered[at], stated[at], charge, at < closed))
+  }
+
+  years
 }
 
 fn settle_year(
