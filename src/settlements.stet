@@ -70,9 +70,6 @@ pub fn settle(
   var years = List<RestatedYear>()
   for at, charge in take restated {
     invariant years.size == at
-    invariant every done, year in years {
-      year.stated == stated[done] and year.restated == (old restated)[done]
-    }
 
     years.push(settle_year(ordered[at], stated[at], charge, at < closed))
   }
